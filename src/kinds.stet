@@ -1,0 +1,32 @@
+// The kinds of work. Every member can list them, and planners keep the list.
+import calls
+import unicode
+import server/backend { Staff, Tx, User }
+import ../share/work { KindDetails }
+import ./state { State }
+
+pub data Kind { key id: Text, details: KindDetails, is_retired: Bool }
+
+// Gives them in the order of their names, including those that are retired.
+export query list(_: User, db: State) -> List<Kind> {
+  db.kinds.all_by(it => it.name).map(row => shown(row.key(), row.value()))
+}
+
+fn shown(id: Str, saved: state.Kind) -> Kind {
+  Kind { id, details: saved.details, is_retired: saved.is_retired }
+}
+
+export mutation add(_: Staff, edit db: State, edit tx: Tx, details: KindDetails) -> Text {
+  id = tx.new_id()
+  check_name_is_free(db, id, details.name)
+  db.kinds.insert(id, state.Kind { details })
+  id
+}
+
+// Two kinds with one name would split a bar, and could hide that the work is fragile.
+fn check_name_is_free(db: State, id: Str, name: Str) {
+  (other_id, other) = db.kinds.find(it => it.name, unicode.name_key(name)) else return
+  if other_id == id { return }
+  which = if other.is_retired { "a retired kind" } else { "a kind" }
+  fail calls.invalid("There's already {which} of work called {other.details.name}.", field: "name")
+}
