@@ -1,5 +1,5 @@
 // The kinds of work. Every member can list them, and planners keep the list.
-import calls
+import calls { Edit, Seen }
 import unicode
 import server/backend { Staff, Tx, User }
 import ../share/work { KindDetails }
@@ -21,6 +21,30 @@ export mutation add(_: Staff, edit db: State, edit tx: Tx, details: KindDetails)
   check_name_is_free(db, id, details.name)
   db.kinds.insert(id, state.Kind { details })
   id
+}
+
+export mutation update(
+  _: Staff,
+  edit db: State,
+  id: Text,
+  change: Edit<KindDetails>,
+) -> KindDetails {
+  var kind = find(db, id)
+  kind.details = change.over(kind.details)
+  check_name_is_free(db, id, kind.details.name)
+  db.kinds.put(id, kind)
+  kind.details
+}
+
+export mutation set_retired(_: Staff, edit db: State, seen: Seen<Kind>, is_retired: Bool) {
+  id = seen.value.id
+  kind = find(db, id)
+  seen.check_unchanged(shown(id, kind))
+  db.kinds.put(id, state.Kind { ..kind, is_retired })
+}
+
+pub fn find(db: State, id: Str) -> state.Kind {
+  db.kinds.get(id) else fail calls.not_found("There's no such kind of work.")
 }
 
 // Two kinds with one name would split a bar, and could hide that the work is fragile.

@@ -1,3 +1,4 @@
+import test_tabs { css }
 import server/scenarios { TestClient, anonymous }
 import ../share/work { Area }
 import ./account { joined, signed_in }
@@ -27,5 +28,67 @@ test "two kinds can't have the same name, however it's typed" {
     _ = add_kind(admin, "Cooking")
     expect add_kind(admin, " COOKING ") fails e
       and e.message == "There's already a kind of work called Cooking."
+  })
+}
+
+// Returns the kind as the page would show it.
+pub fn kind_with_id(member: TestClient, id: Str) -> Kind {
+  member.send(Server.kinds.list()).first_where(kind => kind.id == id) else panic("not listed")
+}
+
+pub fn retire(planner: TestClient, id: Str) {
+  planner.send(Server.kinds.set_retired(Seen.of(kind_with_id(planner, id)), true))
+}
+
+test "a planner adds, edits, retires and brings back a kind of work" with test_tabs {
+  play(() => {
+    tab = signed_in("admin").open_tab("/")
+    expect tab.has_text(css("main"), "There are no kinds of work yet.")
+    tab.click("Add a kind of work")
+    tab.type("Name", "Tofu")
+    tab.type("Area", "business")
+    tab.click("Add")
+    expect tab.texts(css("h2")) == ["Business"] and tab.texts(css("h3")) == ["Tofu"]
+
+    tab.click("Edit Tofu")
+    tab.type("Name", "Tofu making")
+    tab.click("Save")
+    tab.click("Edit Tofu making")
+    tab.click("Retire")
+    expect tab.texts(css("h2")) == ["Retired"] and tab.texts(css("h3")) == ["Tofu making"]
+
+    tab.click("Edit Tofu making")
+    tab.click("Bring back")
+    expect tab.texts(css("h2")) == ["Business"]
+  })
+}
+
+test "a member is offered no change to the kinds, and the server refuses each" with test_tabs {
+  play(() => {
+    (admin, ann) = (signed_in("admin"), joined("ann"))
+    id = add_kind(admin, "Tofu")
+    tab = ann.open_tab("/")
+    expect tab.texts(css("h3")) == ["Tofu"]
+    expect not tab.is_visible("Edit Tofu") and not tab.is_visible("Add a kind of work")
+
+    renaming = Edit.of(kind_with_id(ann, id).details, KindDetails { name: "Naps" })
+    expect ann.send(Server.kinds.update(id, renaming)) fails e and e.kind is :forbidden
+    expect retire(ann, id) fails e and e.kind is :forbidden
+  })
+}
+
+test "a kind can't take another's name, or be changed from a screen that's behind" {
+  play(() => {
+    admin = signed_in("admin")
+    (id, _) = (add_kind(admin, "Tofu"), add_kind(admin, "Cooking"))
+    seen = kind_with_id(admin, id)
+    to_cooking = Edit.of(seen.details, KindDetails { name: "cooking" })
+    expect admin.send(Server.kinds.update(id, to_cooking)) fails e and e.message.contains("already")
+
+    _ = admin.send(Server.kinds.update(id, Edit.of(seen.details, KindDetails { name: "Tempeh" })))
+    to_miso = Edit.of(seen.details, KindDetails { name: "Miso" })
+    expect admin.send(Server.kinds.update(id, to_miso)) fails e and e.code == "changed_elsewhere"
+    expect admin.send(Server.kinds.set_retired(Seen.of(seen), true)) fails e
+      and e.code == "changed_elsewhere"
   })
 }

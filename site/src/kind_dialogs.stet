@@ -1,0 +1,76 @@
+// The dialogs in which a planner adds, edits or retires a kind of work.
+import calls
+import editing { Draft }
+import widgets/dialog { Dialog }
+import ../../share/work { Area, KindDetails }
+import ../../src/kinds { Kind }
+import ./layout { Field }
+
+pub view NewKind(on.close) {
+  var draft = Draft<KindDetails>.blank()
+
+  <Dialog aria-label="New kind of work" on.close={on.close()}>
+    <h2>"New kind of work"</h2>
+    <form
+      edits={edit @draft}
+      key={1}
+      on.submit={
+        _ = await Server.kinds.add(form)
+        on.close()
+      }
+    >
+      <KindFields draft={edit @draft}/>
+      <footer>
+        <button type="button" on.click={on.close()}>"Cancel"</button>
+        <button class="primary">"Add"</button>
+      </footer>
+    </form>
+  </Dialog>
+}
+
+pub view EditKind(kind: Kind, on.close) {
+  var draft = Draft.of(kind.details)
+  live decision = calls.deciding_on(kind)
+
+  <Dialog aria-label="Edit a kind of work" on.close={on.close()}>
+    <h2>"Edit a kind of work"</h2>
+    <form
+      edits={edit @draft}
+      key={kind.id}
+      on.submit={
+        await Server.kinds.update(kind.id, form)
+        on.close()
+      }
+    >
+      <KindFields draft={edit @draft}/>
+      <p class="muted">
+        "Retired work leaves the chart and takes no new hours. Its hours are kept, and you can bring it back."
+      </p>
+      <footer>
+        <button
+          type="button"
+          style.margin-inline-end="auto"
+          on.click={
+            await Server.kinds.set_retired(@decision.seen, not kind.is_retired)
+            on.close()
+          }
+        >
+          if kind.is_retired { "Bring back" } else { "Retire" }
+        </button>
+        <button type="button" on.click={on.close()}>"Cancel"</button>
+        <button class="primary">"Save"</button>
+      </footer>
+    </form>
+  </Dialog>
+}
+
+view KindFields(edit draft: Draft<KindDetails>) {
+  <Field label="Name" value={edit @draft.name} required autofocus autocomplete="off"/>
+  <label>
+    "Area"
+    <select value={edit @draft.area}>
+      for area in Area.all key area { <option value={area}>{area.label}</option> }
+    </select>
+  </label>
+  <div><label>"What it involves" <textarea value={edit @draft.about}></textarea></label></div>
+}
