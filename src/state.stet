@@ -1,5 +1,7 @@
 // What the server saves, and the rules that it follows. Rows are held in memory, and each change is
 // synced to a log on disk before the reply is sent.
+import time { Date }
+import tzdata
 import unicode
 import server/members
 import server/saved_state
@@ -10,6 +12,12 @@ import ./roles { Role }
 // A form shows the message that follows each `where`.
 pub type UserName = Text
   where not it.is_blank() and it.char_count() <= 100, "Enter a name of up to 100 characters."
+
+pub type CommunityName = Text
+  where not it.is_blank() and it.char_count() <= 40, "Enter a name of up to 40 characters."
+
+// With no time zone, the days are those of UTC.
+pub data Community { name: CommunityName = "Many Hands", time_zone: Text? = none }
 
 // A kind of work. One that's no longer needed is retired and not deleted, so its hours stay.
 pub data Kind { details: KindDetails, is_retired: Bool = false }
@@ -23,12 +31,18 @@ pub KindIndexes is store.Indexes<Text, Kind> {
 }
 
 pub type State {
+  pub community: Community = Community {},
   // By user id. Show these to others, and not email addresses.
   pub names: store.Table<Text, UserName> = store.Table(),
   pub kinds: store.Table<Text, Kind, store.InMemory, KindIndexes> = store.Table(),  // by id
 }
 
 pub State is store.Tables
+
+// The date where the community lives, which may not be the server's or a traveler's.
+pub fn State.today(self, now: Moment) -> Date {
+  tzdata.load(@community.time_zone else "UTC")?.to_local(now).date else time.date(now)
+}
 
 pub const database = saved_state.Database<State>.new()
 
@@ -50,8 +64,12 @@ pub State is saved_state.Stored {
   // This runs after every change, and if a rule is broken, nothing is saved. Each `proved require`
   // has `stet prove` show that no mutation ever breaks that rule.
   fn rules(before: State, after: State, edit tx: saved_state.Tx) {
-    State { names, kinds } = after
+    State { community, names, kinds } = after
     is_planner = tx.role >= Role.planner.rank()
+
+    planners_keep_settings = is_planner or community == before.community
+    kept_settings = tx.keeps_rule("only a planner can change the settings", planners_keep_settings)
+    proved require kept_settings
 
     only_own_name = names.all_changes(before.names, (member_id, _, _) => member_id == tx.user_id)
     tx.guard_rule("only a planner can set someone else's name", only_own_name or is_planner)

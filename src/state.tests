@@ -30,3 +30,8 @@ test "only a planner can change a kind of work, and nobody can delete one" {
   expect not is_allowed("ann", :member, db => db.kinds.put(id, kind_named("Baking")))
   expect not is_allowed("pat", :admin, db => db.kinds.remove("cooking"))
 }
+
+test "only a planner can change the settings" {
+  expect is_allowed("pat", :planner, db => { db.community.name = "Alder Creek" })
+  expect not is_allowed("ann", :member, db => { db.community.name = "Alder Creek" })
+}

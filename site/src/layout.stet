@@ -6,6 +6,7 @@ import widgets/dialog
 import widgets/toasts
 import widgets/tooltips
 import ../../src/account
+import ../../src/community
 import ./sign_in { SignInAgain }
 
 // Goes around every screen.
@@ -31,19 +32,24 @@ pub view Porch(children: view()) in Layout { <main class="flow narrow">children(
 // Goes around the screens that need one.
 pub view Shell(children: view()) in Layout {
   live name = await Server.account.my_name()
+  live settings = await Server.community.settings()
   live is_planner = await Server.account.is_planner()
 
   task live { await Server.follow_changes() }
 
   <div class="shell">
     <header>
-      <a class="brand" href="/"><Icon name={icons.sprout}/>"Many Hands"</a>
+      <a class="brand" href="/"><Icon name={icons.sprout}/>{@settings.name}</a>
       <nav>
         <a href="/" aria-current={current_at("")}><Icon name={icons.shapes}/>"Work"</a>
         if @is_planner {
           <a href="/people" aria-current={current_at("people")}>
             <Icon name={icons.users}/>
             "People"
+          </a>
+          <a href="/community" aria-current={current_at("community")}>
+            <Icon name={icons.settings}/>
+            "Settings"
           </a>
         }
       </nav>

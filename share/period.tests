@@ -1,0 +1,16 @@
+pub fn date(text: Str) -> Date { Date.parse(text) else panic("that isn't a date") }
+
+fn first_of_three_months(last: Str) -> Text { "{three_months_to(date(last)).first}" }
+
+test "three months begin on the day after the same date three months ago" {
+  expect first_of_three_months("2027-03-15") == "2026-12-16"
+  expect first_of_three_months("2027-03-31") == "2027-01-01"
+  expect first_of_three_months("2027-05-31") == "2027-03-01"
+  expect first_of_three_months("2028-05-28") == "2028-02-29"
+}
+
+test "a period has both of its ends, and nothing beyond them" {
+  months = three_months_to(date("2027-03-15"))
+  expect months.has(date(each("2026-12-16", "2027-01-01", "2027-03-15")))
+  expect not months.has(date(each("2026-12-15", "2027-03-16")))
+}

@@ -1,0 +1,33 @@
+import test_tabs { css, role }
+import server/scenarios { TestClient }
+import ./account { joined, signed_in }
+import ./main { play }
+
+with scenarios
+
+pub fn move_to(planner: TestClient, time_zone: Str) {
+  before = planner.send(Server.community.settings())
+  _ = planner.send(Server.community.update(Edit.of(before, Settings { ..before, time_zone })))
+}
+
+// A scene starts on March 1 at 09:00 UTC, when it's still February in Honolulu.
+test "a planner names the community, and its day follows its time zone" with test_tabs {
+  play(() => {
+    tab = signed_in("admin").open_tab("/community")
+    expect tab.texts(css("strong")) == ["Monday, March 1, 2027"]
+    tab.type("Community name", "Alder Creek")
+    tab.type("Time zone", "honol")
+    tab.click(role(:option, "Pacific/Honolulu"))
+    tab.click("Save")
+    expect tab.texts(css("strong")) == ["Sunday, February 28, 2027"]
+    expect joined("ann").open_tab("/").texts(css(".brand")) == ["Alder Creek"]
+  })
+}
+
+test "a member can't change the settings, and a time zone has to exist" {
+  play(() => {
+    expect move_to(joined("ann"), "Europe/Berlin") fails e and e.kind is :forbidden
+    expect move_to(signed_in("admin"), "Mars/Olympus") fails e
+      and e.message == "Choose a time zone from the list."
+  })
+}
