@@ -1,9 +1,12 @@
+import calls { Seen }
 import server/access_test { Customer }
-import server/scenarios { anonymous }
+import server/scenarios { TestClient, anonymous }
 import server/two_worlds
 import ./account { joined, signed_in }
+import ./kinds { add_kind }
 import ./main { play }
 import ./people { invited }
+import ./reports { Entry, all_reports, correct, entry_of, report }
 
 // This fails if a user can see or change what's another's, or use what's only for staff. It finds
 // each export by itself, so only what the app is meant to share is listed here.
@@ -13,6 +16,7 @@ test "each route keeps users apart" with scenarios {
     :shared("/_calls/account/join"),
     :shared("/_calls/reset/*"),
     :shared("/_calls/kinds/list"),
+    :shared_input("/_calls/reports/*", "kind_id"),
   ])
 }
 
@@ -28,7 +32,30 @@ test "only planners can tell what a member's email address is" with scenarios {
       () => admin.post_call(Server.people.invite("Ann", "ann@example.com", :member)),
       () => admin.post_call(Server.people.invite("Ann", "amy@example.com", :member)),
     )
+    keep_hours(bo, add_kind(admin, "Cooking"), "soup")
   })
+}
+
+test "nobody else can tell the day or the note of a report, even an admin" with scenarios {
+  set_time_limit(5m)
+  two_worlds.run(play, worlds => {
+    (admin, ann, bo) = (signed_in("admin"), joined("ann"), joined("bo"))
+    care = add_kind(admin, "Elder care")
+    _ = worlds.secretly_either(
+      owner: ann,
+      outsiders: [copy admin, copy bo, anonymous()],
+      () => ann.post_call(Server.reports.add(Entry { ..entry_of(care, 2), note: "clinic" })),
+      () => ann.post_call(Server.reports.add(entry_of(care, 2, "2027-02-20"))),
+    )
+    for outsider in [admin, bo] { keep_hours(outsider, care, "a walk") }
+  })
+}
+
+// Makes each call about reports once, which shows the tests above how to make it.
+fn keep_hours(member: TestClient, kind_id: Str, note: Str) {
+  member.send(Server.reports.delete(Seen.of(report(member, kind_id, 1))))
+  correct(member, report(member, kind_id, 1), Entry { ..entry_of(kind_id, 2), note })
+  expect all_reports(member).size == 1
 }
 
 // List what a lower role may use after `except`, so that a route that's added later is refused too.
@@ -44,6 +71,9 @@ fn set_up_users(name: Str) -> Customer {
   expect signed_out.post("/_calls/sign_out", "").status() == 204
   ((planner, _), (leaver, leaver_id)) =
     (invited("planner-{name}", :planner), invited("left-{name}", :planner))
+  kind_id = add_kind(admin, "Work {admin.send(Server.kinds.list()).size}")
+  keep_hours(user, kind_id, "a note by {name}")
+  keep_hours(leaver, kind_id, "a note by left-{name}")
   Customer {
     people: [user],
     staff: [copy admin, copy planner],  // They may see every user's data.

@@ -4,9 +4,11 @@ import time { Date }
 import tzdata
 import unicode
 import server/members
+import server/private_rows { Private }
 import server/saved_state
 import server/store
-import ../share/work { KindDetails }
+import ../share/hours { Hours, hours_in_a_day, ReportedHours }
+import ../share/work { KindDetails, Remark }
 import ./roles { Role }
 
 // A form shows the message that follows each `where`.
@@ -30,11 +32,24 @@ pub KindIndexes is store.Indexes<Text, Kind> {
   }
 }
 
+// Some hours that one member worked. It's saved as a Private row, whose owner is that member.
+pub data Report { kind_id: Text, day: Date, hours: ReportedHours, note: Remark }
+
+pub data ReportIndexes { member_and_day: store.Index<(Text, Date)> }
+
+pub ReportIndexes is store.Indexes<Text, Private<Report>> {
+  fn add_keys(edit self, _id: Text, stored: Private<Report>) {
+    day = stored.read_for_index(@member_and_day).day
+    @member_and_day.add((stored.owner, day))
+  }
+}
+
 pub type State {
   pub community: Community = Community {},
   // By user id. Show these to others, and not email addresses.
   pub names: store.Table<Text, UserName> = store.Table(),
   pub kinds: store.Table<Text, Kind, store.InMemory, KindIndexes> = store.Table(),  // by id
+  pub reports: store.Table<Text, Private<Report>, store.InMemory, ReportIndexes> = store.Table(),
 }
 
 pub State is store.Tables
@@ -64,7 +79,7 @@ pub State is saved_state.Stored {
   // This runs after every change, and if a rule is broken, nothing is saved. Each `proved require`
   // has `stet prove` show that no mutation ever breaks that rule.
   fn rules(before: State, after: State, edit tx: saved_state.Tx) {
-    State { community, names, kinds } = after
+    State { community, names, kinds, reports } = after
     is_planner = tx.role >= Role.planner.rank()
 
     planners_keep_settings = is_planner or community == before.community
@@ -82,5 +97,33 @@ pub State is saved_state.Stored {
       planners_keep_kinds,
     )
     proved require kept_kinds
+
+    only_own_hours = reports.all_old_rows(before.reports, row => row.owner == tx.user_id)
+      and reports.all_new_values(before.reports, row => row.owner, owner => owner == tx.user_id)
+    kept_own_hours = tx.keeps_rule("only a member can change their own hours", only_own_hours)
+    proved require kept_own_hours
+
+    // The prover doesn't know what was put in a Private row, so these two are only guarded.
+    are_days_past = reports.all_new_values(
+      before.reports,
+      row => opened(row).day,
+      day => day <= after.today(tx.now),
+    )
+    tx.guard_rule("nobody reports hours for a day that hasn't come", are_days_past)
+
+    do_days_fit = reports.all_changes(before.reports, (_, _, new_row) => {
+      row = new_row else return true
+      that_day = reports.all_with_key(it => it.member_and_day, (row.owner, opened(row).day))
+      that_day.values().sum(other => Hours(opened(other).hours)) <= hours_in_a_day
+    })
+
+    tx.guard_rule("nobody reports more than 24 hours for one day", do_days_fit)
   }
+}
+
+// This opens anyone's report, so only the rules may call it.
+fn opened(stored: Private<Report>) -> read Report {
+  from stored
+
+  stored.read(private_rows.read_as(stored.owner)) else panic("its owner can read it")
 }

@@ -1,11 +1,18 @@
 // These tests break each rule in `State.rules` on purpose. The mutations never do, so nothing else
 // would notice if a rule were weakened or removed.
+import ../share/period { date }
 
 fn kind_named(name: Str) -> Kind { Kind { details: KindDetails { name } } }
+
+// The rules are run on January 1, 1970.
+fn report_by(member_id: Str, hours: ReportedHours, day: Str = "1970-01-01") -> Private<Report> {
+  Private(member_id, Report { kind_id: "cooking", day: date(day), hours, note: "" })
+}
 
 fn sample_state() -> State {
   var sample = State {}
   sample.kinds.insert("cooking", kind_named("Cooking"))
+  sample.reports.insert("anns", report_by("ann", 20))
   sample
 }
 
@@ -34,4 +41,26 @@ test "only a planner can change a kind of work, and nobody can delete one" {
 test "only a planner can change the settings" {
   expect is_allowed("pat", :planner, db => { db.community.name = "Alder Creek" })
   expect not is_allowed("ann", :member, db => { db.community.name = "Alder Creek" })
+}
+
+test "only a member can change their own hours" {
+  expect is_allowed("ann", :member, db => db.reports.put(each("anns", "new"), report_by("ann", 1)))
+  expect is_allowed("ann", :member, db => db.reports.remove("anns"))
+
+  role = each(Role.member, Role.planner, Role.admin)
+  expect not is_allowed("bo", role, db => db.reports.put("anns", report_by("ann", 1)))
+  expect not is_allowed("bo", role, db => db.reports.put("anns", report_by("bo", 20)))
+  expect not is_allowed("bo", role, db => db.reports.put("new", report_by("ann", 1)))
+  expect not is_allowed("bo", role, db => db.reports.remove("anns"))
+}
+
+test "nobody reports hours for a day that hasn't come" {
+  tomorrows = report_by("ann", 1, "1970-01-02")
+  expect not is_allowed("ann", :member, db => db.reports.put(each("anns", "new"), tomorrows))
+}
+
+test "nobody reports more than 24 hours for one day" {
+  expect is_allowed("ann", :member, db => db.reports.put("new", report_by("ann", 4)))
+  expect not is_allowed("ann", :member, db => db.reports.put("new", report_by("ann", 4.01)))
+  expect is_allowed("bo", :member, db => db.reports.put("new", report_by("bo", 24)))
 }

@@ -1,0 +1,29 @@
+// Who may see what. Only these functions and `State.rules` can look inside a report, as a claim in
+// main.stet says. What only planners may do is marked by `Staff` in each export.
+import calls
+import server/backend { User }
+import server/private_rows { Private }
+import ../share/period { Period }
+import ./state { Report, State }
+
+// Returns none if the report is someone else's. No role makes a difference.
+pub fn open_own(user: User, stored: Private<Report>) -> read Report? {
+  from stored
+
+  claim (result is not none) == (stored.owner == user.id)
+
+  stored.read(private_rows.read_as(user.id))
+}
+
+// Someone else's report is refused just as a missing one is, so nobody can tell that it exists.
+pub fn own_report(db: State, user: User, id: Str) -> Report {
+  if db.reports.get(id) is some(stored) and open_own(user, stored) is some(report) { return report }
+  fail calls.not_found("That report isn't among yours. It may have been deleted.")
+}
+
+// The user's reports with their ids, in the order of their days.
+pub fn own_reports(db: State, user: User, period: Period) -> List<(Text, Report)> {
+  by_day = db.reports.all_by(it => it.member_and_day)
+  rows = by_day.from((user.id, period.first)).through((user.id, period.last)).to_list()
+  rows.filter_map(((id, stored)) => (copy id, copy (try open_own(user, stored))))
+}

@@ -1,0 +1,97 @@
+// A member's own reports of their hours. Nothing here takes a member's id, so nobody can ask for
+// another's.
+import calls { Edit, Seen }
+import time { Date }
+import server/backend { Now, Tx, User }
+import server/private_rows { Private }
+import ../share/hours { Hours, hours_in_a_day, ReportedHours }
+import ../share/period { Period }
+import ../share/work { Remark }
+import ./access
+import ./kinds
+import ./state { Report, State }
+
+// What a member fills in.
+pub data Entry { kind_id: Text, day: Date, hours: ReportedHours, note: Remark = "" }
+pub data OwnReport { key id: Text, entry: Entry }
+
+fn Entry.new(report: Report) -> Entry {
+  Entry { kind_id: report.kind_id, day: report.day, hours: report.hours, note: report.note }
+}
+
+fn Entry.to_report(self) -> Report {
+  Report { kind_id: @kind_id, day: @day, hours: @hours, note: @note }
+}
+
+export query mine(user: User, db: State, first: Date, last: Date) -> List<OwnReport> {
+  reports = access.own_reports(db, user, Period { first, last })
+  reports.map(((id, report)) => OwnReport { id, entry: Entry(report) })
+}
+
+export mutation add(user: User, edit db: State, edit tx: Tx, entry: Entry) -> Text {
+  check_kind(db, entry.kind_id)
+  check_day(entry.day, db.today(tx.now))
+  id = tx.new_id()
+  check_day_has_room(db, user, id, entry)
+  db.reports.insert(id, Private(tx.user_id, entry.to_report()))
+  id
+}
+
+// A report can still be corrected once its kind is retired, or its day is long past.
+export mutation update(
+  user: User,
+  edit db: State,
+  edit tx: Tx,
+  id: Text,
+  change: Edit<Entry>,
+) -> Entry {
+  saved = Entry(access.own_report(db, user, id))
+  entry = change.over(saved)
+  if entry.kind_id != saved.kind_id { check_kind(db, entry.kind_id) }
+  if entry.day != saved.day { check_day(entry.day, db.today(tx.now)) }
+  check_day_has_room(db, user, id, entry)
+  db.reports.put(id, Private(tx.user_id, entry.to_report()))
+  entry
+}
+
+export mutation delete(user: User, edit db: State, seen: Seen<OwnReport>) {
+  id = seen.value.id
+  seen.check_unchanged(OwnReport { id, entry: Entry(access.own_report(db, user, id)) })
+  db.reports.remove(id)
+}
+
+fn check_kind(db: State, kind_id: Str) {
+  kind = db.kinds.get(kind_id) else fail calls.invalid("Choose a kind of work.", field: "kind_id")
+  if kind.is_retired {
+    fail calls.invalid(
+      "{kind.details.name} has been retired, so it takes no new hours.",
+      field: "kind_id",
+    )
+  }
+}
+
+fn check_day(day: Date, today: Date) {
+  if day > today {
+    fail calls.invalid(
+      "That day hasn't come yet. Report the hours once you've worked them.",
+      field: "day",
+    )
+  }
+
+  // A mistyped year would otherwise put the hours where nobody would look for them.
+  if day.months_until(today) >= 12 {
+    fail calls.invalid("That's a year or more ago. Check the date.", field: "day")
+  }
+}
+
+// The report with this id is left out, since the entry takes its place.
+fn check_day_has_room(db: State, user: User, id: Str, entry: Entry) {
+  that_day = access.own_reports(db, user, Period { first: entry.day, last: entry.day })
+  others = that_day.filter(row => row.0 != id).sum(row => Hours(row.1.hours))
+  if others + entry.hours > hours_in_a_day {
+    fail calls.invalid(
+      "You've already reported {hours.in_words(others)} for that day, and a day has only 24.",
+      field: "hours",
+    )
+  }
+}
