@@ -16,3 +16,8 @@ pub fn three_months_to(last: Date) -> Period {
 pub fn days_after(day: Date, count: Int) -> Date {
   day.plus_days(count) else panic("the days that we count from are near the present")
 }
+
+// From Monday to Sunday.
+pub fn week_of(day: Date) -> Period {
+  Period { first: day.monday(), last: days_after(day.monday(), 6) }
+}

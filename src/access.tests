@@ -6,7 +6,7 @@ import ./account { joined, signed_in }
 import ./kinds { add_kind }
 import ./main { play }
 import ./people { invited }
-import ./reports { Entry, all_reports, correct, entry_of, report }
+import ./reports { Entry, this_weeks, correct, entry_of, report }
 
 // This fails if a user can see or change what's another's, or use what's only for staff. It finds
 // each export by itself, so only what the app is meant to share is listed here.
@@ -55,7 +55,7 @@ test "nobody else can tell the day or the note of a report, even an admin" with 
 fn keep_hours(member: TestClient, kind_id: Str, note: Str) {
   member.send(Server.reports.delete(Seen.of(report(member, kind_id, 1))))
   correct(member, report(member, kind_id, 1), Entry { ..entry_of(kind_id, 2), note })
-  expect all_reports(member).size == 1
+  expect this_weeks(member).size == 1
 }
 
 // List what a lower role may use after `except`, so that a route that's added later is refused too.

@@ -5,7 +5,7 @@ import time { Date }
 import server/backend { Now, Tx, User }
 import server/private_rows { Private }
 import ../share/hours { Hours, hours_in_a_day, ReportedHours }
-import ../share/period { Period }
+import ../share/period { days_after, Period, week_of }
 import ../share/work { Remark }
 import ./access
 import ./kinds
@@ -23,9 +23,31 @@ fn Entry.to_report(self) -> Report {
   Report { kind_id: @kind_id, day: @day, hours: @hours, note: @note }
 }
 
-export query mine(user: User, db: State, first: Date, last: Date) -> List<OwnReport> {
-  reports = access.own_reports(db, user, Period { first, last })
-  reports.map(((id, report)) => OwnReport { id, entry: Entry(report) })
+pub data WeekTotal { monday: Date, hours: Hours }
+
+// `recent_weeks` always ends with the present week, whichever one `days` is.
+pub data Week { today: Date, days: Period, reports: List<OwnReport>, recent_weeks: List<WeekTotal> }
+
+const weeks_in_three_months = 13
+
+// Gives the week that has this day, or the present one if there's no day or it hasn't come.
+export query week(user: User, db: State, now: Now, day: Date?) -> Week {
+  today = db.today(now)
+  days = week_of(min(day else today, today))
+  own = access.own_reports(db, user, days)
+  reports = own.map(((id, report)) => OwnReport { id, entry: Entry(report) })
+  Week { today, days, reports, recent_weeks: recent_weeks(db, user, today) }
+}
+
+fn recent_weeks(db: State, user: User, today: Date) -> List<WeekTotal> {
+  var totals = List<WeekTotal>()
+  for weeks_ago in reverse 0..weeks_in_three_months {
+    days = week_of(days_after(today, -7 * weeks_ago))
+    hours = access.own_reports(db, user, days).sum(row => Hours(row.1.hours))
+    totals.push(WeekTotal { monday: days.first, hours })
+  }
+
+  totals
 }
 
 export mutation add(user: User, edit db: State, edit tx: Tx, entry: Entry) -> Text {

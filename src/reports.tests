@@ -1,6 +1,7 @@
-// These call the server directly, as anyone could. A scene starts on Monday, March 1, 2027.
+// A scene starts on Monday, March 1, 2027.
 import tasks
-import server/scenarios { TestClient, anonymous, kill, start }
+import test_tabs { BrowserTab, css }
+import server/scenarios { TestClient, anonymous, kill, start, wait }
 import ../share/period { date }
 import ./account { joined, signed_in }
 import ./community { move_to }
@@ -25,13 +26,15 @@ pub fn report(
   OwnReport { id: member.send(Server.reports.add(entry)), entry }
 }
 
-pub fn all_reports(member: TestClient) -> List<OwnReport> {
-  member.send(Server.reports.mine(date("2020-01-01"), date("2030-01-01")))
+pub fn this_weeks(member: TestClient) -> List<OwnReport> {
+  member.send(Server.reports.week(none)).reports
 }
 
 pub fn correct(member: TestClient, seen: OwnReport, entry: Entry) {
   _ = member.send(Server.reports.update(seen.id, Edit.of(seen.entry, entry)))
 }
+
+// ## Without the page
 
 test "nobody else can read, change or delete a member's report, whatever their role" {
   play(() => {
@@ -39,13 +42,13 @@ test "nobody else can read, change or delete a member's report, whatever their r
     cooking = add_kind(admin, "Cooking")
     anns = report(ann, cooking, 3)
     for other in [joined("bo"), invited("pat", :planner).0, admin] {
-      expect all_reports(other).is_empty()
+      expect this_weeks(other).is_empty()
       expect correct(other, anns, entry_of(cooking, 1)) fails e and e.kind is :not_found
       expect other.send(Server.reports.delete(Seen.of(anns))) fails e and e.kind is :not_found
     }
 
     expect report(anonymous(), cooking, 1) fails e and e.kind is :signed_out
-    expect all_reports(ann) == [anns]
+    expect this_weeks(ann) == [anns]
   })
 }
 
@@ -91,7 +94,7 @@ test "of five reports of 10 hours that race for one day, two are saved" {
       admin = signed_in("admin")
       adding = Server.reports.add(entry_of(add_kind(admin, "Cooking"), 10))
       replies = tasks.map_index(5, _ => admin.post_call(adding))
-      expect replies.count(reply => reply.status() == 200) == 2 and all_reports(admin).size == 2
+      expect replies.count(reply => reply.status() == 200) == 2 and this_weeks(admin).size == 2
     })
   })
 }
@@ -118,7 +121,7 @@ test "a report isn't changed or deleted from a screen that's behind" {
     expect correct(admin, seen, entry_of(cooking, 2)) fails e and e.code == "changed_elsewhere"
     expect admin.send(Server.reports.delete(Seen.of(seen))) fails e
       and e.code == "changed_elsewhere"
-    expect all_reports(admin)[0].entry.hours == 5
+    expect this_weeks(admin)[0].entry.hours == 5
   })
 }
 
@@ -132,6 +135,100 @@ test "a report is saved once, even if the server crashes or its disk fails" {
     kill()
     start([])
     _ = same_call.send(adding)
-    expect all_reports(admin).size == 1
+    expect this_weeks(admin).size == 1
+  })
+}
+
+// ## Through the page
+
+fn fill_in(tab: BrowserTab, kind: Str, hours: Str) {
+  tab.type("Kind of work", kind)
+  tab.type("Hours", hours)
+}
+
+test "a member reports hours, corrects them and deletes them" with test_tabs {
+  play(() => {
+    _ = add_kind(signed_in("admin"), "Cooking")
+    tab = joined("ann").open_tab("/hours")
+    tab.click("Report hours")
+    expect tab.value("Day") == "2027-03-01"
+    fill_in(tab, "Cooking", "2.5")
+    tab.type("Private note", "Lentil soup")
+    tab.click("Save")
+    expect tab.texts(css(".today .amount")) == ["2.5 h"] and tab.is_visible("Lentil soup")
+
+    tab.click("Edit Cooking on Monday")
+    tab.type("Hours", "1")
+    tab.click("Save")
+    expect tab.texts(css(".week-total")) == ["1 hour"]
+
+    tab.click("Edit Cooking on Monday")
+    tab.click("Delete")
+    tab.click("Delete it")
+    expect tab.texts(css(".week-total")) == ["0 hours"] and tab.count(css("dialog")) == 0
+  })
+}
+
+test "a mistake in a report is explained, and what was typed stays" with test_tabs {
+  play(() => {
+    admin = signed_in("admin")
+    _ = add_kind(admin, "Cooking")
+    tab = admin.open_tab("/hours")
+    tab.click("Report hours")
+    fill_in(tab, "Cooking", each("0", "-1", "24.01"))
+    tab.click("Save")
+    expect tab.is_visible("Enter more than 0 hours and at most 24, such as 1.5.")
+
+    tab.type("Hours", "3")
+    tab.type("Day", "2027-03-02")
+    tab.click("Save")
+    expect tab.has_text(css("dialog"), "That day hasn't come yet.") and tab.value("Hours") == "3"
+
+    tab.type("Day", "2027-02-10")
+    tab.click("Save")
+    expect tab.address() == "/hours?week=2027-02-08" and tab.is_visible("Edit Cooking on Wednesday")
+  })
+}
+
+test "each week shows just its own reports, and the chart has each week's total" with test_tabs {
+  play(() => {
+    (admin, ann) = (signed_in("admin"), joined("ann"))
+    cooking = add_kind(admin, "Cooking")
+    _ = report(admin, cooking, 9, "2027-02-24")
+    _ = report(ann, cooking, 2)
+    _ = report(ann, cooking, 6.5, "2027-02-28")
+    _ = report(ann, cooking, 1.5, "2027-02-22")
+    _ = report(ann, cooking, 4, "2027-02-21")
+    tab = ann.open_tab("/hours?week=9999-12-31")
+    expect tab.texts(css(".amount")) == ["2 h"] and tab.is_disabled("Next week")
+    expect not tab.is_visible("Report hours for Tuesday")
+
+    tab.click("Week of Feb 22: 8 hours")
+    expect tab.is_visible("Feb 22 – Feb 28, 2027") and tab.texts(css(".week-total")) == ["8 hours"]
+    expect tab.texts(css(".amount")) == ["1.5 h", "6.5 h"]
+    expect tab.count(css(".column")) == 13
+    expect tab.attribute(css(".weeks a:last-child .column"), "style") == "height: 25%;"
+
+    tab.click("Previous week")
+    expect tab.texts(css(".amount")) == ["4 h"]
+    tab.click("Next week")
+    tab.click("Report hours for Tuesday")
+    expect tab.value("Day") == "2027-02-23"
+    tab.visit("/hours?week=0000-01-01")
+    expect tab.texts(css(".week-total")) == ["0 hours"]
+  })
+}
+
+test "hours are reported once, whatever the network does" with test_tabs {
+  play(() => {
+    admin = signed_in("admin")
+    _ = add_kind(admin, "Cooking")
+    tab = admin.open_tab("/hours")
+    tab.click("Report hours")
+    fill_in(tab, "Cooking", "2")
+    tab.set_network(each(:lost_request(1), :lost_reply(1), :repeat(5s)))
+    tab.click("Save")
+    wait(45s)
+    expect this_weeks(admin).size == 1 and tab.texts(css(".amount")) == ["2 h"]
   })
 }

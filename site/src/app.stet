@@ -5,6 +5,7 @@ import site
 import ./layout { Layout }
 import ./account_screen
 import ./community_screen
+import ./hours_screen
 import ./kinds_screen
 import ./people_screen
 import ./reset_screens

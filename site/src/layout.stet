@@ -42,6 +42,7 @@ pub view Shell(children: view()) in Layout {
       <a class="brand" href="/"><Icon name={icons.sprout}/>{@settings.name}</a>
       <nav>
         <a href="/" aria-current={current_at("")}><Icon name={icons.shapes}/>"Work"</a>
+        <a href="/hours" aria-current={current_at("hours")}><Icon name={icons.clock}/>"My hours"</a>
         if @is_planner {
           <a href="/people" aria-current={current_at("people")}>
             <Icon name={icons.users}/>
