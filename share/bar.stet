@@ -1,0 +1,60 @@
+// How one kind of work is divided among the people who did it, and when that makes it fragile.
+import ./hours { Hours, ReportedHours }
+
+// All that others may learn from a report.
+pub data Stint { member_id: Text, hours: ReportedHours }
+
+// Each member who did some of the work has one entry.
+pub data Bar { hours: Map<Text, Hours> = Map() }
+
+spec fn hours_in(stints: [Stint]) -> Int { stints.sum(stint => stint.hours.units) }
+
+spec fn hours_by(stints: [Stint], member_id: Str) -> Int {
+  stints.sum(stint => if stint.member_id == member_id { stint.hours.units } else { 0 })
+}
+
+pub fn Bar.of(stints: [Stint]) -> Bar {
+  claim every member_id: Text {
+    result.hours_of(member_id).units == hours_by(stints, member_id)
+  }
+
+  claim result.total().units == hours_in(stints)
+
+  var hours = Map<Text, Hours>()
+  for stint in stints { hours.get_or_insert(stint.member_id, 0) += stint.hours }
+  Bar { hours }
+}
+
+pub fn Bar.total(self) -> Hours { @hours.values().sum() }
+
+pub fn Bar.hours_of(self, member_id: Str) -> Hours { @hours.get(member_id) else 0 }
+
+// Returns the member who did more than half of the hours, if anyone did.
+pub fn Bar.rests_on(self) -> Text? {
+  total = @total()
+  for member_id, hours in @hours {
+    if hours * 2 > total { return member_id }
+  }
+
+  none
+}
+
+pub fn Bar.is_fragile(self) -> Bool { @rests_on() is not none }
+
+// This is the brief's rule, in terms of the reports themselves.
+pub proof fn fragile_exactly_when_one_did_over_half(stints: [Stint]) {
+  claim Bar.of(stints).is_fragile()
+    == (any member_id: Text { 2 * hours_by(stints, member_id) > hours_in(stints) })
+  claim if Bar.of(stints).rests_on() is some(member_id) {
+    2 * hours_by(stints, member_id) > hours_in(stints)
+  }
+}
+
+// The worst mistake would be to call work safe when only one person does it.
+pub proof fn work_done_alone_is_fragile(stints: [Stint], member_id: Text) {
+  require not stints.is_empty() and every stint in stints { stint.member_id == member_id }
+  claim Bar.of(stints).rests_on() == some(member_id)
+
+  prove hours_by(stints, member_id) == hours_in(stints) and hours_in(stints) > 0
+  prove every other: Text { other == member_id or hours_by(stints, other) == 0 }
+}

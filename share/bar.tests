@@ -1,0 +1,16 @@
+pub fn bar_of(reports: [(Str, ReportedHours)]) -> Bar {
+  Bar.of(reports.map(((member_id, hours)) => Stint { member_id, hours }))
+}
+
+test "exactly half isn't fragile, and the least bit more is" {
+  expect not bar_of([("ann", 10), ("bo", 6), ("cy", 4)]).is_fragile()
+  expect not bar_of([("ann", 10), ("bo", 10)]).is_fragile()
+  expect bar_of([("bo", 6), ("ann", 10.01), ("cy", 4)]).rests_on() == "ann"
+}
+
+test "a member's reports are added up before they're compared" {
+  bar = bar_of([("bo", 5), ("ann", 2), ("ann", 2), ("ann", 2)])
+  expect bar.rests_on() == "ann" and bar.hours_of("ann") == 6 and bar.total() == 11
+}
+
+test "work that nobody did isn't fragile" { expect not Bar.of([]).is_fragile() }
