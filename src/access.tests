@@ -7,6 +7,7 @@ import ./kinds { add_kind }
 import ./main { play }
 import ./people { invited }
 import ./reports { Entry, this_weeks, correct, entry_of, report }
+import ./wishes { wish_for }
 
 // This fails if a user can see or change what's another's, or use what's only for staff. It finds
 // each export by itself, so only what the app is meant to share is listed here.
@@ -17,6 +18,7 @@ test "each route keeps users apart" with scenarios {
     :shared("/_calls/reset/*"),
     :shared("/_calls/kinds/list"),
     :shared_input("/_calls/reports/*", "kind_id"),
+    :shared_input("/_calls/wishes/set", "kind_id"),
   ])
 }
 
@@ -51,10 +53,11 @@ test "nobody else can tell the day or the note of a report, even an admin" with 
   })
 }
 
-// Makes each call about reports once, which shows the tests above how to make it.
+// Makes each call about reports and wishes once, which shows the tests above how to make it.
 fn keep_hours(member: TestClient, kind_id: Str, note: Str) {
   member.send(Server.reports.delete(Seen.of(report(member, kind_id, 1))))
   correct(member, report(member, kind_id, 1), Entry { ..entry_of(kind_id, 2), note })
+  wish_for(member, kind_id)
   expect this_weeks(member).size == 1
 }
 

@@ -44,12 +44,16 @@ pub ReportIndexes is store.Indexes<Text, Private<Report>> {
   }
 }
 
+// A member's wish to learn a kind of work.
+pub data Wish { since: Date }
+
 pub type State {
   pub community: Community = Community {},
   // By user id. Show these to others, and not email addresses.
   pub names: store.Table<Text, UserName> = store.Table(),
   pub kinds: store.Table<Text, Kind, store.InMemory, KindIndexes> = store.Table(),  // by id
   pub reports: store.Table<Text, Private<Report>, store.InMemory, ReportIndexes> = store.Table(),
+  pub wishes: store.Table<(Text, Text), Wish> = store.Table(),  // by kind, and then by member
 }
 
 pub State is store.Tables
@@ -79,7 +83,7 @@ pub State is saved_state.Stored {
   // This runs after every change, and if a rule is broken, nothing is saved. Each `proved require`
   // has `stet prove` show that no mutation ever breaks that rule.
   fn rules(before: State, after: State, edit tx: saved_state.Tx) {
-    State { community, names, kinds, reports } = after
+    State { community, names, kinds, reports, wishes } = after
     is_planner = tx.role >= Role.planner.rank()
 
     planners_keep_settings = is_planner or community == before.community
@@ -102,6 +106,10 @@ pub State is saved_state.Stored {
       and reports.all_new_values(before.reports, row => row.owner, owner => owner == tx.user_id)
     kept_own_hours = tx.keeps_rule("only a member can change their own hours", only_own_hours)
     proved require kept_own_hours
+
+    only_own_wishes = wishes.all_changes(before.wishes, (key, _, _) => key.1 == tx.user_id)
+    kept_own_wishes = tx.keeps_rule("only a member can change their own wishes", only_own_wishes)
+    proved require kept_own_wishes
 
     // The prover doesn't know what was put in a Private row, so these two are only guarded.
     are_days_past = reports.all_new_values(

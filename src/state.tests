@@ -13,6 +13,7 @@ fn sample_state() -> State {
   var sample = State {}
   sample.kinds.insert("cooking", kind_named("Cooking"))
   sample.reports.insert("anns", report_by("ann", 20))
+  sample.wishes.insert(("cooking", "ann"), Wish { since: date("1970-01-01") })
   sample
 }
 
@@ -63,4 +64,14 @@ test "nobody reports more than 24 hours for one day" {
   expect is_allowed("ann", :member, db => db.reports.put("new", report_by("ann", 4)))
   expect not is_allowed("ann", :member, db => db.reports.put("new", report_by("ann", 4.01)))
   expect is_allowed("bo", :member, db => db.reports.put("new", report_by("bo", 24)))
+}
+
+test "only a member can change their own wishes" {
+  wish = Wish { since: date("1970-01-01") }
+  expect is_allowed("bo", :member, db => db.wishes.put(("cooking", "bo"), wish))
+  expect is_allowed("ann", :member, db => db.wishes.remove(("cooking", "ann")))
+
+  role = each(Role.member, Role.planner, Role.admin)
+  expect not is_allowed("bo", role, db => db.wishes.put(("cooking", "cy"), wish))
+  expect not is_allowed("bo", role, db => db.wishes.remove(("cooking", "ann")))
 }

@@ -3,13 +3,16 @@ import icons { Icon }
 import ../../share/work { Area }
 import ../../src/account
 import ../../src/kinds { Kind }
+import ../../src/wishes
 import ./area_icon { AreaIcon }
 import ./kind_dialogs { EditKind, NewKind }
 import ./layout { Shell }
+import ./wish_box { WishBox }
 
 view KindsScreen() at "/" in Shell {
   live all_kinds = await Server.kinds.list()
   live is_planner = await Server.account.is_planner()
+  live wished = await Server.wishes.mine()
   live retired = @all_kinds.filter(kind => kind.is_retired)
   var is_adding = false
   var editing_id: Text? = none
@@ -18,7 +21,9 @@ view KindsScreen() at "/" in Shell {
   <header>
     <hgroup>
       <h1>"Kinds of work"</h1>
-      <p>"Everything that counts as labor here."</p>
+      <p>
+        "Everything that counts as labor here. Mark what you'd like to learn, and everyone will see it on the chart."
+      </p>
     </hgroup>
     if @is_planner {
       <button class="primary" on.click={@is_adding = true}>
@@ -37,13 +42,18 @@ view KindsScreen() at "/" in Shell {
     if in_area.is_empty() { continue }
     <section>
       <h2><AreaIcon area={area}/>{area.label}</h2>
-      <Cards listed={in_area} may_edit={@is_planner} on.edit={@editing_id = value}/>
+      <Cards
+        listed={in_area}
+        wished={@wished}
+        may_edit={@is_planner}
+        on.edit={@editing_id = value}
+      />
     </section>
   }
   if @is_planner and not @retired.is_empty() {
     <section class="retired">
       <h2><Icon name={icons.archive}/>"Retired"</h2>
-      <Cards listed={@retired} may_edit={true} on.edit={@editing_id = value}/>
+      <Cards listed={@retired} wished={@wished} may_edit={true} on.edit={@editing_id = value}/>
     </section>
   }
   if @is_adding { <NewKind on.close={@is_adding = false}/> }
@@ -52,15 +62,20 @@ view KindsScreen() at "/" in Shell {
   }
 }
 
-view Cards(listed: [Kind], may_edit: Bool, on.edit: Text) {
+view Cards(listed: [Kind], wished: [Text], may_edit: Bool, on.edit: Text) {
   <ul class="kinds">
     for kind in listed {
-      <KindCard kind={kind} may_edit={may_edit} on.edit={on.edit(kind.id)}/>
+      <KindCard
+        kind={kind}
+        is_wished={wished.has(kind.id)}
+        may_edit={may_edit}
+        on.edit={on.edit(kind.id)}
+      />
     }
   </ul>
 }
 
-view KindCard(kind: Kind, may_edit: Bool, on.edit) {
+view KindCard(kind: Kind, is_wished: Bool, may_edit: Bool, on.edit) {
   <li class="card">
     <div class="title">
       <h3>{kind.details.name}</h3>
@@ -71,5 +86,8 @@ view KindCard(kind: Kind, may_edit: Bool, on.edit) {
       }
     </div>
     <p class="about muted">{kind.details.about}</p>
+    if not kind.is_retired {
+      <WishBox kind_id={kind.id} name={kind.details.name} is_wished={is_wished}/>
+    }
   </li>
 }

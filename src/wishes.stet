@@ -1,0 +1,25 @@
+// The kinds of work that a member would like to learn. Nothing here takes a member's id, so nobody
+// can change another's wishes.
+import calls
+import server/backend { Tx, User }
+import ./kinds
+import ./state { State, Wish }
+
+// Gives the ids of those kinds.
+export query mine(user: User, db: State) -> List<Text> {
+  db.kinds.all().keys().filter(kind_id => db.wishes.has((kind_id, user.id)))
+}
+
+// This takes the new value and isn't a toggle, so a screen that's behind can't do the opposite of
+// what was meant.
+export mutation set(_: User, edit db: State, edit tx: Tx, kind_id: Text, is_wished: Bool) {
+  kind = kinds.find(db, kind_id)
+  key = (kind_id, tx.user_id)
+  if not is_wished {
+    db.wishes.remove(key)
+  } else if kind.is_retired {
+    fail calls.invalid("{kind.details.name} has been retired, so there's no need to learn it.")
+  } else if not db.wishes.has(key) {
+    db.wishes.insert(key, Wish { since: db.today(tx.now) })
+  }
+}
