@@ -3,6 +3,7 @@
 import calls
 import server/backend { User }
 import server/private_rows { Private }
+import ../share/bar { Bar, Stint }
 import ../share/period { Period }
 import ./state { Report, State }
 
@@ -26,4 +27,17 @@ pub fn own_reports(db: State, user: User, period: Period) -> List<(Text, Report)
   by_day = db.reports.all_by(it => it.member_and_day)
   rows = by_day.from((user.id, period.first)).through((user.id, period.last)).to_list()
   rows.filter_map(((id, stored)) => (copy id, copy (try open_own(user, stored))))
+}
+
+// Any member may see how a kind's hours are divided. This opens everyone's reports, but gives out
+// only their totals. Never let a caller choose the period, or they could ask for one day at a time.
+pub fn bar(db: State, kind_id: Str, period: Period) -> Bar {
+  by_day = db.reports.all_by(it => it.kind_and_day)
+  stints = by_day.from((kind_id, period.first)).through((kind_id, period.last)).map(row => {
+    stored = row.value()
+    report = stored.read(private_rows.read_as(stored.owner)) else panic("its owner can read it")
+    Stint { member_id: stored.owner, hours: report.hours }
+  })
+
+  Bar.of(stints)
 }

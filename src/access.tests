@@ -5,7 +5,7 @@ import server/two_worlds
 import ./account { joined, signed_in }
 import ./kinds { add_kind }
 import ./main { play }
-import ./people { invited }
+import ./people { id_of, invited }
 import ./reports { Entry, this_weeks, correct, entry_of, report }
 import ./wishes { wish_for }
 
@@ -16,6 +16,7 @@ test "each route keeps users apart" with scenarios {
   access_test.run(play, set_up_users, [
     :shared("/_calls/account/join"),
     :shared("/_calls/reset/*"),
+    :shared("/_calls/coverage/*"),
     :shared("/_calls/kinds/list"),
     :shared_input("/_calls/reports/*", "kind_id"),
     :shared_input("/_calls/wishes/set", "kind_id"),
@@ -49,6 +50,8 @@ test "nobody else can tell the day or the note of a report, even an admin" with 
       () => ann.post_call(Server.reports.add(Entry { ..entry_of(care, 2), note: "clinic" })),
       () => ann.post_call(Server.reports.add(entry_of(care, 2, "2027-02-20"))),
     )
+    admin.send(Server.people.invite("Cy", "cy@example.com", :member))
+    admin.send(Server.people.withdraw(id_of(admin, "cy")))
     for outsider in [admin, bo] { keep_hours(outsider, care, "a walk") }
   })
 }

@@ -4,6 +4,7 @@ import server/http
 import ./account
 import ./account_mail
 import ./community
+import ./coverage
 import ./kinds
 import ./people
 import ./reports
@@ -22,6 +23,7 @@ pub fn config() -> http.Config {
 pub fn add(edit router: backend.Router) {
   account.add_routes(edit router)
   community.add_routes(edit router)
+  coverage.add_routes(edit router)
   kinds.add_routes(edit router)
   people.add_routes(edit router)
   reports.add_routes(edit router)

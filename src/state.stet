@@ -35,12 +35,16 @@ pub KindIndexes is store.Indexes<Text, Kind> {
 // Some hours that one member worked. It's saved as a Private row, whose owner is that member.
 pub data Report { kind_id: Text, day: Date, hours: ReportedHours, note: Remark }
 
-pub data ReportIndexes { member_and_day: store.Index<(Text, Date)> }
+pub data ReportIndexes {
+  member_and_day: store.Index<(Text, Date)>,
+  kind_and_day: store.Index<(Text, Date)>,
+}
 
 pub ReportIndexes is store.Indexes<Text, Private<Report>> {
   fn add_keys(edit self, _id: Text, stored: Private<Report>) {
-    day = stored.read_for_index(@member_and_day).day
-    @member_and_day.add((stored.owner, day))
+    report = stored.read_for_index(@member_and_day)
+    @member_and_day.add((stored.owner, report.day))
+    @kind_and_day.add((report.kind_id, report.day))
   }
 }
 
@@ -51,6 +55,8 @@ pub type State {
   pub community: Community = Community {},
   // By user id. Show these to others, and not email addresses.
   pub names: store.Table<Text, UserName> = store.Table(),
+  // when each member who has left did so
+  pub departures: store.Table<Text, Moment> = store.Table(),
   pub kinds: store.Table<Text, Kind, store.InMemory, KindIndexes> = store.Table(),  // by id
   pub reports: store.Table<Text, Private<Report>, store.InMemory, ReportIndexes> = store.Table(),
   pub wishes: store.Table<(Text, Text), Wish> = store.Table(),  // by kind, and then by member
@@ -83,7 +89,7 @@ pub State is saved_state.Stored {
   // This runs after every change, and if a rule is broken, nothing is saved. Each `proved require`
   // has `stet prove` show that no mutation ever breaks that rule.
   fn rules(before: State, after: State, edit tx: saved_state.Tx) {
-    State { community, names, kinds, reports, wishes } = after
+    State { community, names, departures, kinds, reports, wishes } = after
     is_planner = tx.role >= Role.planner.rank()
 
     planners_keep_settings = is_planner or community == before.community
@@ -92,6 +98,9 @@ pub State is saved_state.Stored {
 
     only_own_name = names.all_changes(before.names, (member_id, _, _) => member_id == tx.user_id)
     tx.guard_rule("only a planner can set someone else's name", only_own_name or is_planner)
+
+    planners_keep_departures = departures.all_changes(before.departures, (_, _, _) => is_planner)
+    tx.guard_rule("only a planner can say who has left", planners_keep_departures)
 
     planners_keep_kinds =
       kinds.all_changes(before.kinds, (_, _, kind) => { is_planner and kind is not none })

@@ -75,3 +75,8 @@ test "only a member can change their own wishes" {
   expect not is_allowed("bo", role, db => db.wishes.put(("cooking", "cy"), wish))
   expect not is_allowed("bo", role, db => db.wishes.remove(("cooking", "ann")))
 }
+
+test "only a planner can say who has left" {
+  expect is_allowed("pat", :planner, db => db.departures.put("ann", Moment.epoch()))
+  expect not is_allowed("bo", :member, db => db.departures.put("ann", Moment.epoch()))
+}
