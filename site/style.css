@@ -13,6 +13,7 @@
 }
 
 h1 { font-size: 1.9rem }
+.badge.fragile { background: color-mix(in srgb, var(--fragile) 12%, transparent); color: var(--fragile) }
 .short { max-width: 30rem }
 .me { display: flex; gap: .5rem; align-items: center; color: inherit; text-decoration: none }
 .me .wide-only { max-width: 9rem; overflow: hidden; text-overflow: ellipsis; white-space: nowrap }

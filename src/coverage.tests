@@ -1,5 +1,6 @@
 // A scene starts on March 1, 2027, so its three months begin on December 2.
-import server/scenarios { TestClient, anonymous, wait }
+import test_tabs { BrowserTab, css }
+import server/scenarios { TestClient, anonymous, becomes_true, wait }
 import ../share/hours { Hours }
 import ../share/period { date, days_after }
 import ./account { joined, signed_in }
@@ -85,5 +86,96 @@ test "a bar agrees with a plain count of the reports" (shifts: [Shift; 10]) {
     bar = first_work(ann).bar
     expect bar.total().units == all_hours * 100 and bar.hours_of(ann_id).units == anns * 100
     expect bar.is_fragile() == (anns * 2 != all_hours)
+  })
+}
+
+// ## Through the page
+
+data Commune {
+  admin: TestClient,
+  ann: TestClient,
+  bo: TestClient,
+  cy: TestClient,
+  cooking: Text,
+  tofu: Text,
+}
+
+//              ann  bo  cy   Who would like to learn it
+//  Books         .   6   .
+//  Child care    2   2   6   ann
+//  Cooking      10   6   4   cy
+//  Roofs         .   .   .
+//  Tofu         15   5   .   ann, cy and bo
+fn small_commune() -> Commune {
+  (admin, ann, bo, cy) = (signed_in("admin"), joined("ann"), joined("bo"), joined("cy"))
+  [books, care, cooking, _, tofu] = ["Books", "Child care", "Cooking", "Roofs", "Tofu"].map(
+    name => add_kind(admin, name)
+  ) else panic("there are five")
+  for (member, kind_id, hours) in [
+    (ann, care, 2), (ann, cooking, 10), (bo, books, 6), (bo, care, 2), (bo, cooking, 6),
+    (bo, tofu, 5), (cy, care, 6), (cy, cooking, 4),
+  ] {
+    _ = report(member, kind_id, Hours.units(hours * 100), "2027-02-10")
+  }
+
+  for day in ["2026-12-01", "2027-01-05", "2027-02-11"] { _ = report(ann, tofu, 7.5, day) }
+  for member in [ann, cy, bo] { wish_for(member, tofu) }
+  wish_for(ann, care)
+  wish_for(cy, cooking)
+  Commune { admin, ann, bo, cy, cooking, tofu }
+}
+
+fn within(work: Str, selector: Str) -> Text { css("[data-work='{work}'] {selector}") }
+
+// Returns each piece of a bar as a screen reader hears it, with where it's drawn.
+fn pieces(tab: BrowserTab, work: Str) -> List<Text> {
+  List.filled_by(tab.count(within(work, ".piece")), i => {
+    piece = within(work, ".piece:nth-child({i + 1})")
+    style = tab.attribute(piece, "style") else ""
+    "{tab.name_of(piece)} | {style.replace("inset-inline-start", "from")}"
+  })
+}
+
+test "the chart divides each bar, marks what's fragile and lists its learners" with test_tabs {
+  play(() => {
+    tab = small_commune().cy.open_tab("/")
+    expect tab.has_text(css("hgroup"), "Dec 2 – Mar 1, 2027")
+    expect tab.texts(css(".work h3")) == ["Books", "Tofu", "Child care", "Cooking", "Roofs"]
+    expect tab.texts(css(".work:has(.fragile) h3")) == ["Books", "Tofu", "Child care"]
+    expect tab.texts(css(".total")) == ["6 hours", "20 hours", "10 hours", "20 hours", "0 hours"]
+    expect tab.texts(css(".stats dd"))
+      == ["3", "of 5 kinds", "1", "of the fragile kinds", "56", "by 3 people"]
+
+    expect pieces(tab, "Cooking") == [
+      "ann: 10 hours, 50% | from: 0%; width: 50%;",
+      "bo: 6 hours, 30% | from: 50%; width: 30%;",
+      "cy: 4 hours, 20% | from: 80%; width: 20%;",
+    ]
+    expect tab.texts(css(".mainstay .who")) == ["bo", "ann", "cy"]
+    expect tab.texts(within("Tofu", ".verdict")) == ["Rests on ann, who did 75% of it."]
+    expect tab.texts(within("Cooking", ".verdict")) == ["Shared among 3 people."]
+    expect tab.texts(within("Roofs", ".bar")) == ["No hours reported"]
+
+    expect tab.texts(within("Tofu", ".learner > *")) == ["bo", "5 h so far", "cy"]
+    expect tab.texts(css(".work:has(.wanted) h3")) == ["Books"]
+  })
+}
+
+test "an open chart follows a report that tips work over half" with test_tabs {
+  play(() => {
+    commune = small_commune()
+    tab = commune.admin.open_tab("/")
+    expect not tab.is_visible(within("Cooking", ".fragile"))
+    _ = report(commune.ann, commune.cooking, 0.01)
+    expect becomes_true(15s, () => tab.is_visible(within("Cooking", ".fragile")))
+    expect tab.texts(within("Cooking", ".verdict")) == ["Rests on ann, who did over 50% of it."]
+  })
+}
+
+test "a new community's chart says how to begin" with test_tabs {
+  play(() => {
+    tab = signed_in("admin").open_tab("/")
+    tab.click("Go to the kinds of work")
+    expect tab.is_visible("Add a kind of work")
   })
 }

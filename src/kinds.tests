@@ -42,7 +42,7 @@ pub fn retire(planner: TestClient, id: Str) {
 
 test "a planner adds, edits, retires and brings back a kind of work" with test_tabs {
   play(() => {
-    tab = signed_in("admin").open_tab("/")
+    tab = signed_in("admin").open_tab("/work")
     expect tab.has_text(css("main"), "There are no kinds of work yet.")
     tab.click("Add a kind of work")
     tab.type("Name", "Tofu")
@@ -67,7 +67,7 @@ test "a member is offered no change to the kinds, and the server refuses each" w
   play(() => {
     (admin, ann) = (signed_in("admin"), joined("ann"))
     id = add_kind(admin, "Tofu")
-    tab = ann.open_tab("/")
+    tab = ann.open_tab("/work")
     expect tab.texts(css("h3")) == ["Tofu"]
     expect not tab.is_visible("Edit Tofu") and not tab.is_visible("Add a kind of work")
 

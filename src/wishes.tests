@@ -12,7 +12,7 @@ test "a member marks and unmarks work, and their other device follows" with test
   play(() => {
     (admin, ann) = (signed_in("admin"), joined("ann"))
     (tofu, _) = (add_kind(admin, "Tofu"), add_kind(admin, "Cooking"))
-    (laptop, phone) = (ann.open_tab("/"), ann.open_tab("/", browser: "phone"))
+    (laptop, phone) = (ann.open_tab("/work"), ann.open_tab("/work", browser: "phone"))
     laptop.click("I'd like to learn Tofu")
     expect becomes_true(15s, () => phone.is_checked("I'd like to learn Tofu"))
     expect not phone.is_checked("I'd like to learn Cooking")
@@ -49,7 +49,7 @@ test "a tick shows at once, and goes back if it can't be saved" with test_tabs {
   play(() => {
     admin = signed_in("admin")
     _ = add_kind(admin, "Tofu")
-    tab = admin.open_tab("/")
+    tab = admin.open_tab("/work")
     tab.set_network(:offline)
     tab.click("I'd like to learn Tofu")
     expect tab.is_checked("I'd like to learn Tofu")

@@ -4,6 +4,7 @@ import calls { CallError }
 import site
 import ./layout { Layout }
 import ./account_screen
+import ./chart_screen
 import ./community_screen
 import ./hours_screen
 import ./kinds_screen

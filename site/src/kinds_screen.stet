@@ -9,7 +9,7 @@ import ./kind_dialogs { EditKind, NewKind }
 import ./layout { Shell }
 import ./wish_box { WishBox }
 
-view KindsScreen() at "/" in Shell {
+view KindsScreen() at "/work" in Shell {
   live all_kinds = await Server.kinds.list()
   live is_planner = await Server.account.is_planner()
   live wished = await Server.wishes.mine()

@@ -41,8 +41,9 @@ pub view Shell(children: view()) in Layout {
     <header>
       <a class="brand" href="/"><Icon name={icons.sprout}/>{@settings.name}</a>
       <nav>
-        <a href="/" aria-current={current_at("")}><Icon name={icons.shapes}/>"Work"</a>
+        <a href="/" aria-current={current_at("")}><Icon name={icons.chart_bar_stacked}/>"Chart"</a>
         <a href="/hours" aria-current={current_at("hours")}><Icon name={icons.clock}/>"My hours"</a>
+        <a href="/work" aria-current={current_at("work")}><Icon name={icons.shapes}/>"Work"</a>
         if @is_planner {
           <a href="/people" aria-current={current_at("people")}>
             <Icon name={icons.users}/>

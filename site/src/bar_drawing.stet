@@ -1,0 +1,58 @@
+// Draws a kind of work as a bar that's divided among the people who did it.
+import ../../share/bar { Bar }
+import ../../share/chart { Chart }
+import ../../share/hours { Hours, in_words }
+import ../../share/percent { percent }
+
+// The member whom the pointer is on. Their pieces stand out in every bar.
+pub var pointed_at: Text? = none
+
+// One member's piece of a bar. `start` is the hours that are drawn before it.
+data Piece { key member_id: Text, name: Text, hours: Hours, start: Hours = 0 }
+
+// The largest comes first, so it crosses the halfway mark just when the work is fragile.
+fn pieces_of(bar: Bar, chart: Chart) -> List<Piece> {
+  var pieces =
+    bar.hours.map((member_id, hours) => Piece { member_id, name: chart.name_of(member_id), hours })
+  pieces.sort_by(piece => (-piece.hours.units, piece.name[..]))
+  var drawn: Hours = 0
+  for edit piece in pieces {
+    piece.start = drawn
+    drawn += piece.hours
+  }
+
+  pieces
+}
+
+pub view BarDrawing(bar: Bar, chart: Chart, label: Str) {
+  live total = bar.total()
+  live mainstay = bar.rests_on()
+
+  if bar.hours.is_empty() {
+    <p class="bar no-hours">"No hours reported"</p>
+    return
+  }
+
+  <ul class="bar" aria-label={label}>
+    for piece in pieces_of(bar, chart) {
+      description = "{piece.name}: {in_words(piece.hours)}, {percent(piece.hours, @total)}"
+      <li
+        class="piece"
+        class.mainstay={@mainstay == piece.member_id}
+        class.pointed-at={@pointed_at == piece.member_id}
+        style.inset-inline-start="{length(piece.start, @total)}%"
+        style.width="{length(piece.hours, @total)}%"
+        aria-label={description}
+        data-tip="{description}"
+        on.pointerenter={@pointed_at = piece.member_id}
+        on.pointerleave={@pointed_at = none}
+      >
+        <span class="who">{piece.name}</span>
+        <span class="share">{percent(piece.hours, @total)}</span>
+      </li>
+    }
+  </ul>
+}
+
+// As a percentage of the bar's length, to two places.
+fn length(hours: Hours, total: Hours) -> F64 { F64(hours.units * 10_000 / total.units) / 100.0 }
