@@ -4,6 +4,7 @@
 
 :root {
   --font-heading: "Iowan Old Style", "Palatino Linotype", Palatino, Georgia, serif;
+  --font-size: 15px;
   --radius: 10px;
   --background: light-dark(#fbf8f1, #191815);
 

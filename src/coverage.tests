@@ -139,7 +139,7 @@ fn pieces(tab: BrowserTab, work: Str) -> List<Text> {
 test "the chart divides each bar, marks what's fragile and lists its learners" with test_tabs {
   play(() => {
     tab = small_commune().cy.open_tab("/")
-    expect tab.has_text(css("hgroup"), "Dec 2 – Mar 1, 2027")
+    expect tab.has_text(css("hgroup"), "Dec 2, 2026 – Mar 1, 2027")
     expect tab.texts(css(".work h3")) == ["Books", "Tofu", "Child care", "Cooking", "Roofs"]
     expect tab.texts(css(".work:has(.fragile) h3")) == ["Books", "Tofu", "Child care"]
     expect tab.texts(css(".total")) == ["6 hours", "20 hours", "10 hours", "20 hours", "0 hours"]

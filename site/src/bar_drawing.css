@@ -1,5 +1,5 @@
 .bar { position: relative; height: 2.25rem; margin: 0; padding: 0; list-style: none; print-color-adjust: exact }
-.no-hours { display: grid; place-items: center; border: 1px dashed var(--input); border-radius: 6px; color: var(--muted-foreground); font-size: .85rem }
+.no-hours { display: grid; max-width: none; place-items: center; border: 1px dashed var(--input); border-radius: 6px; color: var(--muted-foreground); font-size: .85rem }
 
 /* Two notches mark the halfway point. */
 ul.bar::before { content: ""; position: absolute; inset: -5px auto -5px calc(50% - 2px); width: 2px; border-block: 4px solid var(--muted-foreground) }

@@ -97,7 +97,7 @@ view EntryFields(edit draft: Draft<Entry>, all_kinds: [Kind]) {
     <Field
       label="Hours"
       inputmode="decimal"
-      placeholder="1.5"
+      placeholder="Such as 1.5"
       autocomplete="off"
       value={edit @draft.hours}
       required

@@ -2,7 +2,9 @@
 import locale
 import ../../share/period { Period }
 
-// As in "Dec 2 – Mar 1, 2027".
+// As in "Feb 22 – Feb 28, 2027". The first day has its year too if that's different.
 pub fn span(period: Period) -> Text {
-  "{locale.date(period.first, :month_and_day)} – {locale.date(period.last)}"
+  is_one_year = period.first.year == period.last.year
+  first = locale.date(period.first, if is_one_year { :month_and_day } else { :medium })
+  "{first} – {locale.date(period.last)}"
 }

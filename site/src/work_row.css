@@ -3,12 +3,12 @@
 .main { display: grid; grid-template-columns: minmax(0, 1fr); gap: .55rem; align-content: start }
 .heading { display: flex; flex-wrap: wrap; gap: .25rem .5rem; align-items: center }
 .heading > :global(svg) { color: var(--muted-foreground) }
-.heading h3 { font-size: 1.1rem; overflow-wrap: anywhere }
+.heading h3 { margin: 0; font-size: 1.1rem; overflow-wrap: anywhere }
 .total { margin-inline-start: auto; font-size: .85rem }
 .verdict { font-size: .85rem }
 
 .learners { display: grid; gap: .4rem; align-content: start; padding-top: .3rem; font-size: .85rem }
-.learners h4 { color: var(--muted-foreground); font: 500 .78rem var(--font-sans) }
+.learners h4 { margin: 0; color: var(--muted-foreground); font: 500 .78rem var(--font-sans) }
 .learners ul { display: flex; flex-wrap: wrap; gap: .3rem; margin: 0; padding: 0; list-style: none }
 .learner { display: flex; flex-wrap: wrap; gap: 0 .35rem; align-items: baseline; margin: 0; padding: .15rem .6rem; border-radius: 1rem; background: var(--selected); overflow-wrap: anywhere }
 .name { font-weight: 600 }
