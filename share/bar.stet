@@ -13,15 +13,31 @@ spec fn hours_by(stints: [Stint], member_id: Str) -> Int {
   stints.sum(stint => if stint.member_id == member_id { stint.hours.units } else { 0 })
 }
 
+spec fn hours_by_any_of(stints: [Stint], member_ids: Set<Text>) -> Int {
+  stints.sum(stint => if member_ids.has(stint.member_id) { stint.hours.units } else { 0 })
+}
+
+spec fn held_by(hours: Map<Text, Hours>, member_ids: Set<Text>) -> Int {
+  hours.entry_list().sum(entry => if member_ids.has(entry.key) { entry.value.units } else { 0 })
+}
+
 pub fn Bar.of(stints: [Stint]) -> Bar {
   claim every member_id: Text {
     result.hours_of(member_id).units == hours_by(stints, member_id)
   }
 
   claim result.total().units == hours_in(stints)
+  claim every away: Set<Text> { held_by(result.hours, away) == hours_by_any_of(stints, away) }
 
   var hours = Map<Text, Hours>()
-  for stint in stints { hours.get_or_insert(stint.member_id, 0) += stint.hours }
+  for done, stint in stints {
+    invariant every away: Set<Text> {
+      held_by(hours, away) == hours_by_any_of(stints[..done], away)
+    }
+
+    hours.get_or_insert(stint.member_id, 0) += stint.hours
+  }
+
   Bar { hours }
 }
 
@@ -41,6 +57,22 @@ pub fn Bar.rests_on(self) -> Text? {
 
 pub fn Bar.is_fragile(self) -> Bool { @rests_on() is not none }
 
+// The hours that would have gone undone without these members.
+pub fn Bar.uncovered(self, away: Set<Text>) -> Hours {
+  @hours.map((member_id, hours) => if away.has(member_id) { hours } else { Hours.units(0) }).sum()
+}
+
+// What's left of the bar without these members.
+pub fn Bar.without(self, away: Set<Text>) -> Bar {
+  claim every member_id: Text {
+    result.hours.get(member_id) == if away.has(member_id) { none } else { @hours.get(member_id) }
+  }
+
+  var hours = copy @hours
+  hours.retain((member_id, _) => not away.has(member_id))
+  Bar { hours }
+}
+
 // This is the brief's rule, in terms of the reports themselves.
 pub proof fn fragile_exactly_when_one_did_over_half(stints: [Stint]) {
   claim Bar.of(stints).is_fragile()
@@ -57,4 +89,19 @@ pub proof fn work_done_alone_is_fragile(stints: [Stint], member_id: Text) {
 
   prove hours_by(stints, member_id) == hours_in(stints) and hours_in(stints) > 0
   prove every other: Text { other == member_id or hours_by(stints, other) == 0 }
+}
+
+// Absences take away just the hours that those members reported.
+pub proof fn absences_take_their_own_hours(stints: [Stint], away: Set<Text>) {
+  claim Bar.of(stints).uncovered(away).units == hours_by_any_of(stints, away)
+}
+
+// A planner would be misled if one more absence ever made work look better covered.
+pub proof fn absences_never_help(stints: [Stint], some_away: Set<Text>, more_away: Set<Text>) {
+  require every member_id in some_away { more_away.has(member_id) }
+  claim 0 <= Bar.of(stints).uncovered(some_away) <= Bar.of(stints).uncovered(more_away)
+  claim Bar.of(stints).uncovered(more_away) <= Bar.of(stints).total()
+
+  absences_take_their_own_hours(stints, some_away)
+  absences_take_their_own_hours(stints, more_away)
 }

@@ -14,3 +14,10 @@ test "a member's reports are added up before they're compared" {
 }
 
 test "work that nobody did isn't fragile" { expect not Bar.of([]).is_fragile() }
+
+test "what's uncovered and what's left make up the whole bar" {
+  bar = bar_of([("ann", 5), ("bo", 3), ("ann", 1), ("cy", 2)])
+  away = Set.of([Text("ann"), Text("nobody")])
+  expect bar.uncovered(away) == 6 and bar.without(away) == bar_of([("bo", 3), ("cy", 2)])
+  expect bar.uncovered(Set()) == 0 and bar.without(Set()) == bar
+}
