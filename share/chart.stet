@@ -30,11 +30,23 @@ pub fn Chart.workers(self) -> List<Member> {
   @members.values().filter(member => @work.any(work => work.bar.hours.has(member.id)))
 }
 
-// Fragile work comes first, and within each group, the work that leans most on one person.
-pub fn Chart.by_concern(self) -> List<Work> {
+pub fn Chart.resting_on(self, member_id: Str) -> List<Work> {
+  @work.filter(work => work.bar.rests_on() == member_id)
+}
+
+// The members who are ticked, and those who have left.
+pub fn Chart.absent(self, ticked: Set<Text>) -> Set<Text> {
+  Set.of(@members.keys().filter(id => ticked.has(id) or @members.get(id)?.has_left == true))
+}
+
+// While anyone is ticked, the work that would lose the largest share comes first. Next comes
+// fragile work, and then the work that leans most on one person.
+pub fn Chart.by_concern(self, ticked: Set<Text>) -> List<Work> {
+  absent = if ticked.is_empty() { Set<Text>() } else { @absent(ticked) }
   @work.sorted_by(work => {
-    largest = work.bar.hours.values().max() else 0
-    (not work.bar.is_fragile(), -millionths(largest, work.bar.total()))
+    (total, largest) = (work.bar.total(), work.bar.hours.values().max() else 0)
+    lost = millionths(work.bar.uncovered(absent), total)
+    (-lost, not work.bar.is_fragile(), -millionths(largest, total))
   })
 }
 

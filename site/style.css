@@ -11,10 +11,11 @@
   /* Green is for work that's shared, and clay for work that rests on one person. */
   --shared: light-dark(#a9c5a0, #47663f);
   --fragile: light-dark(#b04a25, #e28a63);
+  --fragile-soft: light-dark(#fbeee8, #35231b);
 }
 
 h1 { font-size: 1.9rem }
-.badge.fragile { background: color-mix(in srgb, var(--fragile) 12%, transparent); color: var(--fragile) }
+.badge.fragile { background: var(--fragile-soft); color: var(--fragile) }
 .short { max-width: 30rem }
 .me { display: flex; gap: .5rem; align-items: center; color: inherit; text-decoration: none }
 .me .wide-only { max-width: 9rem; overflow: hidden; text-overflow: ellipsis; white-space: nowrap }

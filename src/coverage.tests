@@ -7,7 +7,7 @@ import ./account { joined, signed_in }
 import ./community { move_to }
 import ./kinds { add_kind, retire }
 import ./main { play }
-import ./people { invited }
+import ./people { id_of, invited }
 import ./reports { correct, entry_of, report }
 import ./wishes { wish_for }
 
@@ -131,8 +131,11 @@ fn within(work: Str, selector: Str) -> Text { css("[data-work='{work}'] {selecto
 fn pieces(tab: BrowserTab, work: Str) -> List<Text> {
   List.filled_by(tab.count(within(work, ".piece")), i => {
     piece = within(work, ".piece:nth-child({i + 1})")
-    style = tab.attribute(piece, "style") else ""
-    "{tab.name_of(piece)} | {style.replace("inset-inline-start", "from")}"
+    style = (tab.attribute(piece, "style") else "").replace("inset-inline-start", "from")
+
+    // A browser lists the properties in the order that they were last set.
+    place = style.split(';').list().map(part => "{part.trim()}").filter(part => part != "").sorted()
+    "{tab.name_of(piece)} | {place.join("; ")};"
   })
 }
 
@@ -144,7 +147,7 @@ test "the chart divides each bar, marks what's fragile and lists its learners" w
     expect tab.texts(css(".work:has(.fragile) h3")) == ["Books", "Tofu", "Child care"]
     expect tab.texts(css(".total")) == ["6 hours", "20 hours", "10 hours", "20 hours", "0 hours"]
     expect tab.texts(css(".stats dd"))
-      == ["3", "of 5 kinds", "1", "of the fragile kinds", "56", "by 3 people"]
+      == ["3", "of 5 kinds", "1", "of 3 kinds", "56", "by 3 people", "0", "with nobody away"]
 
     expect pieces(tab, "Cooking") == [
       "ann: 10 hours, 50% | from: 0%; width: 50%;",
@@ -177,5 +180,84 @@ test "a new community's chart says how to begin" with test_tabs {
     tab = signed_in("admin").open_tab("/")
     tab.click("Go to the kinds of work")
     expect tab.is_visible("Add a kind of work")
+  })
+}
+
+// ## Absences
+
+test "ticked absences empty their part of each bar, and the worst hit comes first" with test_tabs {
+  play(() => {
+    tab = small_commune().admin.open_tab("/")
+    expect tab.texts(css(".person > :not(input)"))
+      == ["ann", "carries 1", "bo", "carries 1", "cy", "carries 1"]
+
+    tab.click("ann is away")
+    expect tab.texts(css(".work h3")) == ["Tofu", "Cooking", "Child care", "Books", "Roofs"]
+    expect tab.texts(css(".uncovered")) == ["75% uncovered", "50% uncovered", "20% uncovered"]
+    expect tab.texts(css(".all-uncovered dd")) == ["27", "48%, with 1 away"]
+    expect pieces(tab, "Cooking") == [
+      "bo: 6 hours, 30% | from: 0%; width: 30%;",
+      "cy: 4 hours, 20% | from: 30%; width: 20%;",
+      "ann (away): 10 hours, 50% | from: 50%; width: 50%;",
+    ]
+    expect tab.texts(css(".outlook")) == [
+      "There would be 15 hours to cover, and the rest would lean on bo.",
+      "There would be 10 hours to cover, and the rest would lean on bo.",
+      "There would be 2 hours to cover.",
+    ]
+    expect tab.texts(within("Child care", ".learner > *")) == ["ann", "away"]
+    expect tab.texts(css(".work:has(.wanted) h3")) == ["Child care", "Books"]
+
+    tab.click("bo is away")
+    expect tab.texts(within("Tofu", ".uncovered")) == ["100% uncovered"]
+    expect tab.texts(within("Tofu", ".piece.away .who")) == ["ann", "bo"]
+    expect tab.has_text(within("Tofu", ".outlook"), "and nobody who has done it lately.")
+    expect tab.texts(css(".work:has(.fragile) h3")) == ["Books", "Tofu", "Child care"]
+
+    tab.click("ann is away")
+    expect tab.texts(css(".all-uncovered dd")) == ["19", "34%, with 1 away"]
+    tab.click("Clear")
+    expect tab.count(css(".uncovered")) == 0 and not tab.is_checked("bo is away")
+  })
+}
+
+test "trying out absences needs no server, and changes nothing that anyone else sees"
+    with test_tabs {
+  play(() => {
+    commune = small_commune()
+    before = commune.bo.send(Server.coverage.chart())
+    (planners, anns) = (commune.admin.open_tab("/"), commune.ann.open_tab("/"))
+    planners.set_network(each(:ok, :offline))
+    for name in ["ann", "bo", "cy"] { planners.click("{name} is away") }
+    expect planners.texts(css(".all-uncovered dd")) == ["56", "100%, with 3 away"]
+
+    planners.set_network(:ok)
+    wait(1m)
+    expect commune.bo.send(Server.coverage.chart()) == before
+    expect anns.texts(css(".all-uncovered dd")) == ["0", "with nobody away"]
+  })
+}
+
+test "a plan's address shows the same absences to someone else" with test_tabs {
+  play(() => {
+    commune = small_commune()
+    planners = commune.admin.open_tab("/?away=nobody..")
+    expect planners.texts(css(".all-uncovered dd")) == ["0", "with nobody away"]
+    planners.click("cy is away")
+    wait(1s)
+    anns = commune.ann.open_tab(planners.address())
+    expect anns.is_checked("cy is away")
+    expect anns.texts(css(".all-uncovered dd")) == ["10", "18%, with 1 away"]
+  })
+}
+
+test "someone who has left is always away" with test_tabs {
+  play(() => {
+    admin = copy small_commune().admin
+    admin.send(Server.people.set_disabled(id_of(admin, "cy"), true))
+    tab = admin.open_tab("/")
+    expect tab.is_checked("cy is away") and tab.is_disabled("cy is away")
+    expect tab.texts(css(".uncovered")) == ["60% uncovered", "20% uncovered"]
+    expect tab.texts(within("Tofu", ".learner .name")) == ["bo"]
   })
 }

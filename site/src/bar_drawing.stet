@@ -5,16 +5,21 @@ import ../../share/hours { Hours, in_words }
 import ../../share/percent { percent }
 
 // The member whom the pointer is on. Their pieces stand out in every bar.
-pub var pointed_at: Text? = none
+var pointed_at: Text? = none
+
+pub fn point_at(take member_id: Text?) { @pointed_at = member_id }
 
 // One member's piece of a bar. `start` is the hours that are drawn before it.
-data Piece { key member_id: Text, name: Text, hours: Hours, start: Hours = 0 }
+data Piece { key member_id: Text, name: Text, hours: Hours, is_away: Bool, start: Hours = 0 }
 
-// The largest comes first, so it crosses the halfway mark just when the work is fragile.
-fn pieces_of(bar: Bar, chart: Chart) -> List<Piece> {
-  var pieces =
-    bar.hours.map((member_id, hours) => Piece { member_id, name: chart.name_of(member_id), hours })
-  pieces.sort_by(piece => (-piece.hours.units, piece.name[..]))
+// The largest comes first, so it crosses the halfway mark just when the work is fragile. Those who
+// are away go last, so that the bar is seen to shrink.
+fn pieces_of(bar: Bar, chart: Chart, absent: Set<Text>) -> List<Piece> {
+  var pieces = bar.hours.map((member_id, hours) => {
+    Piece { member_id, name: chart.name_of(member_id), hours, is_away: absent.has(member_id) }
+  })
+
+  pieces.sort_by(piece => (piece.is_away, -piece.hours.units, piece.name[..]))
   var drawn: Hours = 0
   for edit piece in pieces {
     piece.start = drawn
@@ -24,7 +29,7 @@ fn pieces_of(bar: Bar, chart: Chart) -> List<Piece> {
   pieces
 }
 
-pub view BarDrawing(bar: Bar, chart: Chart, label: Str) {
+pub view BarDrawing(bar: Bar, chart: Chart, absent: Set<Text>, label: Str) {
   live total = bar.total()
   live mainstay = bar.rests_on()
 
@@ -34,18 +39,20 @@ pub view BarDrawing(bar: Bar, chart: Chart, label: Str) {
   }
 
   <ul class="bar" aria-label={label}>
-    for piece in pieces_of(bar, chart) {
-      description = "{piece.name}: {in_words(piece.hours)}, {percent(piece.hours, @total)}"
+    for piece in pieces_of(bar, chart, absent) {
+      who = if piece.is_away { "{piece.name} (away)" } else { copy piece.name }
+      description = "{who}: {in_words(piece.hours)}, {percent(piece.hours, @total)}"
       <li
         class="piece"
         class.mainstay={@mainstay == piece.member_id}
+        class.away={piece.is_away}
         class.pointed-at={@pointed_at == piece.member_id}
         style.inset-inline-start="{length(piece.start, @total)}%"
         style.width="{length(piece.hours, @total)}%"
         aria-label={description}
         data-tip="{description}"
-        on.pointerenter={@pointed_at = piece.member_id}
-        on.pointerleave={@pointed_at = none}
+        on.pointerenter={point_at(piece.member_id)}
+        on.pointerleave={point_at(none)}
       >
         <span class="who">{piece.name}</span>
         <span class="share">{percent(piece.hours, @total)}</span>

@@ -5,13 +5,17 @@
 .heading > :global(svg) { color: var(--muted-foreground) }
 .heading h3 { margin: 0; font-size: 1.1rem; overflow-wrap: anywhere }
 .total { margin-inline-start: auto; font-size: .85rem }
-.verdict { font-size: .85rem }
+.uncovered { color: var(--fragile); font-size: .9rem }
+.main > p { max-width: none; font-size: .85rem }
+.outlook { color: var(--foreground) }
 
 .learners { display: grid; gap: .4rem; align-content: start; padding-top: .3rem; font-size: .85rem }
 .learners h4 { margin: 0; color: var(--muted-foreground); font: 500 .78rem var(--font-sans) }
 .learners ul { display: flex; flex-wrap: wrap; gap: .3rem; margin: 0; padding: 0; list-style: none }
 .learner { display: flex; flex-wrap: wrap; gap: 0 .35rem; align-items: baseline; margin: 0; padding: .15rem .6rem; border-radius: 1rem; background: var(--selected); overflow-wrap: anywhere }
 .name { font-weight: 600 }
+.away { background: var(--secondary); color: var(--muted-foreground) }
+.away .name { font-weight: 400; text-decoration: line-through }
 .wanted { display: flex; gap: .35rem; align-items: center; color: var(--fragile); font-weight: 600 }
 
 @media (max-width: 44rem) {

@@ -1,13 +1,15 @@
 // One kind of work on the chart: its bar, and beside that the people who would like to learn it.
 import icons { Icon }
+import ../../share/bar { Bar }
 import ../../share/chart { Chart, Work }
 import ../../share/hours { figure, in_words }
 import ../../share/percent { percent }
 import ./area_icon { AreaIcon }
 import ./bar_drawing { BarDrawing }
 
-pub view WorkRow(work: Work, chart: Chart) {
+pub view WorkRow(work: Work, chart: Chart, absent: Set<Text>) {
   live name = work.details.name
+  live uncovered = work.bar.uncovered(absent)
 
   <li class="work" data-work="{@name}">
     <div class="main">
@@ -16,26 +18,52 @@ pub view WorkRow(work: Work, chart: Chart) {
         <h3>{@name}</h3>
         if work.bar.is_fragile() { <span class="badge fragile">"Fragile"</span> }
         <span class="total muted">{in_words(work.bar.total())}</span>
+        if @uncovered > 0 {
+          <strong class="uncovered">"{percent(@uncovered, work.bar.total())} uncovered"</strong>
+        }
       </div>
-      <BarDrawing bar={work.bar} chart={chart} label="Who did {@name}"/>
-      <Verdict work={work} chart={chart}/>
+      <BarDrawing bar={work.bar} chart={chart} absent={absent} label="Who did {@name}"/>
+      <p class="muted">
+        <Verdict work={work} chart={chart}/>
+        if @uncovered > 0 {
+          " " <Outlook bar={work.bar} chart={chart} absent={absent}/>
+        }
+      </p>
     </div>
-    <Learners work={work} chart={chart}/>
+    <Learners work={work} chart={chart} absent={absent}/>
   </li>
 }
 
 view Verdict(work: Work, chart: Chart) {
-  <p class="verdict muted">
+  <span class="verdict">
     if work.bar.rests_on() is some(member_id) {
       "Rests on {chart.name_of(member_id)}, who did {percent(work.bar.hours_of(member_id), work.bar.total())} of it."
     } else if not work.bar.hours.is_empty() {
       "Shared among {work.bar.hours.size} people."
     }
-  </p>
+  </span>
 }
 
-view Learners(work: Work, chart: Chart) {
+// Says what the absences would mean. It doesn't use the word "fragile", which is kept for what has
+// really happened.
+view Outlook(bar: Bar, chart: Chart, absent: Set<Text>) {
+  live left = bar.without(absent)
+
+  <span class="outlook">
+    "There would be {in_words(bar.uncovered(absent))} to cover"
+    if @left.hours.is_empty() {
+      ", and nobody who has done it lately."
+    } else if @left.rests_on() is some(member_id) and bar.rests_on() != member_id {
+      ", and the rest would lean on {chart.name_of(member_id)}."
+    } else {
+      "."
+    }
+  </span>
+}
+
+view Learners(work: Work, chart: Chart, absent: Set<Text>) {
   live learner_ids = work.learners()
+  live is_at_risk = work.bar.is_fragile() or work.bar.uncovered(absent) * 2 > work.bar.total()
 
   <div class="learners">
     if not @learner_ids.is_empty() {
@@ -43,13 +71,18 @@ view Learners(work: Work, chart: Chart) {
       <ul>
         for id in @learner_ids key id {
           so_far = work.bar.hours_of(id)
-          <li class="learner">
+          <li class="learner" class.away={absent.has(id)}>
             <span class="name">{chart.name_of(id)}</span>
-            if so_far > 0 { <small>"{figure(so_far)} h so far"</small> }
+            if absent.has(id) {
+              <small>"away"</small>
+            } else if so_far > 0 {
+              <small>"{figure(so_far)} h so far"</small>
+            }
           </li>
         }
       </ul>
-    } else if work.bar.is_fragile() {
+    }
+    if @is_at_risk and @learner_ids.all(id => absent.has(id)) {
       <p class="wanted"><Icon name={icons.triangle_alert}/>"Needs a learner"</p>
     }
   </div>

@@ -1,0 +1,80 @@
+// The list in which possible absences are ticked.
+import locale
+import text_search
+import ../../share/chart { Chart, Member }
+import ./bar_drawing
+
+// With more people than this, the list gets a search field.
+const long_list = 15
+
+pub view AbsencePicker(chart: Chart, ticked: Set<Text>, on.change: List<Text>) {
+  live members = by_name(chart.members.values())
+  var search = ""
+
+  fn tick(member_id: Str, is_away: Bool) {
+    on.change(@members
+      .map(member => copy member.id)
+      .filter(id => if id == member_id { is_away } else { ticked.has(id) }))
+  }
+
+  <aside class="card picker" aria-label="Possible absences">
+    <div class="title">
+      <h2>"Who might be away?"</h2>
+      if not ticked.is_empty() {
+        <button class="link" on.click={on.change([])}>"Clear"</button>
+      }
+    </div>
+    <p class="muted">"Tick people to try it out. Nothing is saved, and nobody is told."</p>
+    if @members.is_empty() {
+      <p class="muted">"People appear here once they report hours."</p>
+    }
+    if @members.size > long_list {
+      <input
+        type="search"
+        aria-label="Find someone"
+        placeholder="Find someone"
+        value={edit @search}
+      />
+    }
+    <div class="people">
+      for member in @members if text_search.contains(member.name, @search) {
+        <Person
+          member={member}
+          carries={chart.resting_on(member.id).map(work => Text(work.details.name))}
+          is_ticked={ticked.has(member.id)}
+          on.tick={tick(member.id, value)}
+        />
+      }
+    </div>
+  </aside>
+}
+
+fn by_name(take members: List<Member>) -> List<Member> {
+  locale.sort_by(edit members, member => copy member.name)
+  members
+}
+
+// `carries` names the kinds of work that rest on them.
+view Person(member: Member, carries: [Text], is_ticked: Bool, on.tick: Bool) {
+  <label
+    class="person"
+    on.pointerenter={bar_drawing.point_at(member.id)}
+    on.pointerleave={bar_drawing.point_at(none)}
+  >
+    <input
+      type="checkbox"
+      aria-label="{member.name} is away"
+      checked={is_ticked or member.has_left}
+      disabled={member.has_left}
+      on.change={on.tick(checked)}
+    />
+    <span class="name">{member.name}</span>
+    if member.has_left {
+      <small class="muted">"has left"</small>
+    } else if not carries.is_empty() {
+      <small class="badge fragile" data-tip="{locale.list(carries)}">
+        "carries {carries.size}"
+      </small>
+    }
+  </label>
+}
