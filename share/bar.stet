@@ -57,6 +57,11 @@ pub fn Bar.rests_on(self) -> Text? {
 
 pub fn Bar.is_fragile(self) -> Bool { @rests_on() is not none }
 
+// The least that others would have had to take from this member to bring them down to half.
+pub fn Bar.hours_over_half(self, member_id: Str) -> Hours {
+  max(0, @hours_of(member_id) - @total().div(2, :down))
+}
+
 // The hours that would have gone undone without these members.
 pub fn Bar.uncovered(self, away: Set<Text>) -> Hours {
   @hours.map((member_id, hours) => if away.has(member_id) { hours } else { Hours.units(0) }).sum()

@@ -21,3 +21,9 @@ test "what's uncovered and what's left make up the whole bar" {
   expect bar.uncovered(away) == 6 and bar.without(away) == bar_of([("bo", 3), ("cy", 2)])
   expect bar.uncovered(Set()) == 0 and bar.without(Set()) == bar
 }
+
+test "the hours over half are just enough to bring a member down to it" {
+  expect bar_of([("ann", 15), ("bo", 5)]).hours_over_half("ann") == 5
+  expect bar_of([("ann", 15), ("bo", 5)]).hours_over_half("bo") == 0
+  expect bar_of([("ann", 10.01), ("bo", 10)]).hours_over_half("ann") == 0.01
+}

@@ -16,6 +16,8 @@
 
 h1 { font-size: 1.9rem }
 .badge.fragile { background: var(--fragile-soft); color: var(--fragile) }
+h3 a { color: inherit; text-decoration: none }
+h3 a:hover { text-decoration: underline }
 .short { max-width: 30rem }
 .me { display: flex; gap: .5rem; align-items: center; color: inherit; text-decoration: none }
 .me .wide-only { max-width: 9rem; overflow: hidden; text-overflow: ellipsis; white-space: nowrap }

@@ -261,3 +261,41 @@ test "someone who has left is always away" with test_tabs {
     expect tab.texts(within("Tofu", ".learner .name")) == ["bo"]
   })
 }
+
+// ## One kind of work
+
+test "a kind's own screen has its figures, its learners and its earlier bars" with test_tabs {
+  play(() => {
+    commune = small_commune()
+    _ = report(commune.admin, commune.tofu, 3, "2026-09-01")
+    tab = commune.cy.open_tab("/")
+    tab.click("Tofu")
+    expect tab.texts(css("tbody td, tbody th")) == [
+      "ann", "15", "75%", "Mar 1, 2027",
+      "bo", "5", "25%", "Mar 1, 2027",
+      "cy", "0", "0%", "Mar 1, 2027",
+    ]
+    expect tab.texts(css(".handover p")) == [
+      "This rests on ann. If others had done 5 hours of that work instead, ann would be down to half.",
+    ]
+    expect tab.texts(css(".quarter p span")) == [
+      "Sep 2 – Dec 1, 2026",
+      "7.5 hours",
+      "Jun 2 – Sep 1, 2026",
+      "3 hours",
+      "Mar 2 – Jun 1, 2026",
+      "0 hours",
+    ]
+    expect tab.texts(css(".quarter .who")) == ["ann", "Admin"]
+
+    tab.click("I'd like to learn Tofu")
+    expect tab.count(css("tbody tr")) == 2
+    tab.click("Try it with ann away")
+    expect tab.is_checked("ann is away")
+
+    tab.click("Cooking")
+    expect tab.texts(css(".total")) == ["20 hours"] and tab.count(css(".handover, .fragile")) == 0
+    tab.visit("/work/no-such-kind")
+    expect tab.is_visible("There's no such kind of work.")
+  })
+}

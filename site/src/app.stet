@@ -11,6 +11,7 @@ import ./kinds_screen
 import ./people_screen
 import ./reset_screens
 import ./welcome { Welcome }
+import ./work_screen
 
 // The page's settings, which an ordinary app leaves as they are.
 const config = site.Config {}

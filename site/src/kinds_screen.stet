@@ -78,7 +78,7 @@ view Cards(listed: [Kind], wished: [Text], may_edit: Bool, on.edit: Text) {
 view KindCard(kind: Kind, is_wished: Bool, may_edit: Bool, on.edit) {
   <li class="card">
     <div class="title">
-      <h3>{kind.details.name}</h3>
+      <h3><a href="/work/{kind.id}">{kind.details.name}</a></h3>
       if may_edit {
         <button class="ghost icon small" aria-label="Edit {kind.details.name}" on.click={on.edit()}>
           <Icon name={icons.pencil}/>

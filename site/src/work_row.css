@@ -4,6 +4,7 @@
 .heading { display: flex; flex-wrap: wrap; gap: .25rem .5rem; align-items: center }
 .heading > :global(svg) { color: var(--muted-foreground) }
 .heading h3 { margin: 0; font-size: 1.1rem; overflow-wrap: anywhere }
+.wanted a { color: inherit }
 .total { margin-inline-start: auto; font-size: .85rem }
 .uncovered { color: var(--fragile); font-size: .9rem }
 .main > p { max-width: none; font-size: .85rem }

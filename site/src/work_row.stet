@@ -15,7 +15,7 @@ pub view WorkRow(work: Work, chart: Chart, absent: Set<Text>) {
     <div class="main">
       <div class="heading">
         <AreaIcon area={work.details.area}/>
-        <h3>{@name}</h3>
+        <h3><a href="/work/{work.id}">{@name}</a></h3>
         if work.bar.is_fragile() { <span class="badge fragile">"Fragile"</span> }
         <span class="total muted">{in_words(work.bar.total())}</span>
         if @uncovered > 0 {
@@ -83,7 +83,9 @@ view Learners(work: Work, chart: Chart, absent: Set<Text>) {
       </ul>
     }
     if @is_at_risk and @learner_ids.all(id => absent.has(id)) {
-      <p class="wanted"><Icon name={icons.triangle_alert}/>"Needs a learner"</p>
+      <p class="wanted">
+        <Icon name={icons.triangle_alert}/><a href="/work/{work.id}">"Needs a learner"</a>
+      </p>
     }
   </div>
 }

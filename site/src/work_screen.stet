@@ -1,0 +1,82 @@
+// One kind of work: who does it, who would like to, and how that has changed over a year.
+import icons { Icon }
+import ../../share/chart { Chart, Work }
+import ../../share/hours { in_words }
+import ../../src/coverage { Detail }
+import ../../src/wishes
+import ./area_icon { AreaIcon }
+import ./bar_drawing { BarDrawing }
+import ./layout { Shell }
+import ./wish_box { WishBox }
+import ./words
+import ./worker_table { WorkerTable }
+
+view WorkScreen(id: Text) at "/work/{id}" in Shell {
+  live detail = await Server.coverage.detail(id)
+  live wished = await Server.wishes.mine()
+  live chart = @detail.chart
+  live work = @chart.work[0]
+  live about = @work.details
+
+  <title>{@about.name}</title>
+  <header>
+    <hgroup>
+      <p class="area"><AreaIcon area={@about.area}/>{@about.area.label}</p>
+      <h1>{@about.name}</h1>
+      <p>{@about.about}</p>
+    </hgroup>
+    if @detail.is_retired {
+      <span class="badge">"Retired"</span>
+    } else {
+      <div class="card wishing">
+        <WishBox kind_id={id} name={@about.name} is_wished={@wished.has(id)}/>
+      </div>
+    }
+  </header>
+  <div class="card stack">
+    <div class="row">
+      <h2>"The last three months"</h2>
+      if @work.bar.is_fragile() { <span class="badge fragile">"Fragile"</span> }
+      <span class="total end muted">{in_words(@work.bar.total())}</span>
+    </div>
+    <BarDrawing bar={@work.bar} chart={@chart} absent={@chart.absent(Set())} label="Who did it"/>
+    <Handover work={@work} chart={@chart}/>
+    <WorkerTable work={@work} chart={@chart} wished_since={@detail.wished_since}/>
+  </div>
+  <Earlier detail={@detail}/>
+}
+
+// Says what it would take for fragile work to be shared.
+view Handover(work: Work, chart: Chart) {
+  member_id = work.bar.rests_on() else return
+  name = chart.name_of(member_id)
+
+  <div class="handover">
+    <Icon name={icons.handshake}/>
+    <p>
+      "This rests on {name}. If others had done {in_words(work.bar.hours_over_half(member_id))} of that work instead, {name} would be down to half."
+    </p>
+    if not chart.absent(Set()).has(member_id) {
+      <a href="/?away={member_id}">"Try it with {name} away"</a>
+    }
+  </div>
+}
+
+view Earlier(detail: Detail) {
+  if detail.earlier.all(quarter => quarter.bar.hours.is_empty()) { return }
+  <div class="card stack">
+    <h2>"Before that"</h2>
+    for quarter in detail.earlier key quarter.period.first {
+      span = words.span(quarter.period)
+      <div class="quarter">
+        <p><span>{span}</span> <span class="muted">{in_words(quarter.bar.total())}</span></p>
+        <BarDrawing
+          bar={quarter.bar}
+          chart={detail.chart}
+          absent={Set()}
+          label="Who did it, {span}"
+        />
+      </div>
+    }
+  </div>
+}

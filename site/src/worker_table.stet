@@ -1,0 +1,46 @@
+// Everyone who did a kind of work or would like to learn it, including those whose piece of the bar
+// is too narrow for a name.
+import fields
+import locale
+import time { Date }
+import extra/data_table
+import ../../share/chart { Chart, Work }
+import ../../share/hours { figure, Hours }
+import ../../share/percent { percent }
+
+pub data Worker { id: Text, name: Text, hours: Hours, wished_since: Date? }
+pub Worker is fields.Fields
+
+pub view WorkerTable(work: Work, chart: Chart, wished_since: Map<Text, Date>) {
+  live involved = chart.members.values()
+    .filter(member => work.bar.hours.has(member.id) or wished_since.has(member.id))
+  live workers = @involved.map(member => Worker {
+    id: member.id,
+    name: if member.has_left { "{member.name} (has left)" } else { member.name },
+    hours: work.bar.hours_of(member.id),
+    wished_since: wished_since.get(member.id),
+  })
+
+  live columns = [
+    data_table.column("name", "Name"),
+    data_table.column("hours", "Hours"),
+    data_table.column("share", "Share", numeric: true, has_data: false),
+    data_table.column("wished_since", "Keen to learn since", numeric: true),
+  ]
+
+  live table =
+    data_table.table(@workers, worker => copy worker.id, @columns, default_sort: "-hours")
+
+  if @workers.is_empty() { return }
+  <data_table.Table table={@table} label="Workers and learners">
+    view cell(worker, field) {
+      match field {
+        "hours" => "{figure(worker.hours)}"
+        "share" => "{percent(worker.hours, work.bar.total())}"
+        "wished_since" => if worker.wished_since is some(day) { {locale.date(day)} }
+        else => "{worker.name}"
+      }
+    }
+  </data_table.Table>
+  if @table.page_count > 1 { <data_table.Footer table={@table}/> }
+}
