@@ -299,3 +299,17 @@ test "a kind's own screen has its figures, its learners and its earlier bars" wi
     expect tab.is_visible("There's no such kind of work.")
   })
 }
+
+test "a member sees what rests on them, and which work most needs learners" with test_tabs {
+  play(() => {
+    tab = small_commune().ann.open_tab("/hours")
+    expect tab.texts(css(".my-part a")) == ["Tofu", "Cooking", "Child care"]
+    expect tab.texts(css(".my-part strong")) == ["15 h", "10 h", "2 h"]
+    expect tab.texts(css(".my-part small"))
+      == ["75% of everyone's hours", "50% of everyone's hours", "20% of everyone's hours"]
+    expect tab.texts(css(".my-part li:has(.fragile) a")) == ["Tofu"]
+
+    tab.click("Work")
+    expect tab.texts(css(".card:has(.fragile) h3")) == ["Books", "Child care", "Tofu"]
+  })
+}

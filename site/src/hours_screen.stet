@@ -5,9 +5,12 @@ import router
 import time { Date }
 import ../../share/hours { figure, Hours, in_words }
 import ../../share/period { days_after, Period }
+import ../../src/account
+import ../../src/coverage
 import ../../src/kinds { Kind }
 import ../../src/reports { OwnReport, Week }
 import ./layout { Shell }
+import ./my_part { MyPart }
 import ./report_dialogs { EditReport, NewReport }
 import ./week_chart { WeekChart }
 import ./words
@@ -15,6 +18,8 @@ import ./words
 view HoursScreen(week: Date? = none) at "/hours" in Shell {
   live sheet = await Server.reports.week(week)
   live all_kinds = await Server.kinds.list()
+  live chart = await Server.coverage.chart()
+  live my_id = await Server.account.my_id()
   var adding_on: Date? = none
   var editing_id: Text? = none
 
@@ -22,7 +27,7 @@ view HoursScreen(week: Date? = none) at "/hours" in Shell {
   <header>
     <hgroup>
       <h1>"My hours"</h1>
-      <p>"Only you can change these. Others see your totals, and never your days or notes."</p>
+      <p>"Only you can change these. Others see your totals, and never your notes."</p>
     </hgroup>
     <button class="primary" on.click={@adding_on = min(@sheet.today, @sheet.days.last)}>
       <Icon name={icons.plus}/>
@@ -44,6 +49,7 @@ view HoursScreen(week: Date? = none) at "/hours" in Shell {
     </div>
     <aside class="stack">
       <WeekChart totals={@sheet.recent_weeks} chosen={@sheet.days.first}/>
+      <MyPart chart={@chart} my_id={@my_id}/>
     </aside>
   </div>
   if @adding_on is some(day) {

@@ -1,7 +1,9 @@
 // The kinds of work, by area. Planners add and edit them here.
 import icons { Icon }
+import ../../share/chart { Chart }
 import ../../share/work { Area }
 import ../../src/account
+import ../../src/coverage
 import ../../src/kinds { Kind }
 import ../../src/wishes
 import ./area_icon { AreaIcon }
@@ -13,7 +15,7 @@ view KindsScreen() at "/work" in Shell {
   live all_kinds = await Server.kinds.list()
   live is_planner = await Server.account.is_planner()
   live wished = await Server.wishes.mine()
-  live retired = @all_kinds.filter(kind => kind.is_retired)
+  live chart = await Server.coverage.chart()
   var is_adding = false
   var editing_id: Text? = none
 
@@ -37,23 +39,28 @@ view KindsScreen() at "/work" in Shell {
       "There are no kinds of work yet. A planner adds them, from cooking and child care to the bookkeeping."
     </p>
   }
-  for area in Area.all key area {
-    in_area = @all_kinds.filter(kind => kind.details.area == area and not kind.is_retired)
-    if in_area.is_empty() { continue }
-    <section>
-      <h2><AreaIcon area={area}/>{area.label}</h2>
-      <Cards
-        listed={in_area}
-        wished={@wished}
-        may_edit={@is_planner}
-        on.edit={@editing_id = value}
-      />
-    </section>
-  }
-  if @is_planner and not @retired.is_empty() {
-    <section class="retired">
-      <h2><Icon name={icons.archive}/>"Retired"</h2>
-      <Cards listed={@retired} wished={@wished} may_edit={true} on.edit={@editing_id = value}/>
+  for (area, listed) in shelves(@all_kinds, shows_retired: @is_planner) key area {
+    <section class.retired={area is none}>
+      <h2>
+        if area is some(named) {
+          <AreaIcon area={named}/>
+          {named.label}
+        } else {
+          <Icon name={icons.archive}/>
+          "Retired"
+        }
+      </h2>
+      <ul class="kinds">
+        for kind in listed {
+          <KindCard
+            kind={kind}
+            chart={@chart}
+            is_wished={@wished.has(kind.id)}
+            may_edit={@is_planner}
+            on.edit={@editing_id = kind.id}
+          />
+        }
+      </ul>
     </section>
   }
   if @is_adding { <NewKind on.close={@is_adding = false}/> }
@@ -62,32 +69,38 @@ view KindsScreen() at "/work" in Shell {
   }
 }
 
-view Cards(listed: [Kind], wished: [Text], may_edit: Bool, on.edit: Text) {
-  <ul class="kinds">
-    for kind in listed {
-      <KindCard
-        kind={kind}
-        is_wished={wished.has(kind.id)}
-        may_edit={may_edit}
-        on.edit={on.edit(kind.id)}
-      />
-    }
-  </ul>
+// Groups the kinds by area. The retired ones come last, under no area.
+fn shelves(all_kinds: [Kind], shows_retired: Bool) -> List<(Area?, List<Kind>)> {
+  var groups = Area.all.map(area => {
+    (some(area), all_kinds.filter(kind => kind.details.area == area and not kind.is_retired))
+  })
+
+  if shows_retired {
+    groups.push((none, all_kinds.filter(kind => kind.is_retired)))
+  }
+
+  groups.filter(group => not group.1.is_empty())
 }
 
-view KindCard(kind: Kind, is_wished: Bool, may_edit: Bool, on.edit) {
+view KindCard(kind: Kind, chart: Chart, is_wished: Bool, may_edit: Bool, on.edit) {
+  live name = kind.details.name
+  live mainstay = chart.work.first_where(work => work.id == kind.id)?.bar.rests_on()
+
   <li class="card">
     <div class="title">
-      <h3><a href="/work/{kind.id}">{kind.details.name}</a></h3>
+      <h3><a href="/work/{kind.id}">{@name}</a></h3>
+      if @mainstay is some(member_id) {
+        <span class="badge fragile" data-tip="Rests on {chart.name_of(member_id)}">"Fragile"</span>
+      }
       if may_edit {
-        <button class="ghost icon small" aria-label="Edit {kind.details.name}" on.click={on.edit()}>
+        <button class="ghost icon small" aria-label="Edit {@name}" on.click={on.edit()}>
           <Icon name={icons.pencil}/>
         </button>
       }
     </div>
     <p class="about muted">{kind.details.about}</p>
     if not kind.is_retired {
-      <WishBox kind_id={kind.id} name={kind.details.name} is_wished={is_wished}/>
+      <WishBox kind_id={kind.id} name={@name} is_wished={is_wished}/>
     }
   </li>
 }
