@@ -1,4 +1,4 @@
-import test_tabs { open_tab }
+import test_tabs { css }
 import server/scenarios { TestClient, anonymous, checkpoint }
 import ./account { mailed_code, signed_in }
 import ./main { play }
@@ -19,11 +19,12 @@ pub fn id_of(staff: TestClient, name: Str) -> Text {
   copy (everyone.first_where(it => it.email == "{name}@example.com") else panic("not listed")).id
 }
 
-test "an admin invites someone as a planner, demotes them, and disables them"
+test "an admin invites someone as a planner, demotes them, and marks them as having left"
     with scenarios, test_tabs {
   play(() => {
     (office, since) = (signed_in("admin").open_tab("/account"), checkpoint())
     office.click("People")
+    office.click("Invite someone")
     office.type("Their name", "ann")
     office.type("Their email", "ann@example.com")
     office.type("Their role", "planner")
@@ -32,9 +33,12 @@ test "an admin invites someone as a planner, demotes them, and disables them"
 
     ann = signed_in("ann")
     expect ann.send(Server.people.list()).size == 2
-    office.click("Make ann@example.com member")
+    office.click("Change ann")
+    office.click("Make member")
     expect ann.send(Server.people.list()) fails e and e.kind is :forbidden
-    office.click("Disable ann@example.com")
+    office.click("Mark as having left")
+    office.click("Done")
+    expect office.texts(css("tbody td:nth-child(4)")) == ["Lives here", "Has left"]
     expect ann.send(Server.people.list()) fails e and e.kind is :signed_out
   })
 }
@@ -56,5 +60,24 @@ test "an admin can disable another, even the first, but not themselves" with sce
     ann.send(Server.people.set_disabled(id_of(ann, "admin"), true))
     expect first.send(Server.people.list()) fails e and e.kind is :signed_out
     expect ann.send(Server.people.set_disabled(ann_id, true)) fails e and e.kind is :forbidden
+  })
+}
+
+test "a planner withdraws an invitation, and a member can't open the list"
+    with scenarios, test_tabs {
+  play(() => {
+    ((pat, _), (ann, _)) = (invited("pat", :planner), invited("ann"))
+    pat.send(Server.people.invite("bo", "bo@example.com", :member))
+    tab = pat.open_tab("/people")
+    expect tab.texts(css("tbody td:nth-child(4)"))
+      == ["Lives here", "Lives here", "Invited", "Lives here"]
+    expect not tab.is_visible("Change Admin")
+    tab.click("Change bo")
+    expect not tab.is_visible("Make planner")
+    tab.click("Withdraw the invitation")
+    expect tab.count(css("tbody tr")) == 3
+
+    expect not ann.open_tab("/").is_visible("People")
+    expect ann.open_tab("/people").count(css("tbody tr")) == 0
   })
 }

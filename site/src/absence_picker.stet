@@ -7,21 +7,29 @@ import ./bar_drawing
 // With more people than this, the list gets a search field.
 const long_list = 15
 
-pub view AbsencePicker(chart: Chart, ticked: Set<Text>, on.change: List<Text>) {
+// The ticks are kept as one text for the address, which has the members' ids with dots between
+// them. An id that isn't on the chart is ignored.
+pub fn ticked_in(away: Str, chart: Chart) -> Set<Text> {
+  ids = away.split('.').list().map(id => Text(id))
+  Set.of(ids.filter(id => chart.members.has(id)))
+}
+
+pub view AbsencePicker(chart: Chart, edit away: Text) {
   live members = by_name(chart.members.values())
+  live ticked = ticked_in(@away, chart)
   var search = ""
 
   fn tick(member_id: Str, is_away: Bool) {
-    on.change(@members
-      .map(member => copy member.id)
-      .filter(id => if id == member_id { is_away } else { ticked.has(id) }))
+    var ids = chart.members.keys().filter(id => id != member_id and @ticked.has(id))
+    if is_away { ids.push(member_id) }
+    @away = ids.join(".")
   }
 
   <aside class="card picker" aria-label="Possible absences">
     <div class="title">
       <h2>"Who might be away?"</h2>
-      if not ticked.is_empty() {
-        <button class="link" on.click={on.change([])}>"Clear"</button>
+      if not @ticked.is_empty() {
+        <button class="link" on.click={@away = ""}>"Clear"</button>
       }
     </div>
     <p class="muted">"Tick people to try it out. Nothing is saved, and nobody is told."</p>
@@ -41,8 +49,8 @@ pub view AbsencePicker(chart: Chart, ticked: Set<Text>, on.change: List<Text>) {
         <Person
           member={member}
           carries={chart.resting_on(member.id).map(work => Text(work.details.name))}
-          is_ticked={ticked.has(member.id)}
-          on.tick={tick(member.id, value)}
+          is_ticked={@ticked.has(member.id)}
+          on.change={tick(member.id, checked)}
         />
       }
     </div>
@@ -55,7 +63,7 @@ fn by_name(take members: List<Member>) -> List<Member> {
 }
 
 // `carries` names the kinds of work that rest on them.
-view Person(member: Member, carries: [Text], is_ticked: Bool, on.tick: Bool) {
+view Person(member: Member, carries: [Text], is_ticked: Bool, ...input) {
   <label
     class="person"
     on.pointerenter={bar_drawing.point_at(member.id)}
@@ -66,7 +74,7 @@ view Person(member: Member, carries: [Text], is_ticked: Bool, on.tick: Bool) {
       aria-label="{member.name} is away"
       checked={is_ticked or member.has_left}
       disabled={member.has_left}
-      on.change={on.tick(checked)}
+      ...
     />
     <span class="name">{member.name}</span>
     if member.has_left {

@@ -4,20 +4,19 @@ import ../../share/chart { Chart }
 import ../../share/hours { figure }
 import ../../share/percent { percent }
 import ../../src/coverage
-import ./absence_picker { AbsencePicker }
+import ./absence_picker { AbsencePicker, ticked_in }
 import ./layout { Shell }
 import ./words
 import ./work_row { WorkRow }
 
-// `away` has the ids that are ticked, with dots between them. It's kept only in the address, so a
-// planner can bookmark a plan or send it to someone.
+// The absences are kept only in the address, so a planner can bookmark a plan or send it to
+// someone.
 view ChartScreen(edit away: Text = "") at "/" in Shell {
   // Nothing on this screen can change a saved record, so trying out an absence never does.
   claim never uses Server.mutations
 
   live chart = await Server.coverage.chart()
-  live ticked =
-    Set.of(@away.split('.').list().map(id => Text(id)).filter(id => @chart.members.has(id)))
+  live ticked = ticked_in(@away, @chart)
   live absent = @chart.absent(@ticked)
 
   <title>"Who does the work"</title>
@@ -36,7 +35,7 @@ view ChartScreen(edit away: Text = "") at "/" in Shell {
 
   <Figures chart={@chart} absent={@absent}/>
   <div class="planner">
-    <AbsencePicker chart={@chart} ticked={@ticked} on.change={@away = value.join(".")}/>
+    <AbsencePicker chart={@chart} away={edit @away}/>
     <ul class="card chart">
       for work in @chart.by_concern(@ticked) {
         <WorkRow work={work} chart={@chart} absent={@absent}/>
