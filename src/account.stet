@@ -1,5 +1,6 @@
 // Joining, signing in, and a user's own account.
-import calls
+import calls { Edit }
+import unicode
 import server/backend { Password, Session, User }
 import ../share/joining { anyone_may_join }
 import ./account_mail
@@ -11,7 +12,31 @@ pub type UserName = state.UserName
 pub fn name_of(db: State, user_id: Str) -> Text { db.names.get(user_id) else "" }
 
 export query my_id(user: User) -> Text { user.id }
-export query my_name(user: User, db: State) -> Text { name_of(db, user.id) }
+export query my_name(user: User, db: State) -> UserName { own_name(db, user) }
+
+fn own_name(db: State, user: User) -> UserName {
+  db.names.get(user.id) else panic("every account has a name")
+}
+
+export mutation rename(user: User, edit db: State, change: Edit<UserName>) -> UserName {
+  name = change.over(own_name(db, user))
+  check_name_is_free(db, user.id, name)
+  db.names.put(user.id, name)
+  name
+}
+
+// The chart shows only names, so a planner couldn't tell two Sams apart.
+pub fn check_name_is_free(db: State, user_id: Str, name: Str) {
+  key = unicode.name_key(name)
+  if db.names.all()
+      .to_list()
+      .any(((id, other)) => id != user_id and unicode.name_key(other) == key) {
+    fail calls.invalid(
+      "Someone here already has that name. Add an initial, so the chart can tell them apart.",
+      field: "name",
+    )
+  }
+}
 
 export query is_planner(user: User) -> Bool { user.role >= Role.planner.rank() }
 export query is_admin(user: User) -> Bool { user.role >= Role.admin.rank() }
