@@ -14,6 +14,7 @@
   --fragile-soft: light-dark(#fbeee8, #35231b);
 }
 
+main { overflow-wrap: break-word }
 h1 { font-size: 1.9rem }
 .badge.fragile { background: var(--fragile-soft); color: var(--fragile) }
 h3 a { color: inherit; text-decoration: none }

@@ -232,3 +232,25 @@ test "hours are reported once, whatever the network does" with test_tabs {
     expect this_weeks(admin).size == 1 and tab.texts(css(".amount")) == ["2 h"]
   })
 }
+
+test "the sheet follows a report that's moved to another week" with test_tabs {
+  play(() => {
+    admin = signed_in("admin")
+    _ = report(admin, add_kind(admin, "Cooking"), 2)
+    tab = admin.open_tab("/hours")
+    tab.click("Edit Cooking on Monday")
+    tab.type("Day", "2027-02-23")
+    tab.click("Save")
+    expect tab.is_visible("Edit Cooking on Tuesday") and tab.count(css("dialog")) == 0
+  })
+}
+
+test "a sheet that was left open overnight offers the new day" with test_tabs {
+  set_time_limit(2m)
+  play(() => {
+    tab = signed_in("admin").open_tab("/hours")
+    wait(16h)
+    tab.click("Report hours")
+    expect tab.value("Day") == "2027-03-02"
+  })
+}

@@ -26,7 +26,7 @@ view CommunityScreen() at "/community" in Shell {
     }
   >
     <Field label="Community name" value={edit @draft.name} required/>
-    <div>
+    <div class="stack" style.--gap="0.4rem">
       <label for="time-zone">"Time zone"</label>
       <SelectField
         id="time-zone"

@@ -23,6 +23,13 @@ view HoursScreen(week: Date? = none) at "/hours" in Shell {
   var adding_on: Date? = none
   var editing_id: Text? = none
 
+  // Closes the dialog, and turns to the week that the report is now in.
+  fn show_saved(day: Date) {
+    @adding_on = none
+    @editing_id = none
+    if not @sheet.days.has(day) { router.push("/hours?week={day.monday()}") }
+  }
+
   <title>"My hours"</title>
   <header>
     <hgroup>
@@ -57,11 +64,16 @@ view HoursScreen(week: Date? = none) at "/hours" in Shell {
       day={day}
       all_kinds={@all_kinds}
       on.close={@adding_on = none}
-      on.save={if not @sheet.days.has(value) { router.push("/hours?week={value.monday()}") }}
+      on.save={show_saved(value)}
     />
   }
   if @sheet.reports.first_where(report => @editing_id == report.id) is some(report) {
-    <EditReport report={report} all_kinds={@all_kinds} on.close={@editing_id = none}/>
+    <EditReport
+      report={report}
+      all_kinds={@all_kinds}
+      on.close={@editing_id = none}
+      on.save={show_saved(value)}
+    />
   }
 }
 

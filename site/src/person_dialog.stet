@@ -12,6 +12,7 @@ pub view PersonDialog(person: Person, is_admin: Bool, on.close) {
           for role in Role.all key role {
             <button
               aria-label="Make {role.name}"
+              style.text-transform="capitalize"
               aria-pressed={role == person.role}
               on.click={await Server.people.set_role(person.id, role)}
             >

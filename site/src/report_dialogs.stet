@@ -20,8 +20,7 @@ pub view NewReport(day: Date, all_kinds: [Kind], on.close, on.save: Date) {
       on.submit={
         reported_day = @draft.day.value() else day
         _ = await Server.reports.add(form)
-        on.save(reported_day)
-        on.close()
+        await on.save(reported_day)
       }
     >
       <EntryFields draft={edit @draft} all_kinds={all_kinds}/>
@@ -33,7 +32,7 @@ pub view NewReport(day: Date, all_kinds: [Kind], on.close, on.save: Date) {
   </Dialog>
 }
 
-pub view EditReport(report: OwnReport, all_kinds: [Kind], on.close) {
+pub view EditReport(report: OwnReport, all_kinds: [Kind], on.close, on.save: Date) {
   var draft = Draft.of(report.entry)
   live decision = calls.deciding_on(report)
 
@@ -43,8 +42,9 @@ pub view EditReport(report: OwnReport, all_kinds: [Kind], on.close) {
       edits={edit @draft}
       key={report.id}
       on.submit={
+        reported_day = @draft.day.value() else report.entry.day
         await Server.reports.update(report.id, form)
-        on.close()
+        await on.save(reported_day)
       }
     >
       <EntryFields draft={edit @draft} all_kinds={all_kinds}/>

@@ -22,7 +22,7 @@ pub view WorkerTable(work: Work, chart: Chart, wished_since: Map<Text, Date>) {
   })
 
   live columns = [
-    data_table.column("name", "Name"),
+    data_table.column("name", "Name", cell_class: "wrap"),
     data_table.column("hours", "Hours"),
     data_table.column("share", "Share", numeric: true, has_data: false),
     data_table.column("wished_since", "Keen to learn since", numeric: true),
@@ -37,7 +37,7 @@ pub view WorkerTable(work: Work, chart: Chart, wished_since: Map<Text, Date>) {
       match field {
         "hours" => "{figure(worker.hours)}"
         "share" => "{percent(worker.hours, work.bar.total())}"
-        "wished_since" => if worker.wished_since is some(day) { {locale.date(day)} }
+        "wished_since" => if worker.wished_since is some(day) { {locale.date(day)} } else { "–" }
         else => "{worker.name}"
       }
     }
