@@ -1,0 +1,115 @@
+#!/usr/bin/env python3
+"""Runs the built server for a large commune, whose members all report at once. It compares the
+chart with a count of its own, before and after the server is killed."""
+import collections
+import concurrent.futures
+import datetime
+import http.client
+import json
+import os
+import random
+import re
+import subprocess
+import time
+
+MEMBERS, KINDS, DAYS, REPORTS_A_DAY = 100, 40, 80, 2
+PORT = int(os.environ["PORT"])
+PASSWORD = "a-password-for-a-test"
+
+
+class Client:
+    cookie = ""
+
+    def call(self, export, **arguments):
+        connection = http.client.HTTPConnection("127.0.0.1", PORT, timeout=60)
+        headers = {"content-type": "application/json", "cookie": self.cookie}
+        connection.request("POST", f"/_calls/{export}", json.dumps(arguments), headers)
+        reply = connection.getresponse()
+        body = reply.read()
+        connection.close()
+        assert reply.status == 200, (export, reply.status, body)
+        self.cookie = reply.getheader("set-cookie", self.cookie).split(";")[0]
+        return json.loads(body)
+
+
+def wait_for(attempt):
+    for _ in range(600):
+        try:
+            return attempt()
+        except (ConnectionError, IndexError):
+            time.sleep(0.1)
+    raise TimeoutError("the server didn't get there in a minute")
+
+
+def start_server():
+    settings = {"ADMIN_EMAIL": "admin@example.com", "ADMIN_PASSWORD": PASSWORD, "SMTP": "log"}
+    with open("server.log", "a") as log:
+        return subprocess.Popen([os.environ["PROGRAM"]], env=os.environ | settings, stdout=log, stderr=log)
+
+
+def signed_in(name):
+    client = Client()
+    client.call("account/sign_in", email=f"{name}@example.com", password=PASSWORD)
+    return client
+
+
+def mailed_codes():
+    with open("server.log") as log:
+        return re.findall(r"/reset#([\w.-]+)", log.read())
+
+
+def invite_everyone(admin):
+    for number in range(MEMBERS):
+        admin.call("people/invite", name=f"m{number}", email=f"m{number}@example.com", role="member")
+    wait_for(lambda: mailed_codes()[MEMBERS - 1])
+    for code in mailed_codes():
+        Client().call("reset/set_password", code=code, password=PASSWORD)
+
+
+def report_hours(number, kind_ids, today):
+    """Returns the hours that this member reported, by kind and member."""
+    member, dice, reported = signed_in(f"m{number}"), random.Random(number), collections.Counter()
+    member_id = member.call("account/my_id")
+    for days_ago in list(range(DAYS)) * REPORTS_A_DAY:
+        kind_id, hours = dice.choice(kind_ids), dice.randint(1, 24) / 4
+        day = str(today - datetime.timedelta(days_ago))
+        member.call("reports/add", entry={"kind_id": kind_id, "day": day, "hours": hours})
+        reported[kind_id, member_id] += hours
+    return reported
+
+
+def check_chart(admin, expected):
+    began = time.monotonic()
+    chart = admin.call("coverage/chart")
+    print(f"The chart took {(time.monotonic() - began) * 1000:.0f} ms.")
+    drawn = {
+        (work["id"], member_id): hours
+        for work in chart["work"]
+        for member_id, hours in work["bar"]["hours"].items()
+    }
+    assert drawn == expected, "the chart doesn't match the reports"
+
+
+def main():
+    server = start_server()
+    try:
+        admin = wait_for(lambda: signed_in("admin"))
+        kind_ids = [admin.call("kinds/add", details={"name": f"Work {n}"}) for n in range(KINDS)]
+        today = datetime.date.fromisoformat(admin.call("community/today"))
+        invite_everyone(admin)
+        expected = {}
+        with concurrent.futures.ThreadPoolExecutor(16) as pool:
+            for reported in pool.map(lambda n: report_hours(n, kind_ids, today), range(MEMBERS)):
+                expected.update(reported)
+        check_chart(admin, expected)
+
+        server.kill()
+        server.wait()
+        server = start_server()
+        check_chart(wait_for(lambda: signed_in("admin")), expected)
+    finally:
+        server.kill()
+        server.wait()
+
+
+main()
