@@ -107,6 +107,7 @@ pub proof fn absences_never_help(stints: [Stint], some_away: Set<Text>, more_awa
   claim 0 <= Bar.of(stints).uncovered(some_away) <= Bar.of(stints).uncovered(more_away)
   claim Bar.of(stints).uncovered(more_away) <= Bar.of(stints).total()
 
+  // Each side is then a sum of reports, and the larger has all the reports of the smaller.
   absences_take_their_own_hours(stints, some_away)
   absences_take_their_own_hours(stints, more_away)
 }
