@@ -259,6 +259,45 @@ test "someone who has left is always away" with test_tabs {
     expect tab.is_checked("cy is away") and tab.is_disabled("cy is away")
     expect tab.texts(css(".uncovered")) == ["60% uncovered", "20% uncovered"]
     expect tab.texts(within("Tofu", ".learner .name")) == ["bo"]
+    expect tab.texts(css(".work h3")) == ["Books", "Tofu", "Child care", "Cooking", "Roofs"]
+  })
+}
+
+test "shared work needs a learner once it would lose over half, and its learner too"
+    with test_tabs {
+  play(() => {
+    tab = small_commune().admin.open_tab("/")
+    for name in ["bo", "cy"] { tab.click("{name} is away") }
+    expect not tab.is_visible(within("Cooking", ".wanted"))
+    for name in ["bo", "ann"] { tab.click("{name} is away") }
+    expect tab.texts(within("Cooking", ".uncovered")) == ["70% uncovered"]
+    expect tab.is_visible(within("Cooking", ".wanted"))
+  })
+}
+
+test "a learner isn't counted as a worker, or as cover for their own work" with test_tabs {
+  play(() => {
+    (admin, ann) = (signed_in("admin"), joined("ann"))
+    (books, tofu) = (add_kind(admin, "Books"), add_kind(admin, "Tofu"))
+    _ = report(ann, books, 4)
+    wish_for(ann, books)
+    wish_for(admin, tofu)
+    expect ann.open_tab("/").texts(css(".stats dd"))
+      == ["1", "of 2 kinds", "1", "of 1 kind", "4", "by 1 person", "0", "with nobody away"]
+  })
+}
+
+test "a long list of people can be searched, and keeps the ticks that it hides" with test_tabs {
+  play(() => {
+    admin = signed_in("admin")
+    tofu = add_kind(admin, "Tofu")
+    for number in 10..26 { _ = report(joined("m{number}"), tofu, 1) }
+    tab = admin.open_tab("/")
+    tab.click("m10 is away")
+    tab.type("Find someone", "25")
+    expect tab.texts(css(".person .name")) == ["m25"]
+    tab.click("m25 is away")
+    expect tab.texts(css(".all-uncovered dd")) == ["2", "13%, with 2 away"]
   })
 }
 
