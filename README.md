@@ -18,7 +18,7 @@ Open http://127.0.0.1:8081 and sign in with those. Set the time zone under Setti
 | Absences uncover just the hours that those people reported, and one more absence never uncovers less | Proved for any list of reports. Reading the ticks, and the percentages that are shown, are only tested |
 | Trying out an absence never changes a saved record | The compiler checks that the chart screen can't call any mutation |
 | Nobody reports a day that hasn't come, or over 24 hours in a day | Checked on every save, and tested |
-| Nobody else is sent the day or the note of your report | The compiler checks that only three functions can open a report. What they give out is only tested |
+| Nobody else is sent the day or the note of your report | The compiler checks that only three functions can get a reader for a report. What they give out is only tested, and so is the use of the indexes, which hold each report's day |
 
 Everything else is only tested, mostly by scenes that open the real page for several people.
 
@@ -31,7 +31,7 @@ Everything else is only tested, mostly by scenes that open the real page for sev
 The page uses Stet's look, data_table, dialog, toasts, tooltips, combobox, avatar and icons. It leaves out three parts that might fit:
 - **combobox's MultiSelect,** for absences, since a planner needs to see everyone and what they carry before choosing.
 - **data_table,** for the week's sheet and the bars, which are a calendar and a drawing.
-- **menus,** on the People screen. With a mutation in any menu item, the compiler can no longer tell that the chart screen calls none, so that screen uses a dialog.
+- **menus,** on the People screen. With mutations in its menu items, the compiler could no longer tell that the chart screen calls none, so People uses a dialog.
 
 ## Putting it online
 Stet's pages are experimental, and `stet doc KNOWN.pages` lists their known bugs.
