@@ -28,6 +28,7 @@ pub fn Bar.of(stints: [Stint]) -> Bar {
 
   claim result.total().units == hours_in(stints)
   claim every away: Set<Text> { held_by(result.hours, away) == hours_by_any_of(stints, away) }
+  claim is_in_order_of_ids(result.hours)
 
   var hours = Map<Text, Hours>()
   for done, stint in stints {
@@ -38,7 +39,21 @@ pub fn Bar.of(stints: [Stint]) -> Bar {
     hours.get_or_insert(stint.member_id, 0) += stint.hours
   }
 
-  Bar { hours }
+  ordered = in_order_of_ids(hours)
+  proof permutation_of_equal_maps(ordered, hours)
+  Bar { hours: ordered }
+}
+
+pub spec fn is_in_order_of_ids(hours: Map<Text, Hours>) -> Bool {
+  hours.keys().strictly_sorted((a, b) => a < b)
+}
+
+// A Map keeps the order in which it was filled. Reports are found by their days, so that order
+// would tell everyone who worked before whom.
+fn in_order_of_ids(hours: Map<Text, Hours>) -> Map<Text, Hours> {
+  claim result == hours and is_in_order_of_ids(result)
+
+  Map.of(hours.keys().sorted(), id => (copy id, hours[id]))
 }
 
 pub fn Bar.total(self) -> Hours { @hours.values().sum() }

@@ -13,6 +13,10 @@ test "a member's reports are added up before they're compared" {
   expect bar.rests_on() == "ann" and bar.hours_of("ann") == 6 and bar.total() == 11
 }
 
+test "a bar doesn't keep the order of its reports" {
+  expect bar_of([("cy", 1), ("ann", 2), ("bo", 3), ("ann", 1)]).hours.keys() == ["ann", "bo", "cy"]
+}
+
 test "work that nobody did isn't fragile" { expect not Bar.of([]).is_fragile() }
 
 test "what's uncovered and what's left make up the whole bar" {

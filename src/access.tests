@@ -56,6 +56,24 @@ test "nobody else can tell the day or the note of a report, even an admin" with 
   })
 }
 
+// A bar once listed its workers by their first days. Bo could move a report of his own back and
+// forth, and see when it passed Ann's.
+test "nobody can tell whether another's report is before or after their own" with scenarios {
+  set_time_limit(5m)
+  two_worlds.run(play, worlds => {
+    (admin, ann, bo) = (signed_in("admin"), joined("ann"), joined("bo"))
+    care = add_kind(admin, "Elder care")
+    _ = report(bo, care, 1, "2027-02-15")
+    _ = worlds.secretly_either(
+      owner: ann,
+      outsiders: [copy bo],
+      () => ann.post_call(Server.reports.add(entry_of(care, 2, "2027-02-14"))),
+      () => ann.post_call(Server.reports.add(entry_of(care, 2, "2027-02-16"))),
+    )
+    keep_hours(bo, care, "a walk")
+  })
+}
+
 // Makes each call about reports and wishes once, which shows the tests above how to make it.
 fn keep_hours(member: TestClient, kind_id: Str, note: Str) {
   member.send(Server.reports.delete(Seen.of(report(member, kind_id, 1))))
