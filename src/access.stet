@@ -5,7 +5,7 @@ import server/backend { User }
 import server/private_rows { Private }
 import ../share/bar { Bar, Stint }
 import ../share/period { Period }
-import ./state { Report, State }
+import ./state { inside, Report, State }
 
 // Returns none if the report is someone else's. No role makes a difference.
 pub fn open_own(user: User, stored: Private<Report>) -> read Report? {
@@ -18,6 +18,11 @@ pub fn open_own(user: User, stored: Private<Report>) -> read Report? {
 
 // Someone else's report is refused just as a missing one is, so nobody can tell that it exists.
 pub fn own_report(db: State, user: User, id: Str) -> Report {
+  claim succeeds == (db.reports.row(id)?.owner == user.id)
+  claim if succeeds {
+    db.reports.row(id) is some(stored) and result == inside(stored)
+  }
+
   if db.reports.get(id) is some(stored) and open_own(user, stored) is some(report) { return report }
   fail calls.not_found("That report isn't among yours. It may have been deleted.")
 }

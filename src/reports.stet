@@ -9,7 +9,7 @@ import ../share/period { days_after, Period, week_of }
 import ../share/work { Remark }
 import ./access
 import ./kinds
-import ./state { Report, State }
+import ./state { inside, Report, State }
 
 // What a member fills in.
 pub data Entry { kind_id: Text, day: Date, hours: ReportedHours, note: Remark = "" }
@@ -19,8 +19,10 @@ fn Entry.new(report: Report) -> Entry {
   Entry { kind_id: report.kind_id, day: report.day, hours: report.hours, note: report.note }
 }
 
-fn Entry.to_report(self) -> Report {
-  Report { kind_id: @kind_id, day: @day, hours: @hours, note: @note }
+fn Entry.to_row(self, member_id: Str) -> Private<Report> {
+  claim result.owner == member_id and Entry(inside(result)) == self
+
+  Private(member_id, Report { kind_id: @kind_id, day: @day, hours: @hours, note: @note })
 }
 
 pub data WeekTotal { monday: Date, hours: Hours }
@@ -55,7 +57,7 @@ export mutation add(user: User, edit db: State, edit tx: Tx, entry: Entry) -> Te
   check_day(entry.day, db.today(tx.now))
   id = tx.new_id()
   check_day_has_room(db, user, id, entry)
-  db.reports.insert(id, Private(tx.user_id, entry.to_report()))
+  db.reports.insert(id, entry.to_row(tx.user_id))
   id
 }
 
@@ -72,7 +74,7 @@ export mutation update(
   if entry.kind_id != saved.kind_id { check_kind(db, entry.kind_id) }
   if entry.day != saved.day { check_day(entry.day, db.today(tx.now)) }
   check_day_has_room(db, user, id, entry)
-  db.reports.put(id, Private(tx.user_id, entry.to_report()))
+  db.reports.put(id, entry.to_row(tx.user_id))
   entry
 }
 

@@ -97,10 +97,13 @@ pub State is saved_state.Stored {
     proved require kept_settings
 
     only_own_name = names.all_changes(before.names, (member_id, _, _) => member_id == tx.user_id)
-    tx.guard_rule("only a planner can set someone else's name", only_own_name or is_planner)
+    kept_names =
+      tx.keeps_rule("only a planner can set someone else's name", only_own_name or is_planner)
+    proved require kept_names
 
     planners_keep_departures = departures.all_changes(before.departures, (_, _, _) => is_planner)
-    tx.guard_rule("only a planner can say who has left", planners_keep_departures)
+    kept_departures = tx.keeps_rule("only a planner can say who has left", planners_keep_departures)
+    proved require kept_departures
 
     planners_keep_kinds =
       kinds.all_changes(before.kinds, (_, _, kind) => { is_planner and kind is not none })
@@ -120,13 +123,13 @@ pub State is saved_state.Stored {
     kept_own_wishes = tx.keeps_rule("only a member can change their own wishes", only_own_wishes)
     proved require kept_own_wishes
 
-    // The prover doesn't know what was put in a Private row, so these two are only guarded.
     are_days_past = reports.all_new_values(
       before.reports,
       row => opened(row).day,
       day => day <= after.today(tx.now),
     )
-    tx.guard_rule("nobody reports hours for a day that hasn't come", are_days_past)
+    kept_days_past = tx.keeps_rule("nobody reports hours for a day that hasn't come", are_days_past)
+    proved require kept_days_past
 
     do_days_fit = reports.all_changes(before.reports, (_, _, new_row) => {
       row = new_row else return true
@@ -137,6 +140,9 @@ pub State is saved_state.Stored {
     tx.guard_rule("nobody reports more than 24 hours for one day", do_days_fit)
   }
 }
+
+// What a report says, for claims. It's never built, so no code can read a report with it.
+pub spec fn inside(stored: Private<Report>) -> Report { opened(stored) }
 
 // This opens anyone's report, so only the rules may call it.
 fn opened(stored: Private<Report>) -> read Report {
