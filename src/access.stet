@@ -1,11 +1,14 @@
 // Who may see what. Only these functions and `State.rules` can look inside a report, as a claim in
 // main.stet says. What only planners may do is marked by `Staff` in each export.
 import calls
+import time { Date }
 import server/backend { User }
 import server/private_rows { Private }
 import ../share/bar { Bar, Stint }
+import ../share/hours { Hours }
 import ../share/period { Period }
 import ./state { inside, Report, State }
+import ./tally
 
 // Returns none if the report is someone else's. No role makes a difference.
 pub fn open_own(user: User, stored: Private<Report>) -> read Report? {
@@ -32,6 +35,14 @@ pub fn own_reports(db: State, user: User, period: Period) -> List<(Text, Report)
   by_day = db.reports.all_by(it => it.member_and_day)
   rows = by_day.from((user.id, period.first)).through((user.id, period.last)).to_list()
   rows.filter_map(((id, stored)) => (copy id, copy (try open_own(user, stored))))
+}
+
+// The hours that the user has reported for this day.
+pub fn own_hours_on(db: State, user: User, day: Date) -> Hours {
+  claim result.units == tally.day_total(db, user.id, day)
+
+  found = db.reports_on(user.id, day)
+  Hours.units(found.sum(it => (open_own(user, it.1) else panic("it's theirs")).hours.units))
 }
 
 // Any member may see how a kind's hours are divided. This opens everyone's reports, but gives out

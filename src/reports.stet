@@ -10,6 +10,7 @@ import ../share/work { Remark }
 import ./access
 import ./kinds
 import ./state { inside, Report, State }
+import ./tally
 
 // What a member fills in.
 pub data Entry { kind_id: Text, day: Date, hours: ReportedHours, note: Remark = "" }
@@ -52,11 +53,30 @@ fn recent_weeks(db: State, user: User, today: Date) -> List<WeekTotal> {
   totals
 }
 
+spec fn is_saved(db: State, id: Str, member_id: Str, entry: Entry) -> Bool {
+  db.reports.row(id) is some(row) and row.owner == member_id and Entry(inside(row)) == entry
+}
+
+spec fn is_within_a_year(day: Date, today: Date) -> Bool {
+  (day.year + 1, day.month, day.day) > (today.year, today.month, today.day)
+}
+
 export mutation add(user: User, edit db: State, edit tx: Tx, entry: Entry) -> Text {
+  // The rules would all hold if every report were refused, so this says just which are accepted.
+  spec today = (old db).today(old tx.now)
+  claim succeeds
+    == ((old db).kinds.row(entry.kind_id)?.is_retired == false
+      and entry.day <= today
+      and is_within_a_year(entry.day, today)
+      and tally.day_total(old db, user.id, entry.day) + entry.hours.units <= 2400)
+  claim if succeeds {
+    is_saved(db, result, tx.user_id, entry) and db.reports.differs_only_at(old db.reports, result)
+  }
+
   check_kind(db, entry.kind_id)
   check_day(entry.day, db.today(tx.now))
+  check_day_has_room(access.own_hours_on(db, user, entry.day), entry)
   id = tx.new_id()
-  check_day_has_room(db, user, id, entry)
   db.reports.insert(id, entry.to_row(tx.user_id))
   id
 }
@@ -69,16 +89,26 @@ export mutation update(
   id: Text,
   change: Edit<Entry>,
 ) -> Entry {
+  claim if succeeds {
+    is_saved(db, id, tx.user_id, result) and db.reports.differs_only_at(old db.reports, id)
+  }
+
   saved = Entry(access.own_report(db, user, id))
   entry = change.over(saved)
   if entry.kind_id != saved.kind_id { check_kind(db, entry.kind_id) }
   if entry.day != saved.day { check_day(entry.day, db.today(tx.now)) }
-  check_day_has_room(db, user, id, entry)
+  replaced: Hours = if entry.day == saved.day { saved.hours } else { 0 }
+  check_day_has_room(access.own_hours_on(db, user, entry.day) - replaced, entry)
   db.reports.put(id, entry.to_row(tx.user_id))
   entry
 }
 
 export mutation delete(user: User, edit db: State, seen: Seen<OwnReport>) {
+  claim if succeeds {
+    db.reports.row(seen.value.id) is none
+      and db.reports.differs_only_at(old db.reports, seen.value.id)
+  }
+
   id = seen.value.id
   seen.check_unchanged(OwnReport { id, entry: Entry(access.own_report(db, user, id)) })
   db.reports.remove(id)
@@ -108,10 +138,8 @@ fn check_day(day: Date, today: Date) {
   }
 }
 
-// The report with this id is left out, since the entry takes its place.
-fn check_day_has_room(db: State, user: User, id: Str, entry: Entry) {
-  that_day = access.own_reports(db, user, Period { first: entry.day, last: entry.day })
-  others = that_day.filter(row => row.0 != id).sum(row => Hours(row.1.hours))
+// `others` is the hours in the member's other reports for the entry's day.
+fn check_day_has_room(others: Hours, entry: Entry) {
   if others + entry.hours > hours_in_a_day {
     fail calls.invalid(
       "You've already reported {hours.in_words(others)} for that day, and a day has only 24.",

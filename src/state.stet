@@ -10,6 +10,7 @@ import server/store
 import ../share/hours { Hours, hours_in_a_day, ReportedHours }
 import ../share/work { KindDetails, Remark }
 import ./roles { Role }
+import ./tally
 
 // A form shows the message that follows each `where`.
 pub type UserName = Text
@@ -67,6 +68,25 @@ pub State is store.Tables
 // The date where the community lives, which may not be the server's or a traveler's.
 pub fn State.today(self, now: Moment) -> Date {
   tzdata.load(@community.time_zone else "UTC")?.to_local(now).date else time.date(now)
+}
+
+// A member's reports for one day, with their ids.
+pub fn State.reports_on(self, member_id: Str, day: Date) -> List<(Text, Private<Report>)> {
+  claim every it in result { it.1.owner == member_id }
+  claim result.sum(it => inside(it.1).hours.units) == tally.day_total(self, member_id, day)
+
+  found = @reports.all_with_key(it => it.member_and_day, (member_id, day)).to_list()
+  proof tally.found_rows_add_up(
+    @reports.contents(),
+    found,
+    row => tally.on_day(row, member_id, day),
+  )
+  prove found.sum(it => tally.on_day(it.1, member_id, day)) == tally.day_total(self, member_id, day)
+  prove every it in found {
+    tally.on_day(it.1, member_id, day) == inside(it.1).hours.units
+  }
+
+  found
 }
 
 pub const database = saved_state.Database<State>.new()
@@ -133,12 +153,19 @@ pub State is saved_state.Stored {
 
     do_days_fit = reports.all_changes(before.reports, (_, _, new_row) => {
       row = new_row else return true
-      that_day = reports.all_with_key(it => it.member_and_day, (row.owner, opened(row).day))
-      that_day.values().sum(other => Hours(opened(other).hours)) <= hours_in_a_day
+      after.hours_on(row.owner, opened(row).day) <= hours_in_a_day
     })
 
-    tx.guard_rule("nobody reports more than 24 hours for one day", do_days_fit)
+    kept_days_fit = tx.keeps_rule("nobody reports more than 24 hours for one day", do_days_fit)
+    proved require kept_days_fit
   }
+}
+
+// This opens anyone's reports, so only the rules may call it.
+fn State.hours_on(self, member_id: Str, day: Date) -> Hours {
+  claim result.units == tally.day_total(self, member_id, day)
+
+  Hours.units(@reports_on(member_id, day).sum(it => opened(it.1).hours.units))
 }
 
 // What a report says, for claims. It's never built, so no code can read a report with it.

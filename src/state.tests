@@ -64,6 +64,8 @@ test "nobody reports more than 24 hours for one day" {
   expect is_allowed("ann", :member, db => db.reports.put("new", report_by("ann", 4)))
   expect not is_allowed("ann", :member, db => db.reports.put("new", report_by("ann", 4.01)))
   expect is_allowed("bo", :member, db => db.reports.put("new", report_by("bo", 24)))
+  expect is_allowed("ann", :member, db => db.reports.put("anns", report_by("ann", 24)))
+  expect is_allowed("ann", :member, db => db.reports.put("new", report_by("ann", 24, "1969-12-31")))
 }
 
 test "only a member can change their own wishes" {
