@@ -7,9 +7,9 @@ pub data Stint { member_id: Text, hours: ReportedHours }
 // Each member who did some of the work has one entry.
 pub data Bar { hours: Map<Text, Hours> = Map() }
 
-spec fn hours_in(stints: [Stint]) -> Int { stints.sum(stint => stint.hours.units) }
+pub spec fn hours_in(stints: [Stint]) -> Int { stints.sum(stint => stint.hours.units) }
 
-spec fn hours_by(stints: [Stint], member_id: Str) -> Int {
+pub spec fn hours_by(stints: [Stint], member_id: Str) -> Int {
   stints.sum(stint => if stint.member_id == member_id { stint.hours.units } else { 0 })
 }
 
@@ -39,6 +39,7 @@ pub fn Bar.of(stints: [Stint]) -> Bar {
     hours.get_or_insert(stint.member_id, 0) += stint.hours
   }
 
+  prove hours.values().sum().units == hours_in(stints)
   ordered = in_order_of_ids(hours)
   proof permutation_of_equal_maps(ordered, hours)
   Bar { hours: ordered }

@@ -4,10 +4,10 @@ import calls
 import time { Date }
 import server/backend { User }
 import server/private_rows { Private }
-import ../share/bar { Bar, Stint }
+import ../share/bar { Bar, hours_by, hours_in, Stint }
 import ../share/hours { Hours }
 import ../share/period { Period }
-import ./state { inside, Report, State }
+import ./state { inside, Report, State, week_number }
 import ./tally
 
 // Returns none if the report is someone else's. No role makes a difference.
@@ -48,12 +48,41 @@ pub fn own_hours_on(db: State, user: User, day: Date) -> Hours {
 // Any member may see how a kind's hours are divided. This opens everyone's reports, but gives out
 // only their totals. Never let a caller choose the period, or they could ask for one day at a time.
 pub fn bar(db: State, kind_id: Str, period: Period) -> Bar {
-  by_day = db.reports.all_by(it => it.kind_and_day)
-  stints = by_day.from((kind_id, period.first)).through((kind_id, period.last)).map(row => {
-    stored = row.value()
+  require period.first <= period.last
+  claim result.total().units == tally.kind_total(db, kind_id, period)
+  claim every member_id: Text {
+    result.hours_of(member_id).units == tally.member_total(db, kind_id, period, member_id)
+  }
+
+  found = db.reports_in_weeks(kind_id, week_number(period.first), week_number(period.last))
+  var stints = List<Stint>()
+  for done, (_, stored) in found {
+    invariant hours_in(stints) == found[..done].sum(it => tally.in_period(it.1, kind_id, period))
+    invariant every member_id: Text {
+      hours_by(stints, member_id)
+        == found[..done].sum(it => tally.by_member(it.1, kind_id, period, member_id))
+    }
+
     report = stored.read(private_rows.read_as(stored.owner)) else panic("its owner can read it")
-    Stint { member_id: stored.owner, hours: report.hours }
-  })
+    if period.has(report.day) {
+      stints.push(Stint { member_id: stored.owner, hours: report.hours })
+    }
+  }
+
+  proof tally.found_rows_add_up(
+    db.reports.contents(),
+    found,
+    row => tally.in_period(row, kind_id, period),
+  )
+  prove every member_id: Text {
+    hours_by(stints, member_id) == tally.member_total(db, kind_id, period, member_id)
+  } by {
+    tally.found_rows_add_up(
+      db.reports.contents(),
+      found,
+      row => tally.by_member(row, kind_id, period, member_id),
+    )
+  }
 
   Bar.of(stints)
 }

@@ -38,16 +38,22 @@ pub data Report { kind_id: Text, day: Date, hours: ReportedHours, note: Remark }
 
 pub data ReportIndexes {
   member_and_day: store.Index<(Text, Date)>,
-  kind_and_day: store.Index<(Text, Date)>,
+  kind_and_week: store.Index<(Text, Int)>,
 }
 
 pub ReportIndexes is store.Indexes<Text, Private<Report>> {
   fn add_keys(edit self, _id: Text, stored: Private<Report>) {
     report = stored.read_for_index(@member_and_day)
     @member_and_day.add((stored.owner, report.day))
-    @kind_and_day.add((report.kind_id, report.day))
+    @kind_and_week.add((report.kind_id, week_number(report.day)))
   }
 }
+
+// Counts runs of seven days, from January 1, 1970.
+pub fn week_number(day: Date) -> Int { day.day_number().floor_div(7) }
+
+// A saved report with its id.
+pub type ReportRow = (Text, Private<Report>)
 
 // A member's wish to learn a kind of work.
 pub data Wish { since: Date }
@@ -71,7 +77,7 @@ pub fn State.today(self, now: Moment) -> Date {
 }
 
 // A member's reports for one day, with their ids.
-pub fn State.reports_on(self, member_id: Str, day: Date) -> List<(Text, Private<Report>)> {
+pub fn State.reports_on(self, member_id: Str, day: Date) -> List<ReportRow> {
   claim every it in result { it.1.owner == member_id }
   claim result.sum(it => inside(it.1).hours.units) == tally.day_total(self, member_id, day)
 
@@ -84,6 +90,39 @@ pub fn State.reports_on(self, member_id: Str, day: Date) -> List<(Text, Private<
   prove found.sum(it => tally.on_day(it.1, member_id, day)) == tally.day_total(self, member_id, day)
   prove every it in found {
     tally.on_day(it.1, member_id, day) == inside(it.1).hours.units
+  }
+
+  found
+}
+
+// A kind's reports for a run of weeks, with their ids. This looks up one week at a time, since a
+// proof knows which rows have an index key, but can't follow a range of this index's keys.
+pub fn State.reports_in_weeks(self, kind_id: Str, first: Int, last: Int) -> List<ReportRow> {
+  require first <= last
+  claim tally.are_just_those(self, result, kind_id, first, last + 1)
+
+  var found = List<ReportRow>()
+  for week in first..=last {
+    invariant tally.are_just_those(self, found, kind_id, first, week)
+
+    more = @reports_in_week(kind_id, week)
+    proof tally.weeks_join(self, found, more, kind_id, first, week)
+    found.append(more)
+  }
+
+  found
+}
+
+fn State.reports_in_week(self, kind_id: Str, week: Int) -> List<ReportRow> {
+  claim tally.are_just_those(self, result, kind_id, week, week + 1)
+
+  found = @reports.all_with_key(it => it.kind_and_week, (kind_id, week)).to_list()
+  prove every id: Text {
+    if @reports.row(id) is some(row)
+        and inside(row).kind_id == kind_id
+        and week_number(inside(row).day) == week {
+      any it in found { it.0 == id }
+    }
   }
 
   found

@@ -2,7 +2,8 @@
 // to say what the code has to find. None of it is built.
 import time { Date }
 import server/private_rows { Private }
-import ./state { inside, Report, State }
+import ../share/period { Period }
+import ./state { inside, Report, ReportRow, State, week_number }
 
 // The hours in a report, as hundredths, if it's this member's and for this day.
 pub spec fn on_day(row: Private<Report>, member_id: Str, day: Date) -> Int {
@@ -13,11 +14,33 @@ pub spec fn day_total(db: State, member_id: Str, day: Date) -> Int {
   db.reports.sum(row => on_day(row, member_id, day))
 }
 
+pub spec fn is_for(row: Private<Report>, kind_id: Str, period: Period) -> Bool {
+  inside(row).kind_id == kind_id and period.first <= inside(row).day <= period.last
+}
+
+pub spec fn in_period(row: Private<Report>, kind_id: Str, period: Period) -> Int {
+  if is_for(row, kind_id, period) { inside(row).hours.units } else { 0 }
+}
+
+pub spec fn by_member(row: Private<Report>, kind_id: Str, period: Period, member_id: Str) -> Int {
+  if row.owner == member_id { in_period(row, kind_id, period) } else { 0 }
+}
+
+// Everyone's hours at one kind of work.
+pub spec fn kind_total(db: State, kind_id: Str, period: Period) -> Int {
+  db.reports.sum(row => in_period(row, kind_id, period))
+}
+
+// One member's part of that.
+pub spec fn member_total(db: State, kind_id: Str, period: Period, member_id: Str) -> Int {
+  db.reports.sum(row => by_member(row, kind_id, period, member_id))
+}
+
 // Adding up the rows that a search found gives the whole table's sum, if it found each row that
 // adds anything, and found none twice.
 pub proof fn found_rows_add_up(
   rows: SpecMap<Text, Private<Report>>,
-  found: [(Text, Private<Report>)],
+  found: [ReportRow],
   amount: fn(Private<Report>) -> Int,
 ) {
   require found.all_distinct(it => it.0)
@@ -30,7 +53,47 @@ pub proof fn found_rows_add_up(
 
   claim found.sum(it => amount(it.1)) == rows.entry_list().sum(entry => amount(entry.value))
 
-  if found.last() is some((id, _)) {
-    found_rows_add_up(rows.without(id), found[..found.size - 1], amount)
+  if found.last() is some((id, row)) {
+    (rest, others) = (found[..found.size - 1], rows.without(id))
+    found_rows_add_up(others, rest, amount)
+    prove found.sum(it => amount(it.1)) == rest.sum(it => amount(it.1)) + amount(row)
+    map_sum_without(rows.entry_list(), id, entry => amount(entry.value))
   }
+}
+
+// Whether these are just a kind's reports from one week until before another, with none twice.
+pub spec fn are_just_those(
+  db: State,
+  found: [ReportRow],
+  kind_id: Str,
+  from: Int,
+  until: Int,
+) -> Bool {
+  found.all_distinct(it => it.0)
+    and every (id, row) in found {
+      identical(db.reports.row(id), some(row)) and is_among(row, kind_id, from, until)
+    }
+    and every id: Text {
+      if db.reports.row(id) is some(row) and is_among(row, kind_id, from, until) {
+        any it in found { it.0 == id }
+      }
+    }
+}
+
+pub spec fn is_among(row: Private<Report>, kind_id: Str, from: Int, until: Int) -> Bool {
+  inside(row).kind_id == kind_id and from <= week_number(inside(row).day) < until
+}
+
+pub proof fn weeks_join(
+  db: State,
+  earlier: [ReportRow],
+  more: [ReportRow],
+  kind_id: Str,
+  from: Int,
+  week: Int,
+) {
+  require from <= week
+  require are_just_those(db, earlier, kind_id, from, week)
+  require are_just_those(db, more, kind_id, week, week + 1)
+  claim are_just_those(db, earlier + more, kind_id, from, week + 1)
 }
