@@ -26,9 +26,10 @@ pub fn Bar.of(stints: [Stint]) -> Bar {
     result.hours_of(member_id).units == hours_by(stints, member_id)
   }
 
-  claim result.total().units == hours_in(stints)
+  claim units_in(result) == hours_in(stints)
   claim every away: Set<Text> { held_by(result.hours, away) == hours_by_any_of(stints, away) }
   claim is_in_order_of_ids(result.hours)
+  claim every _, hours in result.hours { hours > 0 }
 
   var hours = Map<Text, Hours>()
   for done, stint in stints {
@@ -39,7 +40,7 @@ pub fn Bar.of(stints: [Stint]) -> Bar {
     hours.get_or_insert(stint.member_id, 0) += stint.hours
   }
 
-  prove hours.values().sum().units == hours_in(stints)
+  prove hours.entry_list().sum(entry => entry.value.units) == hours_in(stints)
   ordered = in_order_of_ids(hours)
   proof permutation_of_equal_maps(ordered, hours)
   Bar { hours: ordered }
@@ -57,12 +58,25 @@ fn in_order_of_ids(hours: Map<Text, Hours>) -> Map<Text, Hours> {
   Map.of(hours.keys().sorted(), id => (copy id, hours[id]))
 }
 
-pub fn Bar.total(self) -> Hours { @hours.values().sum() }
+// A bar's hours as hundredths, which can't overflow in a claim.
+pub spec fn units_in(bar: Bar) -> Int { bar.hours.entry_list().sum(entry => entry.value.units) }
+
+pub fn Bar.total(self) -> Hours {
+  claim result.units == units_in(self)
+
+  @hours.values().sum()
+}
 
 pub fn Bar.hours_of(self, member_id: Str) -> Hours { @hours.get(member_id) else 0 }
 
 // Returns the member who did more than half of the hours, if anyone did.
 pub fn Bar.rests_on(self) -> Text? {
+  claim if result is some(member_id) {
+    @hours.has(member_id) and @hours_of(member_id).units * 2 > units_in(self)
+  } else {
+    every _, hours in @hours { hours.units * 2 <= units_in(self) }
+  }
+
   total = @total()
   for member_id, hours in @hours {
     if hours * 2 > total { return member_id }

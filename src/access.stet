@@ -49,10 +49,7 @@ pub fn own_hours_on(db: State, user: User, day: Date) -> Hours {
 // only their totals. Never let a caller choose the period, or they could ask for one day at a time.
 pub fn bar(db: State, kind_id: Str, period: Period) -> Bar {
   require period.first <= period.last
-  claim result.total().units == tally.kind_total(db, kind_id, period)
-  claim every member_id: Text {
-    result.hours_of(member_id).units == tally.member_total(db, kind_id, period, member_id)
-  }
+  claim tally.is_true_bar(db, kind_id, period, result)
 
   found = db.reports_in_weeks(kind_id, week_number(period.first), week_number(period.last))
   var stints = List<Stint>()

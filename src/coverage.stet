@@ -4,14 +4,54 @@ import time { Date }
 import server/backend { Now, User }
 import ../share/bar { Bar }
 import ../share/chart { Chart, Member, Work }
-import ../share/period { days_after, Period, three_months_to }
+import ../share/period { days_after, is_in_three_months_to, Period, three_months_to }
 import ./access
 import ./account
 import ./kinds
 import ./state { Kind, State }
+import ./tally
+
+spec fn is_true_chart(db: State, now: Moment, chart: Chart) -> Bool {
+  is_three_months_to(db.today(now), chart.period)
+    and every work in chart.work { is_true_work(db, chart.period, work) }
+    and are_true_members(db, chart.members)
+}
+
+spec fn is_three_months_to(last: Date, period: Period) -> Bool {
+  period.last == last and every day: Date { period.has(day) == is_in_three_months_to(last, day) }
+}
+
+spec fn is_true_work(db: State, period: Period, work: Work) -> Bool {
+  db.kinds.row(work.id)?.details == work.details
+    and tally.is_true_bar(db, work.id, period, work.bar)
+    and every member_id: Text {
+      work.learner_ids.has(member_id) == is_learner(db, work.id, member_id)
+    }
+    and work.learner_ids.all_distinct(id => id)
+}
+
+spec fn is_learner(db: State, kind_id: Text, member_id: Text) -> Bool {
+  db.wishes.row((kind_id, member_id)) is not none and db.departures.row(member_id) is none
+}
+
+spec fn are_true_members(db: State, members: Map<Text, Member>) -> Bool {
+  every id, member in members {
+    member.id == id
+      and member.name == (db.names.row(id) else "")
+      and member.has_left == (db.departures.row(id) is not none)
+  }
+}
 
 // Has each kind of work that isn't retired, in the order of their names.
 export query chart(_: User, db: State, now: Now) -> Chart {
+  claim succeeds and is_true_chart(db, now, result)
+  claim succeeds and every work in result.work { db.kinds.row(work.id)?.is_retired == false }
+  claim succeeds and every id: Text {
+    if db.kinds.row(id)?.is_retired == false {
+      any work in result.work { work.id == id }
+    }
+  }
+
   period = three_months_to(db.today(now))
   in_use = db.kinds.all_by(it => it.name).to_list().filter(row => not row.1.is_retired)
   work = in_use.map(((id, kind)) => work_for(db, id, kind, period))
@@ -30,6 +70,15 @@ pub data Detail {
 }
 
 export query detail(_: User, db: State, now: Now, id: Text) -> Detail {
+  claim succeeds == (db.kinds.row(id) is not none)
+  claim if succeeds {
+    is_true_chart(db, now, result.chart) and result.chart.work.map(work => work.id) == [id]
+  }
+
+  claim if succeeds {
+    every quarter in result.earlier { tally.is_true_bar(db, id, quarter.period, quarter.bar) }
+  }
+
   (kind, period) = (kinds.find(db, id), three_months_to(db.today(now)))
   (work, earlier) = (work_for(db, id, kind, period), quarters_before(db, id, period))
   earlier_ids = earlier.flat_map(quarter => quarter.bar.hours.keys())
@@ -43,6 +92,15 @@ export query detail(_: User, db: State, now: Now, id: Text) -> Detail {
 }
 
 fn quarters_before(db: State, kind_id: Str, latest: Period) -> List<Quarter> {
+  claim every quarter in result { tally.is_true_bar(db, kind_id, quarter.period, quarter.bar) }
+
+  // No day is in two bars, or between them.
+  claim result.size == 3 and every i, quarter in result {
+    next = if i == 0 { latest } else { result[i - 1].period }
+    quarter.period.last.day_number() + 1 == next.first.day_number()
+      and is_three_months_to(quarter.period.last, quarter.period)
+  }
+
   var quarters = List<Quarter>(), period = latest
   for _ in 0..3 {
     period = three_months_to(days_after(period.first, -1))
@@ -53,14 +111,24 @@ fn quarters_before(db: State, kind_id: Str, latest: Period) -> List<Quarter> {
 }
 
 fn work_for(db: State, id: Str, kind: Kind, period: Period) -> Work {
+  require period.first <= period.last
+  claim result.id == id
+    and if identical(db.kinds.row(id), some(kind)) { is_true_work(db, period, result) }
+
   learner_ids = wishes_for(db, id).keys()
   Work { id, details: kind.details, bar: access.bar(db, id, period), learner_ids }
 }
 
 // Gives the day on which each learner marked this kind, and leaves out those who have left.
 fn wishes_for(db: State, kind_id: Str) -> Map<Text, Date> {
+  claim every member_id: Text { result.has(member_id) == is_learner(db, kind_id, member_id) }
+
   var since = Map<Text, Date>()
   for row in db.wishes.all().under(kind_id) {
+    invariant every id: Text {
+      since.has(id) == (is_learner(db, kind_id, id) and not _rest.rows_left().has((kind_id, id)))
+    }
+
     (_, member_id) = row.key()
     if not db.departures.has(member_id) { since[member_id] = row.value().since }
   }
@@ -69,6 +137,9 @@ fn wishes_for(db: State, kind_id: Str) -> Map<Text, Date> {
 }
 
 fn members_for(db: State, ids: [Text]) -> Map<Text, Member> {
+  claim are_true_members(db, result)
+  claim every id in ids { result.has(id) }
+
   Map.of(ids, id => {
     (copy id, Member { id, name: account.name_of(db, id), has_left: db.departures.has(id) })
   })

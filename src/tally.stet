@@ -2,6 +2,7 @@
 // to say what the code has to find. None of it is built.
 import time { Date }
 import server/private_rows { Private }
+import ../share/bar { Bar, is_in_order_of_ids, units_in }
 import ../share/period { Period }
 import ./state { inside, Report, ReportRow, State, week_number }
 
@@ -35,6 +36,35 @@ pub spec fn kind_total(db: State, kind_id: Str, period: Period) -> Int {
 pub spec fn member_total(db: State, kind_id: Str, period: Period, member_id: Str) -> Int {
   db.reports.sum(row => by_member(row, kind_id, period, member_id))
 }
+
+// Whether the bar has each member's saved hours, and nothing else that could tell of their reports.
+pub spec fn is_true_bar(db: State, kind_id: Str, period: Period, bar: Bar) -> Bool {
+  units_in(bar) == kind_total(db, kind_id, period)
+    and every member_id: Text {
+      bar.hours_of(member_id).units == member_total(db, kind_id, period, member_id)
+    }
+    and every _, hours in bar.hours { hours > 0 }
+    and is_in_order_of_ids(bar.hours)
+}
+
+// This is the brief's rule, in terms of what's saved.
+pub proof fn fragile_exactly_when_one_saved_over_half(
+  db: State,
+  kind_id: Text,
+  period: Period,
+  bar: Bar,
+) {
+  require is_true_bar(db, kind_id, period, bar)
+
+  spec all_hours = kind_total(db, kind_id, period)
+  claim bar.is_fragile()
+    == any member_id: Text { 2 * member_total(db, kind_id, period, member_id) > all_hours }
+  claim if bar.rests_on() is some(member_id) {
+    2 * member_total(db, kind_id, period, member_id) > all_hours
+  }
+}
+
+// ## For the proofs
 
 // Adding up the rows that a search found gives the whole table's sum, if it found each row that
 // adds anything, and found none twice.
