@@ -3,7 +3,8 @@
 import time { Date }
 import server/backend { Now, User }
 import ../share/bar { Bar }
-import ../share/chart { Chart, Member, Work }
+import ../share/chart { are_all_named, Chart, Member, Work }
+import ../share/detail { Detail, Quarter }
 import ../share/period { days_after, is_in_three_months_to, Period, three_months_to }
 import ./access
 import ./account
@@ -55,18 +56,14 @@ export query chart(_: User, db: State, now: Now) -> Chart {
   period = three_months_to(db.today(now))
   in_use = db.kinds.all_by(it => it.name).to_list().filter(row => not row.1.is_retired)
   work = in_use.map(((id, kind)) => work_for(db, id, kind, period))
-  member_ids = work.flat_map(each_work => each_work.bar.hours.keys() + each_work.learner_ids)
-  Chart { period, members: members_for(db, member_ids), work }
-}
+  member_ids = work.flat_map(each_work => each_work.member_ids())
+  members = members_for(db, member_ids)
+  prove every each_work in work {
+    every id in each_work.member_ids() { member_ids.has(id) }
+  }
 
-pub data Quarter { period: Period, bar: Bar }
-
-// The chart has just this kind of work. `earlier` has the rest of the year, with the latest first.
-pub data Detail {
-  chart: Chart,
-  is_retired: Bool,
-  wished_since: Map<Text, Date>,
-  earlier: List<Quarter>,
+  prove every each_work in work { are_all_named(each_work, members) }
+  Chart(period, members, work)
 }
 
 export query detail(_: User, db: State, now: Now, id: Text) -> Detail {
@@ -82,13 +79,8 @@ export query detail(_: User, db: State, now: Now, id: Text) -> Detail {
   (kind, period) = (kinds.find(db, id), three_months_to(db.today(now)))
   (work, earlier) = (work_for(db, id, kind, period), quarters_before(db, id, period))
   earlier_ids = earlier.flat_map(quarter => quarter.bar.hours.keys())
-  members = members_for(db, work.bar.hours.keys() + work.learner_ids + earlier_ids)
-  Detail {
-    chart: Chart { period, members, work: [work] },
-    is_retired: kind.is_retired,
-    wished_since: wishes_for(db, id),
-    earlier,
-  }
+  members = members_for(db, work.member_ids() + earlier_ids)
+  Detail(Chart(period, members, [work]), kind.is_retired, wishes_for(db, id), earlier)
 }
 
 fn quarters_before(db: State, kind_id: Str, latest: Period) -> List<Quarter> {

@@ -1,4 +1,5 @@
 // A scene starts on March 1, 2027, so its three months begin on December 2.
+import calls { Seen }
 import test_tabs { BrowserTab, css }
 import server/scenarios { TestClient, anonymous, becomes_true, wait }
 import ../share/hours { Hours }
@@ -172,6 +173,23 @@ test "an open chart follows a report that tips work over half" with test_tabs {
     _ = report(commune.ann, commune.cooking, 0.01)
     expect becomes_true(15s, () => tab.is_visible(within("Cooking", ".fragile")))
     expect tab.texts(within("Cooking", ".verdict")) == ["Rests on ann, who did over 50% of it."]
+  })
+}
+
+test "open screens follow a member who comes onto the chart and goes off it" with test_tabs {
+  play(() => {
+    (admin, ann) = (signed_in("admin"), joined("ann"))
+    tofu = add_kind(admin, "Tofu")
+    _ = report(admin, tofu, 1)
+    tab = admin.open_tab(each("/", "/work/{tofu}"))
+    anns = report(ann, tofu, 4)
+    wish_for(ann, tofu)
+    expect becomes_true(15s, () => tab.texts(css(".piece .who")) == ["ann", "Admin"])
+
+    ann.send(Server.reports.delete(Seen.of(anns)))
+    ann.send(Server.wishes.set(tofu, false))
+    expect becomes_true(15s, () => not tab.has_text(css("main"), "ann"))
+    expect tab.texts(css(".piece .who")) == ["Admin"]
   })
 }
 

@@ -1,6 +1,6 @@
 // Draws a kind of work as a bar that's divided among the people who did it.
 import ../../share/bar { Bar }
-import ../../share/chart { Chart }
+import ../../share/chart { are_workers_named, Chart }
 import ../../share/hours { Hours, in_words }
 import ../../share/percent { percent }
 
@@ -15,6 +15,8 @@ data Piece { key member_id: Text, name: Text, hours: Hours, is_away: Bool, start
 // The largest comes first, so it crosses the halfway mark just when the work is fragile. Those who
 // are away go last, so that the bar is seen to shrink.
 fn pieces_of(bar: Bar, chart: Chart, absent: Set<Text>) -> List<Piece> {
+  proved require are_workers_named(bar, chart.members)
+
   var pieces = bar.hours.map((member_id, hours) => {
     Piece { member_id, name: chart.name_of(member_id), hours, is_away: absent.has(member_id) }
   })
@@ -30,6 +32,8 @@ fn pieces_of(bar: Bar, chart: Chart, absent: Set<Text>) -> List<Piece> {
 }
 
 pub view BarDrawing(bar: Bar, chart: Chart, absent: Set<Text>, label: Str) {
+  require are_workers_named(bar, chart.members)
+
   live total = bar.total()
   live mainstay = bar.rests_on()
 

@@ -1,5 +1,7 @@
 // The first screen, which draws every kind of work, and what would be left of it if some people
 // were away.
+must only panic explicitly
+
 import ../../share/chart { Chart }
 import ../../share/hours { figure }
 import ../../share/percent { percent }
@@ -36,12 +38,16 @@ view ChartScreen(edit away: Text = "") at "/" in Shell {
   <Figures chart={@chart} absent={@absent}/>
   <div class="planner">
     <AbsencePicker chart={@chart} away={edit @away}/>
-    <ul class="card chart">
-      for work in @chart.by_concern(@ticked) {
-        <WorkRow work={work} chart={@chart} absent={@absent}/>
-      }
-    </ul>
+    <Rows chart={@chart} ticked={@ticked} absent={@absent}/>
   </div>
+}
+
+view Rows(chart: Chart, ticked: Set<Text>, absent: Set<Text>) {
+  <ul class="card chart">
+    for work in chart.by_concern(ticked) {
+      <WorkRow work={work} chart={chart} absent={absent}/>
+    }
+  </ul>
 }
 
 view NothingYet() {
@@ -55,7 +61,7 @@ view NothingYet() {
 
 view Figures(chart: Chart, absent: Set<Text>) {
   live fragile = chart.work.filter(work => work.bar.is_fragile())
-  live uncovered = chart.work.sum(work => work.bar.uncovered(absent))
+  live uncovered = chart.uncovered(absent)
 
   <dl class="stats">
     <div>

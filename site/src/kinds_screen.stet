@@ -84,12 +84,12 @@ fn shelves(all_kinds: [Kind], shows_retired: Bool) -> List<(Area?, List<Kind>)> 
 
 view KindCard(kind: Kind, chart: Chart, is_wished: Bool, may_edit: Bool, on.edit) {
   live name = kind.details.name
-  live mainstay = chart.work.first_where(work => work.id == kind.id)?.bar.rests_on()
 
   <li class="card">
     <div class="title">
       <h3><a href="/work/{kind.id}">{@name}</a></h3>
-      if @mainstay is some(member_id) {
+      if chart.work.first_where(it => it.id == kind.id) is some(work)
+          and work.bar.rests_on() is some(member_id) {
         <span class="badge fragile" data-tip="Rests on {chart.name_of(member_id)}">"Fragile"</span>
       }
       if may_edit {

@@ -1,13 +1,17 @@
 // One kind of work on the chart: its bar, and beside that the people who would like to learn it.
+must only panic explicitly
+
 import icons { Icon }
 import ../../share/bar { Bar }
-import ../../share/chart { Chart, Work }
+import ../../share/chart { are_all_named, are_workers_named, Chart, Work }
 import ../../share/hours { figure, in_words }
 import ../../share/percent { percent }
 import ./area_icon { AreaIcon }
 import ./bar_drawing { BarDrawing }
 
 pub view WorkRow(work: Work, chart: Chart, absent: Set<Text>) {
+  require are_all_named(work, chart.members)
+
   live name = work.details.name
   live uncovered = work.bar.uncovered(absent)
 
@@ -35,6 +39,8 @@ pub view WorkRow(work: Work, chart: Chart, absent: Set<Text>) {
 }
 
 view Verdict(work: Work, chart: Chart) {
+  require are_all_named(work, chart.members)
+
   <span class="verdict">
     if work.bar.rests_on() is some(member_id) {
       "Rests on {chart.name_of(member_id)}, who did {percent(work.bar.hours_of(member_id), work.bar.total())} of it."
@@ -47,13 +53,15 @@ view Verdict(work: Work, chart: Chart) {
 // Says what the absences would mean. It doesn't use the word "fragile", which is kept for what has
 // really happened.
 view Outlook(bar: Bar, chart: Chart, absent: Set<Text>) {
-  live left = bar.without(absent)
+  require are_workers_named(bar, chart.members)
+
+  left = bar.without(absent)
 
   <span class="outlook">
     "There would be {in_words(bar.uncovered(absent))} to cover"
-    if @left.hours.is_empty() {
+    if left.hours.is_empty() {
       ", and nobody who has done it lately."
-    } else if @left.rests_on() is some(member_id) and bar.rests_on() != member_id {
+    } else if left.rests_on() is some(member_id) and bar.rests_on() != member_id {
       ", and the rest would lean on {chart.name_of(member_id)}."
     } else {
       "."
@@ -62,14 +70,15 @@ view Outlook(bar: Bar, chart: Chart, absent: Set<Text>) {
 }
 
 view Learners(work: Work, chart: Chart, absent: Set<Text>) {
-  live learner_ids = work.learners()
-  live is_at_risk = work.bar.is_fragile() or work.bar.uncovered(absent) * 2 > work.bar.total()
+  require are_all_named(work, chart.members)
+
+  learner_ids = work.learners()
 
   <div class="learners">
-    if not @learner_ids.is_empty() {
+    if not learner_ids.is_empty() {
       <h4>"Would like to learn"</h4>
       <ul>
-        for id in @learner_ids key id {
+        for id in learner_ids key id {
           so_far = work.bar.hours_of(id)
           <li class="learner" class.away={absent.has(id)}>
             <span class="name">{chart.name_of(id)}</span>
@@ -82,7 +91,7 @@ view Learners(work: Work, chart: Chart, absent: Set<Text>) {
         }
       </ul>
     }
-    if @is_at_risk and @learner_ids.all(id => absent.has(id)) {
+    if work.needs_a_learner(absent) {
       <p class="wanted">
         <Icon name={icons.triangle_alert}/><a href="/work/{work.id}">"Needs a learner"</a>
       </p>

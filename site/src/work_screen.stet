@@ -1,8 +1,11 @@
 // One kind of work: who does it, who would like to, and how that has changed over a year.
+must only panic explicitly
+
 import icons { Icon }
-import ../../share/chart { Chart, Work }
+import ../../share/chart { are_all_named, Chart, Work }
+import ../../share/detail { Detail }
 import ../../share/hours { in_words }
-import ../../src/coverage { Detail }
+import ../../src/coverage
 import ../../src/wishes
 import ./area_icon { AreaIcon }
 import ./bar_drawing { BarDrawing }
@@ -14,9 +17,7 @@ import ./worker_table { WorkerTable }
 view WorkScreen(id: Text) at "/work/{id}" in Shell {
   live detail = await Server.coverage.detail(id)
   live wished = await Server.wishes.mine()
-  live chart = @detail.chart
-  live work = @chart.work[0]
-  live about = @work.details
+  live about = @detail.chart.work[0].details
 
   <title>{@about.name}</title>
   <header>
@@ -33,21 +34,29 @@ view WorkScreen(id: Text) at "/work/{id}" in Shell {
       </div>
     }
   </header>
+  <Latest detail={@detail}/>
+  <Earlier detail={@detail}/>
+}
+
+view Latest(detail: Detail) {
+  (chart, work) = (detail.chart, detail.chart.work[0])
+
   <div class="card stack">
     <div class="row">
       <h2>"The last three months"</h2>
-      if @work.bar.is_fragile() { <span class="badge fragile">"Fragile"</span> }
-      <span class="total end muted">{in_words(@work.bar.total())}</span>
+      if work.bar.is_fragile() { <span class="badge fragile">"Fragile"</span> }
+      <span class="total end muted">{in_words(work.bar.total())}</span>
     </div>
-    <BarDrawing bar={@work.bar} chart={@chart} absent={@chart.absent(Set())} label="Who did it"/>
-    <Handover work={@work} chart={@chart}/>
-    <WorkerTable work={@work} chart={@chart} wished_since={@detail.wished_since}/>
+    <BarDrawing bar={work.bar} chart={chart} absent={chart.absent(Set())} label="Who did it"/>
+    <Handover work={work} chart={chart}/>
+    <WorkerTable work={work} chart={chart} wished_since={detail.wished_since}/>
   </div>
-  <Earlier detail={@detail}/>
 }
 
 // Says what it would take for fragile work to be shared.
 view Handover(work: Work, chart: Chart) {
+  require are_all_named(work, chart.members)
+
   member_id = work.bar.rests_on() else return
   name = chart.name_of(member_id)
 
