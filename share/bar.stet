@@ -17,7 +17,7 @@ spec fn hours_by_any_of(stints: [Stint], member_ids: Set<Text>) -> Int {
   stints.sum(stint => if member_ids.has(stint.member_id) { stint.hours.units } else { 0 })
 }
 
-spec fn held_by(hours: Map<Text, Hours>, member_ids: Set<Text>) -> Int {
+pub spec fn held_by(hours: Map<Text, Hours>, member_ids: Set<Text>) -> Int {
   hours.entry_list().sum(entry => if member_ids.has(entry.key) { entry.value.units } else { 0 })
 }
 
@@ -85,15 +85,30 @@ pub fn Bar.rests_on(self) -> Text? {
   none
 }
 
-pub fn Bar.is_fragile(self) -> Bool { @rests_on() is not none }
+pub fn Bar.is_fragile(self) -> Bool {
+  claim result == has_mainstay(self)
+
+  @rests_on() is not none
+}
+
+pub spec fn has_mainstay(bar: Bar) -> Bool {
+  any _, hours in bar.hours { hours.units * 2 > units_in(bar) }
+}
 
 // The least that others would have had to take from this member to bring them down to half.
 pub fn Bar.hours_over_half(self, member_id: Str) -> Hours {
+  spec kept = @hours_of(member_id).units - result.units
+  claim if units_in(self) >= 0 {
+    result >= 0 and 2 * kept <= units_in(self) and (result == 0 or 2 * (kept + 1) > units_in(self))
+  }
+
   max(0, @hours_of(member_id) - @total().div(2, :down))
 }
 
 // The hours that would have gone undone without these members.
 pub fn Bar.uncovered(self, away: Set<Text>) -> Hours {
+  claim result.units == held_by(@hours, away)
+
   @hours.map((member_id, hours) => if away.has(member_id) { hours } else { Hours.units(0) }).sum()
 }
 

@@ -1,6 +1,6 @@
 // What every member may see of the community's work.
 import json { Json }
-import ./bar { Bar }
+import ./bar { Bar, has_mainstay, held_by, units_in }
 import ./hours { Hours }
 import ./period { Period }
 import ./work { KindDetails }
@@ -21,13 +21,22 @@ pub fn Work.member_ids(self) -> List<Text> {
 // The learners who have done the most come first. The person on whom the work rests isn't one,
 // even if they still have it marked, since they can't cover for themselves.
 pub fn Work.learners(self) -> List<Text> {
-  claim every id in result { @learner_ids.has(id) }
+  claim is_permutation(result, @learner_ids.filter(id => @bar.rests_on() != id))
+  claim every id: Text {
+    result.has(id) == (@learner_ids.has(id) and @bar.rests_on() != id)
+  }
+
+  claim every i in 1..result.size { @bar.hours_of(result[i - 1]) >= @bar.hours_of(result[i]) }
 
   mainstay = @bar.rests_on()
   @learner_ids.filter(id => mainstay != id).sorted_by(id => -@bar.hours_of(id).units)
 }
 
 pub fn Work.needs_a_learner(self, absent: Set<Text>) -> Bool {
+  spec would_lose_most = 2 * held_by(@bar.hours, absent) > units_in(@bar)
+  spec has_cover = any id in @learner_ids { not absent.has(id) and @bar.rests_on() != id }
+  claim result == ((has_mainstay(@bar) or would_lose_most) and not has_cover)
+
   is_at_risk = @bar.is_fragile() or @bar.uncovered(absent) * 2 > @bar.total()
   is_at_risk and @learners().all(id => absent.has(id))
 }
@@ -78,8 +87,14 @@ pub fn Chart.resting_on(self, member_id: Str) -> List<Work> {
   @work.filter(work => work.bar.rests_on() == member_id)
 }
 
+pub spec fn is_absent(chart: Chart, ticked: Set<Text>, id: Text) -> Bool {
+  chart.members.get(id) is some(member) and (member.has_left or ticked.has(id))
+}
+
 // The members who are ticked, and those who have left.
 pub fn Chart.absent(self, ticked: Set<Text>) -> Set<Text> {
+  claim every id: Text { result.has(id) == is_absent(self, ticked, id) }
+
   Set.of(@members.keys().filter(id => ticked.has(id) or @members.get(id)?.has_left == true))
 }
 
@@ -87,15 +102,82 @@ pub fn Chart.absent(self, ticked: Set<Text>) -> Set<Text> {
 // fragile work, and then the work that leans most on one person.
 pub fn Chart.by_concern(self, ticked: Set<Text>) -> List<Work> {
   claim is_permutation(result, @work)
+  claim every j in 0..result.size {
+    every i in 0..j { may_come_before(self, ticked, result[i].bar, result[j].bar) }
+  }
 
   absent = if ticked.is_empty() { Set<Text>() } else { @absent(ticked) }
-  @work.sorted_by(work => {
-    (total, largest) = (work.bar.total(), work.bar.hours.values().max() else 0)
-    lost = millionths(work.bar.uncovered(absent), total)
-    (-lost, not work.bar.is_fragile(), -millionths(largest, total))
-  })
+  prove every work in @work {
+    share_lost(self, ticked, work.bar) == in_millionths(held_by(work.bar.hours, absent), work.bar)
+  } by {
+    prove held_by(work.bar.hours, absent) == hours_lost(self, ticked, work.bar)
+  }
+
+  @work.sorted_by(work => concern(work.bar, absent))
+}
+
+fn concern(bar: Bar, absent: Set<Text>) -> (Int, Bool, Int) {
+  claim result
+    == (-in_millionths(held_by(bar.hours, absent), bar), not has_mainstay(bar), -largest_share(bar))
+
+  (total, largest) = (bar.total(), bar.hours.values().max() else 0)
+  (-millionths(bar.uncovered(absent), total), not bar.is_fragile(), -millionths(largest, total))
+}
+
+spec fn may_come_before(chart: Chart, ticked: Set<Text>, first: Bar, second: Bar) -> Bool {
+  (lost, other_lost) = (share_lost(chart, ticked, first), share_lost(chart, ticked, second))
+  if lost != other_lost { return lost > other_lost }
+  if has_mainstay(first) != has_mainstay(second) { return has_mainstay(first) }
+  largest_share(first) >= largest_share(second)
+}
+
+spec fn share_lost(chart: Chart, ticked: Set<Text>, bar: Bar) -> Int {
+  in_millionths(hours_lost(chart, ticked, bar), bar)
+}
+
+spec fn hours_lost(chart: Chart, ticked: Set<Text>, bar: Bar) -> Int {
+  bar.hours.entry_list()
+    .sum(entry => if not ticked.is_empty() and is_absent(chart, ticked, entry.key) {
+      entry.value.units
+    } else {
+      0
+    })
+}
+
+spec fn largest_share(bar: Bar) -> Int {
+  in_millionths((bar.hours.values().max() else 0).units, bar)
+}
+
+spec fn in_millionths(units: Int, bar: Bar) -> Int {
+  opaque
+  if units_in(bar) == 0 { 0 } else { units * 1_000_000 / units_in(bar) }
 }
 
 fn millionths(part: Hours, whole: Hours) -> Int {
   if whole == 0 { 0 } else { part.units * 1_000_000 / whole.units }
+}
+
+// The worst mistake would be to say nothing when nobody who could do the work would be there.
+pub proof fn deserted_work_needs_a_learner(work: Work, absent: Set<Text>) {
+  require units_in(work.bar) > 0
+  require every member_id, _ in work.bar.hours { absent.has(member_id) }
+  require every member_id in work.learner_ids { absent.has(member_id) }
+  claim work.needs_a_learner(absent)
+}
+
+// Nor may someone hide that work rests on them, by marking it as one that they'd like to learn.
+pub proof fn nobody_covers_for_themselves(work: Work, absent: Set<Text>, member_id: Text) {
+  require work.bar.rests_on() == member_id
+  require every learner_id in work.learner_ids { learner_id == member_id }
+  claim work.needs_a_learner(absent) and work.learners().is_empty()
+}
+
+// A planner who reads only the top of the chart mustn't miss fragile work.
+pub proof fn fragile_work_comes_first(chart: Chart, ticked: Set<Text>) {
+  require ticked.is_empty()
+  claim if chart.by_concern(ticked) returns shown {
+    every j in 0..shown.size {
+      every i in 0..j { has_mainstay(shown[i].bar) or not has_mainstay(shown[j].bar) }
+    }
+  }
 }
