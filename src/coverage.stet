@@ -3,7 +3,7 @@
 import time { Date }
 import server/backend { Now, User }
 import ../share/bar { Bar }
-import ../share/chart { are_all_named, Chart, Member, Work }
+import ../share/chart { are_all_named, are_workers_named, Chart, Member, Work }
 import ../share/detail { Detail, Quarter }
 import ../share/period { days_after, is_in_three_months_to, Period, three_months_to }
 import ./access
@@ -29,6 +29,16 @@ spec fn is_true_work(db: State, period: Period, work: Work) -> Bool {
       work.learner_ids.has(member_id) == is_learner(db, work.id, member_id)
     }
     and work.learner_ids.all_distinct(id => id)
+}
+
+// No day is in two bars, or between them.
+spec fn are_true_quarters(db: State, kind_id: Str, latest: Period, earlier: [Quarter]) -> Bool {
+  earlier.size == 3 and every i, quarter in earlier {
+    next = if i == 0 { latest } else { earlier[i - 1].period }
+    quarter.period.last.day_number() + 1 == next.first.day_number()
+      and is_three_months_to(quarter.period.last, quarter.period)
+      and tally.is_true_bar(db, kind_id, quarter.period, quarter.bar)
+  }
 }
 
 spec fn is_learner(db: State, kind_id: Text, member_id: Text) -> Bool {
@@ -73,25 +83,29 @@ export query detail(_: User, db: State, now: Now, id: Text) -> Detail {
   }
 
   claim if succeeds {
-    every quarter in result.earlier { tally.is_true_bar(db, id, quarter.period, quarter.bar) }
+    are_true_quarters(db, id, result.chart.period, result.earlier)
   }
 
-  (kind, period) = (kinds.find(db, id), three_months_to(db.today(now)))
+  claim if succeeds { db.kinds.row(id)?.is_retired == result.is_retired }
+
+  detail_for(db, id, kinds.find(db, id), three_months_to(db.today(now)))
+}
+
+// This is inline so that the proof in privacy.stet can look inside it.
+inline fn detail_for(db: State, id: Str, kind: Kind, period: Period) -> Detail {
   (work, earlier) = (work_for(db, id, kind, period), quarters_before(db, id, period))
-  earlier_ids = earlier.flat_map(quarter => quarter.bar.hours.keys())
-  members = members_for(db, work.member_ids() + earlier_ids)
+  member_ids = work.member_ids() + earlier.flat_map(quarter => quarter.bar.hours.keys())
+  members = members_for(db, member_ids)
+  prove every quarter in earlier {
+    every member_id in quarter.bar.hours.keys() { member_ids.has(member_id) }
+  }
+
+  prove every quarter in earlier { are_workers_named(quarter.bar, members) }
   Detail(Chart(period, members, [work]), kind.is_retired, wishes_for(db, id), earlier)
 }
 
 fn quarters_before(db: State, kind_id: Str, latest: Period) -> List<Quarter> {
-  claim every quarter in result { tally.is_true_bar(db, kind_id, quarter.period, quarter.bar) }
-
-  // No day is in two bars, or between them.
-  claim result.size == 3 and every i, quarter in result {
-    next = if i == 0 { latest } else { result[i - 1].period }
-    quarter.period.last.day_number() + 1 == next.first.day_number()
-      and is_three_months_to(quarter.period.last, quarter.period)
-  }
+  claim are_true_quarters(db, kind_id, latest, result)
 
   var quarters = List<Quarter>(), period = latest
   for _ in 0..3 {
