@@ -32,8 +32,11 @@ pub fn own_report(db: State, user: User, id: Str) -> Report {
 
 // The user's reports with their ids, in the order of their days.
 pub fn own_reports(db: State, user: User, period: Period) -> List<(Text, Report)> {
-  by_day = db.reports.all_by(it => it.member_and_day)
-  rows = by_day.from((user.id, period.first)).through((user.id, period.last)).to_list()
+  claim every (id, report) in result {
+    db.reports.row(id) is some(stored) and stored.owner == user.id and report == inside(stored)
+  }
+
+  rows = db.reports_during(user.id, period)
   rows.filter_map(((id, stored)) => (copy id, copy (try open_own(user, stored))))
 }
 

@@ -2,12 +2,17 @@ import calls { Seen }
 import server/access_test { Customer }
 import server/scenarios { TestClient, anonymous }
 import server/two_worlds
+import ../share/hours { Hours }
+import ../share/period { date, days_after }
+import ../share/work { Remark }
 import ./account { joined, signed_in }
+import ./community { move_to }
 import ./kinds { add_kind }
 import ./main { play }
 import ./people { id_of, invited }
 import ./reports { Entry, this_weeks, correct, entry_of, report }
 import ./wishes { wish_for }
+import ./coverage
 
 // This fails if a user can see or change what's another's, or use what's only for staff. It finds
 // each export by itself, so only what the app is meant to share is listed here.
@@ -71,6 +76,66 @@ test "nobody can tell whether another's report is before or after their own" wit
       () => ann.post_call(Server.reports.add(entry_of(care, 2, "2027-02-16"))),
     )
     keep_hours(bo, care, "a walk")
+  })
+}
+
+// A scene starts on March 1, 2027. Each of a kind's four bars has at least 90 days.
+const last_days_of_bars: [Str] = ["2027-03-01", "2026-12-01", "2026-09-01", "2026-06-01"]
+
+type BarNumber = Int where 0 <= it <= 3
+type DaysBack = Int where 0 <= it <= 89
+type Worker = admin | ann | bo
+data Move { worker: Worker, bar: BarNumber, from: DaysBack, to: DaysBack, note: Remark }
+
+fn day_in(bar: BarNumber, days_back: DaysBack) -> Text {
+  "{days_after(date(last_days_of_bars[bar]), -days_back)}"
+}
+
+// This compares the bytes, since `==` ignores the order of a Map.
+fn replies_to(outsider: TestClient, kind_id: Str) -> List<Text> {
+  [
+    copy outsider.post_call(Server.coverage.chart()).body,
+    copy outsider.post_call(Server.coverage.detail(kind_id)).body,
+    copy outsider.post_call(Server.reports.week(none)).body,
+  ]
+}
+
+test "nobody can tell when reports get other notes, and other days in their bars" (moves: [Move; 8])
+    with scenarios {
+  set_time_limit(2m)
+  play(() => {
+    (workers, (pat, _)) =
+      ([signed_in("admin"), joined("ann"), joined("bo")], invited("pat", :planner))
+    care = add_kind(pat, "Elder care")
+    saved =
+      moves.map(move => report(workers[Int(move.worker)], care, 2, day_in(move.bar, move.from)))
+    before = replies_to(pat, care)
+    expect before[1].contains("Elder care")
+    for i, move in moves {
+      moved = Entry { ..entry_of(care, 2, day_in(move.bar, move.to)), note: move.note }
+      correct(workers[Int(move.worker)], saved[i], moved)
+      expect replies_to(pat, care) == before
+    }
+  })
+}
+
+// This is the limit that README.md gives. It's still February 28 in Honolulu.
+test "a change of time zone tells of the reports at a period's ends, and of no others"
+    with scenarios {
+  play(() => {
+    (admin, ann) = (signed_in("admin"), joined("ann"))
+    care = add_kind(admin, "Elder care")
+    for (hours, day) in [
+      (1, "2027-03-01"), (2, "2027-02-28"), (4, "2026-12-02"), (8, "2026-11-29"),
+      (16, "2026-11-28"),
+    ] {
+      _ = report(ann, care, Hours.units(hours * 100), day)
+    }
+
+    for (zone, shown) in [("UTC", 1 + 2 + 4), ("Pacific/Honolulu", 2 + 4 + 8), ("UTC", 1 + 2 + 4)] {
+      move_to(admin, zone)
+      expect admin.send(Server.coverage.chart()).total().units == shown * 100
+    }
   })
 }
 

@@ -13,6 +13,7 @@ import server/http
 import server/private_rows
 import server/saved_state
 import ./access
+import ./coverage
 import ./people
 import ./privacy
 import ./routes
@@ -20,6 +21,15 @@ import ./state { database }
 
 // Nothing else can look inside a report.
 claim never uses private_rows.read_as except [access.open_own, access.bar, state.State.rules]
+claim never uses private_rows.Private.read_for_index except [state.ReportIndexes.add_keys]
+
+// Nothing else can search the reports by their days.
+claim never uses state.State.reports_on except [access.own_hours_on, state.State.rules]
+claim never uses state.State.reports_during except [access.own_reports]
+claim never uses state.State.reports_in_weeks except [access.bar]
+
+// A bar for one day would tell who worked then. privacy.stet proves what these two queries tell.
+claim never uses access.bar except [coverage.chart, coverage.detail]
 
 fn main() {
   system.private_file_modes()  // so that this machine's other users can't read what it saves

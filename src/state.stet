@@ -8,6 +8,7 @@ import server/private_rows { Private }
 import server/saved_state
 import server/store
 import ../share/hours { Hours, hours_in_a_day, ReportedHours }
+import ../share/period { Period }
 import ../share/work { KindDetails, Remark }
 import ./roles { Role }
 import ./tally
@@ -36,7 +37,8 @@ pub KindIndexes is store.Indexes<Text, Kind> {
 // Some hours that one member worked. It's saved as a Private row, whose owner is that member.
 pub data Report { kind_id: Text, day: Date, hours: ReportedHours, note: Remark }
 
-pub data ReportIndexes {
+// The fields are private, since a search of either would tell the days of others' reports.
+pub type ReportIndexes {
   member_and_day: store.Index<(Text, Date)>,
   kind_and_week: store.Index<(Text, Int)>,
 }
@@ -93,6 +95,12 @@ pub fn State.reports_on(self, member_id: Str, day: Date) -> List<ReportRow> {
   }
 
   found
+}
+
+// A member's reports for a period, in the order of their days.
+pub fn State.reports_during(self, member_id: Str, period: Period) -> List<ReportRow> {
+  by_day = @reports.all_by(it => it.member_and_day)
+  by_day.from((member_id, period.first)).through((member_id, period.last)).to_list()
 }
 
 // A kind's reports for a run of weeks, with their ids. This looks up one week at a time, since a
