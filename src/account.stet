@@ -1,6 +1,6 @@
 // Joining, signing in, and a user's own account.
 import calls { Edit }
-import unicode
+import error
 import server/backend { Password, Session, User }
 import ../share/joining { anyone_may_join }
 import ./account_mail
@@ -27,10 +27,7 @@ export mutation rename(user: User, edit db: State, change: Edit<UserName>) -> Us
 
 // The chart shows only names, so a planner couldn't tell two Sams apart.
 pub fn check_name_is_free(db: State, user_id: Str, name: Str) {
-  key = unicode.name_key(name)
-  if db.names.all()
-      .to_list()
-      .any(((id, other)) => id != user_id and unicode.name_key(other) == key) {
+  if db.is_name_taken(user_id, name) {
     fail calls.invalid(
       "Someone here already has that name. Add an initial, so the chart can tell them apart.",
       field: "name",
@@ -57,6 +54,7 @@ export mutation join(
   if not anyone_may_join { fail calls.forbidden("You need an invitation to join.") }
   account_mail.check_can_send()
   backend.sign_up_with_code(edit session, email, password, code, database, (draft, user) => {
+    if draft.state.is_name_taken(user.id, name) { fail error.conflict(code: "name_taken") }
     draft.state.names.insert(user.id, name)
   })
 }

@@ -22,8 +22,23 @@ pub fn add_first_admin() {
     "ADMIN_PASSWORD",
     database,
     Role.admin.rank(),
-    (draft, admin) => { draft.state.names.insert(admin.id, "Admin") },
+    (draft, admin) => {
+      draft.state.names.insert(admin.id, free_admin_name(draft.state, admin.id))
+    },
   )
+}
+
+// The first is "Admin", and the next "Admin 2".
+fn free_admin_name(db: State, admin_id: Str) -> UserName {
+  claim not db.is_name_taken(admin_id, result)
+
+  var name: UserName = "Admin", number = 1
+  while db.is_name_taken(admin_id, name) {
+    number += 1
+    name = "Admin {number}"
+  }
+
+  name
 }
 
 pub data Person {

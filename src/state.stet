@@ -78,6 +78,16 @@ pub fn State.today(self, now: Moment) -> Date {
   tzdata.load(@community.time_zone else "UTC")?.to_local(now).date else time.date(now)
 }
 
+// Whether someone else has this name. Capitals make no difference.
+pub fn State.is_name_taken(self, member_id: Str, name: Str) -> Bool {
+  claim result == any (id, other) in @names.entries() {
+    id != member_id and unicode.name_key(other) == unicode.name_key(name)
+  }
+
+  key = unicode.name_key(name)
+  @names.all().to_list().any(((id, other)) => id != member_id and unicode.name_key(other) == key)
+}
+
 // A member's reports for one day, with their ids.
 pub fn State.reports_on(self, member_id: Str, day: Date) -> List<ReportRow> {
   claim every it in result { it.1.owner == member_id }
@@ -167,6 +177,14 @@ pub State is saved_state.Stored {
     kept_names =
       tx.keeps_rule("only a planner can set someone else's name", only_own_name or is_planner)
     proved require kept_names
+
+    are_names_free = names.all_changes(before.names, (member_id, _, new_name) => {
+      name = new_name else return true
+      not after.is_name_taken(member_id, name)
+    })
+
+    kept_names_apart = tx.keeps_rule("nobody gets a name that someone else has", are_names_free)
+    proved require kept_names_apart
 
     planners_keep_departures = departures.all_changes(before.departures, (_, _, _) => is_planner)
     kept_departures = tx.keeps_rule("only a planner can say who has left", planners_keep_departures)

@@ -11,6 +11,7 @@ fn report_by(member_id: Str, hours: ReportedHours, day: Str = "1970-01-01") -> P
 
 fn sample_state() -> State {
   var sample = State {}
+  sample.names.insert("cy", "Cy")
   sample.kinds.insert("cooking", kind_named("Cooking"))
   sample.reports.insert("anns", report_by("ann", 20))
   sample.wishes.insert(("cooking", "ann"), Wish { since: date("1970-01-01") })
@@ -30,6 +31,12 @@ test "only a planner can set someone else's name" {
   expect is_allowed("ann", :member, db => db.names.put("ann", "Ann"))
   expect not is_allowed("bo", :member, db => db.names.put("ann", "Ann"))
   expect is_allowed("bo", :planner, db => db.names.put("ann", "Ann"))
+  expect not is_allowed("bo", :member, db => db.names.remove("cy"))
+}
+
+test "nobody gets a name that someone else has" {
+  expect is_allowed("cy", :member, db => db.names.put("cy", "CY"))
+  expect not is_allowed("ann", each(Role.member, Role.admin), db => db.names.put("ann", "CY"))
 }
 
 test "only a planner can change a kind of work, and nobody can delete one" {
