@@ -1,12 +1,12 @@
-import calls { Seen }
+import calls { Edit, Seen }
 import server/access_test { Customer }
 import server/scenarios { TestClient, anonymous }
 import server/two_worlds
 import ../share/hours { Hours }
 import ../share/period { date, days_after }
-import ../share/work { Remark }
+import ../share/work { KindDetails, Remark }
 import ./account { joined, signed_in }
-import ./community { move_to }
+import ./community { Settings, move_to }
 import ./kinds { add_kind }
 import ./main { play }
 import ./people { id_of, invited }
@@ -58,6 +58,22 @@ test "nobody else can tell the day or the note of a report, even an admin" with 
     admin.send(Server.people.invite("Cy", "cy@example.com", :member))
     admin.send(Server.people.withdraw(id_of(admin, "cy")))
     for outsider in [admin, bo] { keep_hours(outsider, care, "a walk") }
+  })
+}
+
+// This covers the routes that the first test lists as `:shared`, and any that's added later.
+test "a visitor can't tell the community's name, or what work it does" with scenarios {
+  set_time_limit(5m)
+  two_worlds.run(play, worlds => {
+    (admin, _) = (signed_in("admin"), joined("ann"))
+    before = admin.send(Server.community.settings())
+    moved = Settings { name: "Alder Creek", time_zone: "Asia/Tokyo" }
+    _ = worlds.secretly_either(
+      owner: admin,
+      outsiders: [anonymous()],
+      () => admin.post_call(Server.kinds.add(KindDetails { name: "Tofu" })),
+      () => admin.post_call(Server.community.update(Edit.of(before, moved))),
+    )
   })
 }
 

@@ -93,6 +93,14 @@ export mutation update(
     is_saved(db, id, tx.user_id, result) and db.reports.differs_only_at(old db.reports, id)
   }
 
+  // Its kind and its day are tested as a new report's are, but only if they've changed.
+  claim if succeeds and (old db).reports.row(id) is some(row) {
+    was = Entry(inside(row))
+    result == change.over(was)
+      and (result.kind_id == was.kind_id or db.kinds.row(result.kind_id)?.is_retired == false)
+      and (result.day == was.day or is_within_a_year(result.day, db.today(tx.now)))
+  }
+
   saved = Entry(access.own_report(db, user, id))
   entry = change.over(saved)
   if entry.kind_id != saved.kind_id { check_kind(db, entry.kind_id) }
