@@ -138,7 +138,6 @@ pub proof fn work_done_alone_is_fragile(stints: [Stint], member_id: Text) {
   claim Bar.of(stints).rests_on() == some(member_id)
 
   prove hours_by(stints, member_id) == hours_in(stints) and hours_in(stints) > 0
-  prove every other: Text { other == member_id or hours_by(stints, other) == 0 }
 }
 
 // Absences take away just the hours that those members reported.

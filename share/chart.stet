@@ -109,8 +109,6 @@ pub fn Chart.by_concern(self, ticked: Set<Text>) -> List<Work> {
   absent = if ticked.is_empty() { Set<Text>() } else { @absent(ticked) }
   prove every work in @work {
     share_lost(self, ticked, work.bar) == in_millionths(held_by(work.bar.hours, absent), work.bar)
-  } by {
-    prove held_by(work.bar.hours, absent) == hours_lost(self, ticked, work.bar)
   }
 
   @work.sorted_by(work => concern(work.bar, absent))

@@ -77,7 +77,6 @@ pub fn chart_tells_only_totals(user: User, db: State, other: State, now: Now) ->
   first = coverage.chart(user, db, now) catch _ { return proof_only(false) }
   second = coverage.chart(user, other, now) catch _ { return proof_only(false) }
   spec is_alike = differ_only_in_reports(db, other) and have_same_totals(db, other, first.period)
-  proof maps_go_by_entries()
   prove if is_alike { identical(first, second) } by {
     prove first.period == second.period
     prove first.work.size == second.work.size
@@ -88,7 +87,6 @@ pub fn chart_tells_only_totals(user: User, db: State, other: State, now: Now) ->
 
     prove every i, work in first.work { identical(work.learner_ids, second.work[i].learner_ids) }
     prove identical(first.work, second.work)
-    prove identical(first.members, second.members)
   }
 
   proof_only(not is_alike or identical(first, second))
@@ -110,7 +108,6 @@ pub fn detail_tells_only_totals(
 ) -> ProofOnly<Bool> fails nothing {
   claim result
 
-  proof maps_go_by_entries()
   first = outcome(() => coverage.detail(user, db, now, id))
   second = outcome(() => coverage.detail(user, other, now, id))
   (:replied(a), :replied(b)) = (first, second)
@@ -130,7 +127,6 @@ pub fn detail_tells_only_totals(
       b.chart.work[0].bar,
     )
     prove identical(a.chart.work[0].learner_ids, b.chart.work[0].learner_ids)
-    prove identical(a.chart.work[0], b.chart.work[0])
     prove identical(a.chart.work, b.chart.work)
     prove a.earlier[0].period == b.earlier[0].period
     prove a.earlier[1].period == b.earlier[1].period

@@ -113,17 +113,3 @@ pub spec fn are_just_those(
 pub spec fn is_among(row: Private<Report>, kind_id: Str, from: Int, until: Int) -> Bool {
   inside(row).kind_id == kind_id and from <= week_number(inside(row).day) < until
 }
-
-pub proof fn weeks_join(
-  db: State,
-  earlier: [ReportRow],
-  more: [ReportRow],
-  kind_id: Str,
-  from: Int,
-  week: Int,
-) {
-  require from <= week
-  require are_just_those(db, earlier, kind_id, from, week)
-  require are_just_those(db, more, kind_id, week, week + 1)
-  claim are_just_those(db, earlier + more, kind_id, from, week + 1)
-}

@@ -13,9 +13,15 @@ export query mine(user: User, db: State) -> List<Text> {
 // This takes the new value and isn't a toggle, so a screen that's behind can't do the opposite of
 // what was meant.
 export mutation set(_: User, edit db: State, edit tx: Tx, kind_id: Text, is_wished: Bool) {
-  claim succeeds == ((old db).kinds.row(kind_id) is some(saved) and not (is_wished and saved.is_retired))
-  claim if succeeds { (db.wishes.row((kind_id, tx.user_id)) is not none) == is_wished }
-  claim every other: (Text, Text) { other == (kind_id, tx.user_id) or db.wishes.row(other) == (old db).wishes.row(other) }
+  claim succeeds
+    == ((old db).kinds.row(kind_id) is some(saved) and not (is_wished and saved.is_retired))
+  claim if succeeds {
+    (db.wishes.row((kind_id, tx.user_id)) is not none) == is_wished
+  }
+
+  claim every other: (Text, Text) {
+    other == (kind_id, tx.user_id) or db.wishes.row(other) == (old db).wishes.row(other)
+  }
 
   kind = kinds.find(db, kind_id)
   key = (kind_id, tx.user_id)
