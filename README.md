@@ -10,21 +10,45 @@ Open http://127.0.0.1:8081 and sign in with those. Set the time zone under Setti
 `stet test` runs the tests, which need Node 22.15 or later and Chromium. `stet test --scripts` also runs the built server, and needs Python 3. NOTES.md has the rules and who may do what.
 
 ## What's proved, and what's only tested
-| Rule | How we know |
-|-|-|
-| Only members themselves can add, change or delete their hours, or change their wish to learn | Proved for every mutation, whatever the caller's role |
-| Only planners and admins can change the kinds of work or the settings, and no kind is ever deleted | Proved for every mutation |
-| A bar has each person's true total, and is fragile exactly when one person did more than half. Work that one person did alone is always fragile | Proved for any list of reports. Finding the reports of the last three months, and drawing the bar and its mark, are only tested |
-| Absences uncover just the hours that those people reported, and one more absence never uncovers less | Proved for any list of reports. Reading the ticks, and the percentages that are shown, are only tested |
-| Trying out an absence never changes a saved record | The compiler checks that the chart screen can't call any mutation |
-| Nobody reports a day that hasn't come, or over 24 hours in a day | Checked on every save, and tested |
-| Nobody else is sent the day or the note of your report | The compiler checks that only three functions can get a reader for a report. What they give out is only tested, and so is the use of the indexes, which hold each report's day |
+### What's saved
+These are proved for every mutation, including any that's added later, and are also checked on each save. They're about changes, so they say nothing of rows that an older release saved.
+- Only members themselves can add, change or delete their hours, or change their wish to learn, whatever the caller's role.
+- Only planners and admins can change the kinds of work or the settings, say who has left, or set someone else's name. No kind is ever deleted.
+- Nobody gets a name that someone else has.
+- Nobody reports a day that hasn't come, or over 24 hours for one day. Working out today's date from the time zone is only tested.
 
-Everything else is only tested, mostly by scenes that open the real page for several people.
+A server that refused everything would keep those rules too. So it's also proved that a new report or a wish is accepted exactly when it's valid, and that a report, a correction, a deletion or a wish saves just what was asked for. That a valid correction or deletion is accepted is only tested.
+
+### What the chart shows
+| Proved | Only tested |
+|-|-|
+| The last three months begin on the day after the same date three months ago, or on the 1st if that month was too short. A kind's earlier bars follow on, with no gap or overlap | Today's date |
+| The chart has just the kinds that aren't retired. Each bar has exactly each member's saved hours for that kind and period | That no kind comes twice, and the drawing |
+| Work is fragile exactly when one person did over half of those hours | That each screen draws the mark |
+| Absences uncover just those people's hours, and one more never uncovers less. The people who are away are those who are ticked, and those who have left | Reading the ticks from the address, and the figures above the chart |
+| The order is by the share that would be lost, then fragile work, then the largest share that one person did. Shares are compared to a millionth | That ties go by name |
+| The learners are those who marked the work, apart from anyone who has left and the person on whom it rests. Those who have done the most come first | The day on which each marked it |
+| Work needs a learner exactly when it's fragile or would lose over half, and no learner would be there | That the row says so |
+| A share reads 0%, 50% or 100% only when it's exactly that, and is otherwise within half a point | Which hours each screen passes in |
+| Whenever a screen asks the chart for someone's name, the chart has it | |
+
+The compiler checks that the chart screen can't call any mutation, so trying out an absence never changes a saved record.
+
+### What others can learn of your reports
+It's proved that the chart and a kind's own screen are sent nothing that depends on anyone's reports, apart from each member's total for each kind and period. That covers the order of a reply, and a refusal. So a note makes no difference, and nor does a day that stays within its bar's period. It's also proved that your weekly sheet is only given reports that are yours.
+
+The compiler checks that only those two queries can get a bar, and that only src/access.stet and the store's rules and indexes can open a report or search by its day. That the other routes tell nothing of a report is only tested, and so is what a visitor can see. Nothing covers how long a reply takes.
+
+**A report's day isn't safe from someone who compares totals,** though its note is.
+- Anyone can watch a total rise when hours are reported, and fall when they pass out of the three months. The fall tells their day.
+- A planner needn't wait. Changing the time zone can move today by a day or two, and so move each end of each bar's period, by a few days near a month's end. Hours that then leave a bar or join it have told their day.
+
+The proofs rely on Stet's store and its sign-in, and on its experimental model of a page. Everything else is only tested, mostly by scenes that open the real page for several people.
 
 ## Reading the code
 - src/state.stet has the saved data and its rules, and src/access.stet says who may see a report. The other files in src/ export what the screens call.
-- share/bar.stet has the arithmetic of a bar, with its proofs. Both the server and the page use share/.
+- share/bar.stet has the arithmetic of a bar, and share/chart.stet has what a planner reads off it, each with its proofs. Both the server and the page use share/.
+- src/tally.stet says what the saved reports add up to, and src/privacy.stet proves that the chart tells no more. Only proofs use those two.
 - site/src/ has the screens, starting from app.stet and chart_screen.stet.
 - src/alder_creek.tests builds a sample community, which is handy for screenshots.
 
