@@ -17,7 +17,7 @@ These are proved for every mutation, including any that's added later, and are a
 - Nobody gets a name that someone else has.
 - Nobody reports a day that hasn't come, or over 24 hours for one day. Working out today's date from the time zone is only tested.
 
-A server that refused everything would keep those rules too. So it's also proved that a new report or a wish is accepted exactly when it's valid, and that a report, a correction, a deletion or a wish saves just what was asked for. That a valid correction or deletion is accepted is only tested.
+A server that refused everything would keep those rules too. So it's also proved that a new report or a wish is accepted exactly when it's valid, and that a report, a correction, a deletion or a wish saves what was asked for, and leaves the rest of its table alone. That a valid correction or deletion is accepted is only tested.
 
 ### What the chart shows
 | Proved | Only tested |
@@ -26,7 +26,7 @@ A server that refused everything would keep those rules too. So it's also proved
 | The chart has just the kinds that aren't retired. Each bar has exactly each member's saved hours for that kind and period | That no kind comes twice, and the drawing |
 | Work is fragile exactly when one person did over half of those hours | That each screen draws the mark |
 | Absences uncover just those people's hours, and one more never uncovers less. The people who are away are those who are ticked, and those who have left | Reading the ticks from the address, and the figures above the chart |
-| The order is by the share that would be lost, then fragile work, then the largest share that one person did. Shares are compared to a millionth | That ties go by name |
+| The order is by the share that would be lost, if anyone is ticked, then fragile work, then the largest share that one person did. Shares are compared to a millionth | That ties go by name |
 | The learners are those who marked the work, apart from anyone who has left and the person on whom it rests. Those who have done the most come first | The day on which each marked it |
 | Work needs a learner exactly when it's fragile or would lose over half, and no learner would be there | That the row says so |
 | A share reads 0%, 50% or 100% only when it's exactly that, and is otherwise within half a point | Which hours each screen passes in |
@@ -37,7 +37,7 @@ The compiler checks that the chart screen can't call any mutation, so trying out
 ### What others can learn of your reports
 It's proved that the chart and a kind's own screen are sent nothing that depends on anyone's reports, apart from each member's total for each kind and period. That covers the order of a reply, and a refusal. So a note makes no difference, and nor does a day that stays within its bar's period. It's also proved that your weekly sheet is only given reports that are yours.
 
-The compiler checks that only those two queries can get a bar, and that only src/access.stet and the store's rules and indexes can open a report or search by its day. That the other routes tell nothing of a report is only tested, and so is what a visitor can see. Nothing covers how long a reply takes.
+The compiler checks that only those two queries can get a bar, and that only src/access.stet and src/state.stet can open a report or search by its day. That the other routes tell nothing of a report is only tested, and so is what a visitor can see. Nothing covers how long a reply takes.
 
 **A report's day isn't safe from someone who compares totals,** though its note is.
 - Anyone can watch a total rise when hours are reported, and fall when they pass out of the three months. The fall tells their day.

@@ -44,7 +44,7 @@ pub proof fn three_months_are_about_ninety_days(last: Date) {
   claim 89 <= last.day_number() - three_months_to(last).first.day_number() + 1 <= 92
 }
 
-// Hours that have left the chart never come back to it.
+// As the days pass, hours that have left the chart never come back to it.
 pub proof fn three_months_never_move_back(today: Date, later: Date) {
   require today.year > 0 and today <= later
   claim three_months_to(today).first <= three_months_to(later).first
