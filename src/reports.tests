@@ -88,6 +88,25 @@ test "a member's day holds 24 hours, whatever kinds they're for" {
   })
 }
 
+test "a member's day holds 50 reports, however short they are" {
+  play(() => {
+    (admin, ann) = (signed_in("admin"), joined("ann"))
+    cooking = add_kind(admin, "Cooking")
+    saved = List.filled_by(50, _ => report(ann, cooking, 0.25))
+    expect report(ann, cooking, 0.01) fails e and e.message.contains("already have 50 reports")
+
+    (sundays, _) = (report(ann, cooking, 1, "2027-02-28"), report(admin, cooking, 1))
+    expect correct(ann, sundays, entry_of(cooking, 1)) fails e
+      and e.message.contains("already have 50 reports")
+
+    // A full day can still be tidied up.
+    correct(ann, saved[0], entry_of(cooking, 0.5))
+    ann.send(Server.reports.delete(Seen.of(saved[1])))
+    correct(ann, sundays, entry_of(cooking, 1))
+    expect this_weeks(ann).size == 50
+  })
+}
+
 test "of five reports of 10 hours that race for one day, two are saved" {
   play(() => {
     simulate(only: [], () => {
