@@ -37,6 +37,10 @@ pub KindIndexes is store.Indexes<Text, Kind> {
 // Some hours that one member worked. It's saved as a Private row, whose owner is that member.
 pub data Report { kind_id: Text, day: Date, hours: ReportedHours, note: Remark }
 
+// Reports are held in memory, and nobody can delete another's. So this keeps one member from
+// filling the server. It's enough for a report every half hour, round the clock.
+pub const max_reports_a_day = 50
+
 // The fields are private, since a search of either would tell the days of others' reports.
 pub type ReportIndexes {
   member_and_day: store.Index<(Text, Date)>,
@@ -105,6 +109,10 @@ pub fn State.reports_on(self, member_id: Str, day: Date) -> List<ReportRow> {
   }
 
   found
+}
+
+pub fn State.report_count_on(self, member_id: Str, day: Date) -> Int {
+  @reports.count_by(it => it.member_and_day, (member_id, day))
 }
 
 // A member's reports for a period, in the order of their days.
@@ -217,6 +225,15 @@ pub State is saved_state.Stored {
 
     kept_days_fit = tx.keeps_rule("nobody reports more than 24 hours for one day", do_days_fit)
     proved require kept_days_fit
+
+    // This tests only the days that gain a report, so one that's already over can be tidied up.
+    are_reports_few = reports.all_new_values(
+      before.reports,
+      row => (copy row.owner, opened(row).day),
+      ((member_id, day)) => after.report_count_on(member_id, day) <= max_reports_a_day,
+    )
+    kept_reports_few = tx.keeps_rule("nobody saves too many reports for one day", are_reports_few)
+    proved require kept_reports_few
   }
 }
 

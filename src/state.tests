@@ -20,7 +20,10 @@ fn sample_state() -> State {
 
 // Returns whether the rules let this user make this edit to the sample.
 fn is_allowed(user_id: Str, role: Role, make_edit: fn(edit State)) -> Bool {
-  before = sample_state()
+  is_allowed_from(sample_state(), user_id, role, make_edit)
+}
+
+fn is_allowed_from(before: State, user_id: Str, role: Role, make_edit: fn(edit State)) -> Bool {
   var after = copy before, tx = saved_state.fake_tx(user_id, Moment.epoch(), role.rank())
   make_edit(edit after)
   saved_state.run_rules(before, after, edit tx)
@@ -73,6 +76,33 @@ test "nobody reports more than 24 hours for one day" {
   expect is_allowed("bo", :member, db => db.reports.put("new", report_by("bo", 24)))
   expect is_allowed("ann", :member, db => db.reports.put("anns", report_by("ann", 24)))
   expect is_allowed("ann", :member, db => db.reports.put("new", report_by("ann", 24, "1969-12-31")))
+}
+
+fn add_short_reports(edit db: State, member_id: Str, count: Int) {
+  for number in 0..count { db.reports.put("short {number}", report_by(member_id, 0.01)) }
+}
+
+test "nobody saves too many reports for one day" {
+  expect is_allowed("bo", :member, db => add_short_reports(edit db, "bo", 50))
+  expect not is_allowed("bo", :admin, db => add_short_reports(edit db, "bo", 51))
+}
+
+test "a day that an older release let have too many reports can be tidied up" {
+  var crowded = sample_state()
+  add_short_reports(edit crowded, "bo", 60)
+  expect is_allowed_from(
+    crowded,
+    "bo",
+    :member,
+    db => db.reports.put("short 0", report_by("bo", 2)),
+  )
+  expect is_allowed_from(crowded, "bo", :member, db => db.reports.remove("short 0"))
+  expect not is_allowed_from(
+    crowded,
+    "bo",
+    :member,
+    db => db.reports.put("new", report_by("bo", 2)),
+  )
 }
 
 test "only a member can change their own wishes" {
