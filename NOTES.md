@@ -7,6 +7,7 @@ The brief is silent on these. Each says what the app does today.
 - **May a planner see someone's single reports?** No. Others see only a member's three-month totals for each kind of work. Someone who watched those totals from day to day could work out when the hours were done, but never read a note.
 - **Should a change of time zone move the chart at once?** It does. So a planner can move the period's ends by a day or a few, and see whose hours leave a bar or join it, which tells their day. Watching the totals would tell the same within three months. If days have to be secret, the chart would need coarser periods, such as whole months.
 - **Do the hours of someone who has left still count?** Yes, until they're over three months old, since that person did the work. They're always drawn as away.
+- **Are 50 reports a day enough for anyone?** That's the limit. With none, one member could fill the server's memory and stop the chart for everyone. A day that already has more can be corrected, but gains none.
 
 ## Rules that always hold
 1. Only I can add, change or delete my hours. A planner or an admin can't.
@@ -14,7 +15,7 @@ The brief is silent on these. Each says what the app does today.
 3. Work is marked fragile exactly when one person did more than half of its hours in the last three months. Exactly half isn't fragile, and nor is work that nobody did.
 4. Trying out an absence never changes a saved record, or which work is marked fragile.
 5. Nobody else can open my reports. They see my totals, and never my notes. No reply tells them a report's day, beyond which bar it's in, though comparing totals can, as the open questions say.
-6. Nobody reports hours for a day that hasn't come, or more than 24 hours for one day.
+6. Nobody reports hours for a day that hasn't come, or more than 24 hours for one day. Nobody saves more than 50 reports for one day.
 7. Only planners and admins can change the kinds of work or the community's settings. A kind is never deleted, so its hours are never lost.
 8. Someone who isn't signed in sees nothing of the community.
 

@@ -15,7 +15,7 @@ These are proved for every mutation, including any that's added later, and are a
 - Only members themselves can add, change or delete their hours, or change their wish to learn, whatever the caller's role.
 - Only planners and admins can change the kinds of work or the settings, say who has left, or set someone else's name. No kind is ever deleted.
 - Nobody gets a name that someone else has.
-- Nobody reports a day that hasn't come, or over 24 hours for one day. Working out today's date from the time zone is only tested.
+- Nobody reports a day that hasn't come, or over 24 hours for one day, or saves over 50 reports for one. Working out today's date from the time zone is only tested.
 
 A server that refused everything would keep those rules too. So it's also proved that a new report or a wish is accepted exactly when it's valid, and that a report, a correction, a deletion or a wish saves what was asked for, and leaves the rest of its table alone. That a valid correction or deletion is accepted is only tested.
 

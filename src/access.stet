@@ -48,6 +48,10 @@ pub fn own_hours_on(db: State, user: User, day: Date) -> Hours {
   Hours.units(found.sum(it => (open_own(user, it.1) else panic("it's theirs")).hours.units))
 }
 
+pub fn own_report_count_on(db: State, user: User, day: Date) -> Int {
+  db.report_count_on(user.id, day)
+}
+
 // Any member may see how a kind's hours are divided. This opens everyone's reports, but gives out
 // only their totals. Never let a caller choose the period, or they could ask for one day at a time.
 pub fn bar(db: State, kind_id: Str, period: Period) -> Bar {

@@ -9,7 +9,7 @@ import ../share/period { days_after, Period, week_of }
 import ../share/work { Remark }
 import ./access
 import ./kinds
-import ./state { inside, Report, State }
+import ./state { inside, max_reports_a_day, Report, State }
 import ./tally
 
 // What a member fills in.
@@ -68,13 +68,15 @@ export mutation add(user: User, edit db: State, edit tx: Tx, entry: Entry) -> Te
     == ((old db).kinds.row(entry.kind_id)?.is_retired == false
       and entry.day <= today
       and is_within_a_year(entry.day, today)
-      and tally.day_total(old db, user.id, entry.day) + entry.hours.units <= 2400)
+      and tally.day_total(old db, user.id, entry.day) + entry.hours.units <= 2400
+      and (old db).report_count_on(user.id, entry.day) < 50)
   claim if succeeds {
     is_saved(db, result, tx.user_id, entry) and db.reports.differs_only_at(old db.reports, result)
   }
 
   check_kind(db, entry.kind_id)
   check_day(entry.day, db.today(tx.now))
+  check_day_takes_another(db, user, entry.day)
   check_day_has_room(access.own_hours_on(db, user, entry.day), entry)
   id = tx.new_id()
   db.reports.insert(id, entry.to_row(tx.user_id))
@@ -104,7 +106,11 @@ export mutation update(
   saved = Entry(access.own_report(db, user, id))
   entry = change.over(saved)
   if entry.kind_id != saved.kind_id { check_kind(db, entry.kind_id) }
-  if entry.day != saved.day { check_day(entry.day, db.today(tx.now)) }
+  if entry.day != saved.day {
+    check_day(entry.day, db.today(tx.now))
+    check_day_takes_another(db, user, entry.day)
+  }
+
   replaced: Hours = if entry.day == saved.day { saved.hours } else { 0 }
   check_day_has_room(access.own_hours_on(db, user, entry.day) - replaced, entry)
   db.reports.put(id, entry.to_row(tx.user_id))
@@ -143,6 +149,16 @@ fn check_day(day: Date, today: Date) {
   // A mistyped year would otherwise put the hours where nobody would look for them.
   if day.months_until(today) >= 12 {
     fail calls.invalid("That's a year or more ago. Check the date.", field: "day")
+  }
+}
+
+fn check_day_takes_another(db: State, user: User, day: Date) {
+  count = access.own_report_count_on(db, user, day)
+  if count >= max_reports_a_day {
+    fail calls.invalid(
+      "You already have {count} reports for that day. Add these hours to one of those.",
+      field: "day",
+    )
   }
 }
 
