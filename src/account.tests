@@ -3,6 +3,7 @@ import test_tabs { BrowserTab, css, open_tab }
 import server/scenarios {
   Checkpoint, Reply, TestClient, anonymous, as_user, becomes_true, checkpoint, last_as_reply,
 }
+import ./kinds { add_kind }
 import ./main { play }
 import ./people { invited }
 
@@ -93,5 +94,32 @@ test "a member changes their name, but not to someone else's" with scenarios, te
 
     inviting = Server.people.invite("annie", "other@example.com", :member)
     expect signed_in("admin").send(inviting) fails e and e.message.contains("already has that name")
+  })
+}
+
+pub fn rename_to(member: TestClient, name: Str) {
+  _ = member.send(Server.account.rename(Edit.of(member.send(Server.account.my_name()), name)))
+}
+
+test "a member can't take a name that's drawn just as another's is" with scenarios {
+  play(() => {
+    (ann, bo) = (joined("ann"), joined("bo"))
+    rename_to(ann, "Ann Lee")
+    for name in ["Ann  Lee", "Ann\u{a0}Lee", "Ann Lee\u{200b}"] {
+      expect rename_to(bo, name) fails e and e.message.contains("already has that name")
+    }
+  })
+}
+
+// The last of these would have "did 75%" drawn as "%57 did".
+test "a name can't be invisible, or reverse the words after it" with scenarios {
+  play(() => {
+    (admin, ann) = (signed_in("admin"), joined("ann"))
+    for name in ["\u{200e}", "\u{3164}", "Bo\u{202e}"] {
+      inviting = Server.people.invite(name, "bo@example.com", :member)
+      expect admin.send(inviting) fails e and e.message.contains("can't be seen")
+      expect rename_to(ann, name) fails e and e.message.contains("can't be seen")
+      expect add_kind(admin, name) fails e and e.message.contains("can't be seen")
+    }
   })
 }

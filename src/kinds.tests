@@ -31,6 +31,15 @@ test "two kinds can't have the same name, however it's typed" {
   })
 }
 
+test "an extra space doesn't make another kind of work" {
+  play(() => {
+    admin = signed_in("admin")
+    _ = add_kind(admin, "Child care")
+    expect add_kind(admin, "Child  care") fails e
+      and e.message == "There's already a kind of work called Child care."
+  })
+}
+
 // Returns the kind as the page would show it.
 pub fn kind_with_id(member: TestClient, id: Str) -> Kind {
   member.send(Server.kinds.list()).first_where(kind => kind.id == id) else panic("not listed")
