@@ -10,6 +10,7 @@ import server/store
 import ../share/hours { Hours, hours_in_a_day, ReportedHours }
 import ../share/period { Period }
 import ../share/work { KindDetails, Remark }
+import ./naming { is_legible, look_of }
 import ./roles { Role }
 import ./tally
 
@@ -90,6 +91,16 @@ pub fn State.is_name_taken(self, member_id: Str, name: Str) -> Bool {
 
   key = unicode.name_key(name)
   @names.all().to_list().any(((id, other)) => id != member_id and unicode.name_key(other) == key)
+}
+
+// Another kind of work whose name looks like this one.
+pub fn State.other_kind_called(self, kind_id: Str, name: Str) -> Kind? {
+  claim (result is not none) == any (id, other) in @kinds.entries() {
+    id != kind_id and look_of(other.details.name) == look_of(name)
+  }
+
+  (rows, look) = (@kinds.all().to_list(), look_of(name))
+  rows.first_where(((id, other)) => id != kind_id and look_of(other.details.name) == look)?.1
 }
 
 // A member's reports for one day, with their ids.
@@ -200,6 +211,27 @@ pub State is saved_state.Stored {
       planners_keep_kinds,
     )
     proved require kept_kinds
+
+    // A kind may keep its name, so one of a pair that an older release let in can still be retired.
+    are_kinds_apart = kinds.all_changes(before.kinds, (id, old_kind, new_kind) => {
+      name = new_kind?.details.name else return true
+      old_kind?.details.name == name or after.other_kind_called(id, name) is none
+    })
+
+    kept_kinds_apart = tx.keeps_rule("no kind of work gets another's name", are_kinds_apart)
+    proved require kept_kinds_apart
+
+    are_names_legible = names.all_new_values(
+      before.names,
+      name => copy name,
+      name => is_legible(name),
+    )
+      and kinds.all_new_values(
+        before.kinds,
+        kind => copy kind.details.name,
+        name => is_legible(name),
+      )
+    tx.guard_rule("a new name can be read", are_names_legible)
 
     only_own_hours = reports.all_old_rows(before.reports, row => row.owner == tx.user_id)
       and reports.all_new_values(before.reports, row => row.owner, owner => owner == tx.user_id)

@@ -42,6 +42,26 @@ test "nobody gets a name that someone else has" {
   expect not is_allowed("ann", each(Role.member, Role.admin), db => db.names.put("ann", "CY"))
 }
 
+test "no kind of work gets another's name" {
+  expect is_allowed("pat", :planner, db => db.kinds.put("cooking", kind_named("Cook\u{ad}ing")))
+  expect not is_allowed("pat", :planner, db => db.kinds.put("new", kind_named("Cook\u{ad}ing")))
+}
+
+test "a new name can be read" {
+  expect not is_allowed("cy", :member, db => db.names.put("cy", "\u{200e}"))
+  expect not is_allowed("pat", :planner, db => db.kinds.put("new", kind_named("\u{200e}")))
+}
+
+test "a kind that an older release let have a bad name can be retired" {
+  kind = kind_named(each("Cook\u{ad}ing", "\u{200e}"))
+  var saved = sample_state()
+  saved.kinds.insert("old", kind)
+  expect is_allowed_from(saved, "pat", :planner, db => db.kinds.put("old", Kind {
+    ..kind,
+    is_retired: true,
+  }))
+}
+
 test "only a planner can change a kind of work, and nobody can delete one" {
   id = each("cooking", "baking")
   expect is_allowed("pat", :planner, db => db.kinds.put(id, kind_named("Baking")))

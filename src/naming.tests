@@ -1,0 +1,63 @@
+import calls { Edit }
+import server/scenarios
+import ../share/work { KindDetails }
+import ./account { joined, rename_to, signed_in }
+import ./kinds { add_kind }
+import ./main { play }
+import ./people
+
+test "real names are legible, and keep their differences" {
+  real: List<Text> = [
+    "Ann Lee",
+    "Annlee",
+    "Rene",
+    "René ",
+    "李明",
+    "李朋",
+    "שרה",
+    "علی\u{200c}رضا",
+    "Garden ☀\u{fe0f}",
+  ]
+  expect real.all(name => is_legible(name))
+  expect Set.of(real.map(name => look_of(name))).size == real.size
+}
+
+test "a name with nothing to see, or with a control character, isn't legible" {
+  expect not is_legible(each("\u{ad}", " \u{200f} ", "a\u{0}b", "Bo\u{202b}", "\u{2067}Bo"))
+}
+
+const spaces: [Str] = [" ", "  ", "\t", "\n", "\u{a0}", "\u{2009}", " \u{200b} "]
+const unseen: [Str] = ["", "\u{ad}", "\u{34f}", "\u{200b}", "\u{200e}", "\u{2060}", "\u{fe0f}"]
+
+// Another way to type one character, which leaves a name reading the same.
+type Pick = Int where 0 <= it <= 6
+data Retyping { is_capital: Bool, space: Pick, then_unseen: Pick }
+
+fn retyped(name: Str, ways: [Retyping]) -> Text {
+  var typed = ""
+  for i, way in ways {
+    character = if name[i] == ' ' { spaces[way.space] } else { name[i..i + 1] }
+    typed += if way.is_capital { character.upper_ascii() } else { character.lower_ascii() }
+    typed += unseen[way.then_unseen]
+  }
+
+  typed
+}
+
+test "no route gives out a name that reads as another does" (ways: [Retyping; 7]) with scenarios {
+  set_time_limit(2m)
+  play(() => {
+    admin = signed_in("admin")
+    rename_to(joined("ann"), "Ann Lee")
+    anns = retyped("Ann Lee", ways)
+    expect rename_to(admin, anns) fails e and e.message.contains("already has that name")
+    expect admin.send(Server.people.invite(anns, "bo@example.com", :member)) fails e
+      and e.message.contains("already has that name")
+
+    (_, tofu) = (add_kind(admin, "Egg run"), add_kind(admin, "Tofu"))
+    eggs = KindDetails { name: retyped("Egg run", ways) }
+    renaming = Server.kinds.update(tofu, Edit.of(KindDetails { name: "Tofu" }, eggs))
+    expect admin.send(Server.kinds.add(eggs)) fails e and e.message.contains("called Egg run")
+    expect admin.send(renaming) fails e and e.message.contains("called Egg run")
+  })
+}
