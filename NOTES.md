@@ -8,6 +8,7 @@ The brief is silent on these. Each says what the app does today.
 - **Should a change of time zone move the chart at once?** It does. So a planner can move the period's ends by a day or a few, and see whose hours leave a bar or join it, which tells their day. Watching the totals would tell the same within three months. If days have to be secret, the chart would need coarser periods, such as whole months.
 - **Do the hours of someone who has left still count?** Yes, until they're over three months old, since that person did the work. They're always drawn as away.
 - **Are 50 reports a day enough for anyone?** That's the limit. With none, one member could fill the server's memory and stop the chart for everyone. A day that already has more can be corrected, but gains none.
+- **Should letters of two alphabets that look alike count as the same?** They don't, so a member can copy the name Ann by spelling it with a Cyrillic A. A planner can tell the two apart by their addresses under People.
 
 ## Rules that always hold
 1. Only I can add, change or delete my hours. A planner or an admin can't.
@@ -37,5 +38,6 @@ The brief is silent on these. Each says what the app does today.
 - Work "needs a learner" when it's fragile or would lose over half its hours, and no learner would be there.
 - A kind's earlier bars show who did it then, so nobody is drawn as away in those, even if they've left.
 - A retired kind leaves the chart and takes no new reports or wishes. It keeps its hours and wishes, and can be brought back.
-- Two kinds of work can't have the same name, and a member can't be given or take another's name. Capitals make no difference. An admin who is added at a start is called Admin, or Admin 2 and so on if that's taken.
+- Two kinds of work can't have the same name, and a member can't be given or take another's name. Capitals, extra spaces and invisible characters make no difference. An admin who is added at a start is called Admin, or Admin 2 and so on if that's taken.
+- A member's or a kind's name needs something visible, and can't have a control character or one that reverses text. A saved name that breaks either rule on names stays. Such a kind can be retired, but any other edit has to rename it.
 - Nobody joins without an invitation.

@@ -14,7 +14,7 @@ Open http://127.0.0.1:8081 and sign in with those. Set the time zone under Setti
 These are proved for every mutation, including any that's added later, and are also checked on each save. They're about changes, so they say nothing of rows that an older release saved.
 - Only members themselves can add, change or delete their hours, or change their wish to learn, whatever the caller's role.
 - Only planners and admins can change the kinds of work or the settings, say who has left, or set someone else's name. No kind is ever deleted.
-- Nobody gets a name that someone else has.
+- No member gets another's name, and nor does a kind of work. Which spellings count as the same name is only tested. That a new name can be read is checked on each save, and isn't proved.
 - Nobody reports a day that hasn't come, or over 24 hours for one day, or saves over 50 reports for one. Working out today's date from the time zone is only tested.
 
 A server that refused everything would keep those rules too. So it's also proved that a new report or a wish is accepted exactly when it's valid, and that a report, a correction, a deletion or a wish saves what was asked for, and leaves the rest of its table alone. That a valid correction or deletion is accepted is only tested.

@@ -4,6 +4,7 @@ import error
 import server/backend { Password, Session, User }
 import ../share/joining { anyone_may_join }
 import ./account_mail
+import ./naming
 import ./roles { Role }
 import ./state { database, State }
 
@@ -20,13 +21,14 @@ fn own_name(db: State, user: User) -> UserName {
 
 export mutation rename(user: User, edit db: State, change: Edit<UserName>) -> UserName {
   name = change.over(own_name(db, user))
-  check_name_is_free(db, user.id, name)
+  check_name(db, user.id, name)
   db.names.put(user.id, name)
   name
 }
 
 // The chart shows only names, so a planner couldn't tell two Sams apart.
-pub fn check_name_is_free(db: State, user_id: Str, name: Str) {
+pub fn check_name(db: State, user_id: Str, name: Str) {
+  naming.check_is_legible(name)
   if db.is_name_taken(user_id, name) {
     fail calls.invalid(
       "Someone here already has that name. Add an initial, so the chart can tell them apart.",
@@ -52,6 +54,7 @@ export mutation join(
   safe to repeat
 
   if not anyone_may_join { fail calls.forbidden("You need an invitation to join.") }
+  naming.check_is_legible(name)
   account_mail.check_can_send()
   backend.sign_up_with_code(edit session, email, password, code, database, (draft, user) => {
     if draft.state.is_name_taken(user.id, name) { fail error.conflict(code: "name_taken") }

@@ -1,8 +1,8 @@
 // The kinds of work. Every member can list them, and planners keep the list.
 import calls { Edit, Seen }
-import unicode
 import server/backend { Staff, Tx, User }
 import ../share/work { KindDetails }
+import ./naming
 import ./state { State }
 
 pub data Kind { key id: Text, details: KindDetails, is_retired: Bool }
@@ -18,7 +18,7 @@ fn shown(id: Str, saved: state.Kind) -> Kind {
 
 export mutation add(_: Staff, edit db: State, edit tx: Tx, details: KindDetails) -> Text {
   id = tx.new_id()
-  check_name_is_free(db, id, details.name)
+  check_name(db, id, details.name)
   db.kinds.insert(id, state.Kind { details })
   id
 }
@@ -31,7 +31,7 @@ export mutation update(
 ) -> KindDetails {
   var kind = find(db, id)
   kind.details = change.over(kind.details)
-  check_name_is_free(db, id, kind.details.name)
+  check_name(db, id, kind.details.name)
   db.kinds.put(id, kind)
   kind.details
 }
@@ -48,9 +48,9 @@ pub fn find(db: State, id: Str) -> state.Kind {
 }
 
 // Two kinds with one name would split a bar, and could hide that the work is fragile.
-fn check_name_is_free(db: State, id: Str, name: Str) {
-  (other_id, other) = db.kinds.find(it => it.name, unicode.name_key(name)) else return
-  if other_id == id { return }
+fn check_name(db: State, id: Str, name: Str) {
+  naming.check_is_legible(name)
+  other = db.other_kind_called(id, name) else return
   which = if other.is_retired { "a retired kind" } else { "a kind" }
   fail calls.invalid("There's already {which} of work called {other.details.name}.", field: "name")
 }

@@ -1,5 +1,6 @@
 // What a reader can see of the name of a member or a kind of work. These tests aren't in a `where`,
 // since a name that's already saved has to load even if it fails them.
+import calls
 import unicode
 
 // Two names have the same look if they differ only in capitals, spacing or invisible characters.
@@ -20,4 +21,10 @@ pub fn is_legible(name: Str) -> Bool {
 fn garbles_text(character: Char) -> Bool {
   sets_direction = character is '\u{202a}'..='\u{202e}' | '\u{2066}'..='\u{2069}'
   sets_direction or (unicode.category(character) is :control and not character.is_space())
+}
+
+pub fn check_is_legible(name: Str) {
+  if not is_legible(name) {
+    fail calls.invalid("That has a character that can't be seen. Type it afresh.", field: "name")
+  }
 }

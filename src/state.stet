@@ -27,6 +27,7 @@ pub data Community { name: CommunityName = "Many Hands", time_zone: Text? = none
 // A kind of work. One that's no longer needed is retired and not deleted, so its hours stay.
 pub data Kind { details: KindDetails, is_retired: Bool = false }
 
+// This doesn't go by `look_of`, since the store wouldn't open if two saved kinds shared a key.
 pub data KindIndexes { name: store.Index<Text> }
 
 pub KindIndexes is store.Indexes<Text, Kind> {
@@ -83,14 +84,13 @@ pub fn State.today(self, now: Moment) -> Date {
   tzdata.load(@community.time_zone else "UTC")?.to_local(now).date else time.date(now)
 }
 
-// Whether someone else has this name. Capitals make no difference.
+// Whether someone else has a name that looks like this one.
 pub fn State.is_name_taken(self, member_id: Str, name: Str) -> Bool {
-  claim result == any (id, other) in @names.entries() {
-    id != member_id and unicode.name_key(other) == unicode.name_key(name)
-  }
+  claim result
+    == any (id, other) in @names.entries() { id != member_id and look_of(other) == look_of(name) }
 
-  key = unicode.name_key(name)
-  @names.all().to_list().any(((id, other)) => id != member_id and unicode.name_key(other) == key)
+  look = look_of(name)
+  @names.all().to_list().any(((id, other)) => id != member_id and look_of(other) == look)
 }
 
 // Another kind of work whose name looks like this one.
