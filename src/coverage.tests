@@ -1,6 +1,6 @@
 // A scene starts on March 1, 2027, so its three months begin on December 2.
 import calls { Seen }
-import test_tabs { BrowserTab, css }
+import test_tabs { BrowserTab, css, role }
 import server/scenarios { TestClient, anonymous, becomes_true, wait }
 import ../share/hours { Hours }
 import ../share/period { date, days_after }
@@ -354,6 +354,33 @@ test "a kind's own screen has its figures, its learners and its earlier bars" wi
     expect tab.texts(css(".total")) == ["20 hours"] and tab.count(css(".handover, .fragile")) == 0
     tab.visit("/work/no-such-kind")
     expect tab.is_visible("There's no such kind of work.")
+  })
+}
+
+// Presses Tab this many times, and returns the tooltips that appear.
+pub fn tips_by_keyboard(tab: BrowserTab, presses: Int) -> List<Text> {
+  var tips = List<Text>()
+  for _ in 0..presses {
+    tab.press("tab")
+    wait(1s)
+    tips.append(tab.texts(role(:tooltip)))
+  }
+
+  tips
+}
+
+test "the keyboard can find out who did a narrow piece of an earlier bar" with test_tabs {
+  play(() => {
+    (admin, ann) = (signed_in("admin"), joined("ann"))
+    tofu = add_kind(admin, "Tofu")
+    (_, _) = (report(admin, tofu, 24, "2026-10-01"), report(ann, tofu, 0.25, "2026-10-01"))
+    tab = admin.open_tab("/work/{tofu}")
+    tab.hover(css(".quarter .piece:last-child"))
+    wait(1s)
+    expect tab.texts(role(:tooltip)) == ["ann: 0.25 hours, 1%"]
+
+    tab.hover(css("h1"))
+    expect tips_by_keyboard(tab, 15).has("ann: 0.25 hours, 1%")
   })
 }
 
