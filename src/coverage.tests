@@ -358,7 +358,7 @@ test "a kind's own screen has its figures, its learners and its earlier bars" wi
 }
 
 // Presses Tab this many times, and returns the tooltips that appear.
-pub fn tips_by_keyboard(tab: BrowserTab, presses: Int) -> List<Text> {
+fn tips_by_keyboard(tab: BrowserTab, presses: Int) -> List<Text> {
   var tips = List<Text>()
   for _ in 0..presses {
     tab.press("tab")

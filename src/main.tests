@@ -21,6 +21,10 @@ pub fn play(scene: fn()) {
   scenarios.run(main, settings: settings, scene)
 }
 
+fn addresses_of_screens(kind_id: Str) -> List<Text> {
+  ["/", "/hours?week=2027-02-22", "/work", "/work/{kind_id}", "/people", "/community", "/account"]
+}
+
 const long_name = "Wolfeschlegelsteinhausenbergerdorffwelchevoralternwaren"
 
 test "every screen fits a phone" with scenarios, test_tabs {
@@ -32,18 +36,27 @@ test "every screen fits a phone" with scenarios, test_tabs {
     _ = report(planner, kind_id, 1, "2027-02-23")
     tab = planner.open_tab("/")
     tab.resize(360, 740)
-    addresses: List<Text> = [
-      "/",
-      "/hours?week=2027-02-22",
-      "/work",
-      "/work/{kind_id}",
-      "/people",
-      "/community",
-      "/account",
-    ]
-    for address in addresses {
+    for address in addresses_of_screens(kind_id) {
       tab.visit(address)
       expect not tab.overflows_horizontally(css("html"))
+    }
+  })
+}
+
+// A kind's own screen spells out what's in the tips of its latest bar, and whom the work rests on.
+// So those needn't take the focus, and Tab doesn't stop at every piece of the chart.
+const only_in_a_tip =
+  "[data-tip]:not(.badge.fragile, .work .piece, [aria-label='Who did it'] .piece)"
+
+test "the keyboard reaches whatever only a tooltip tells" with scenarios, test_tabs {
+  set_time_limit(5m)
+  play(() => {
+    (planner, _) = invited("pat", :planner)
+    kind_id = add_kind(planner, "Cooking")
+    for day in ["2027-03-01", "2026-12-01", "2026-06-01"] { _ = report(planner, kind_id, 2, day) }
+    for address in addresses_of_screens(kind_id) {
+      tab = planner.open_tab(address)
+      expect tab.count(css("{only_in_a_tip}:not(a[href], button, [tabindex='0'])")) == 0
     }
   })
 }
