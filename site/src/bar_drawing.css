@@ -14,6 +14,7 @@ ul.bar::before { content: ""; position: absolute; inset: -5px auto -5px calc(50%
 .away::after { content: ""; position: absolute; inset: 0; border: 1px dashed var(--input); border-radius: 5px }
 .away .who { font-weight: 400; text-decoration: line-through }
 .pointed-at { z-index: 1; box-shadow: inset 0 0 0 2px var(--foreground) }
+.piece:focus-visible { z-index: 1 }
 .who { min-width: 0; margin-inline-start: .5rem; overflow: hidden; font-weight: 600; text-overflow: ellipsis }
 .share { margin-inline: .4rem .3rem }
 

@@ -31,7 +31,14 @@ fn pieces_of(bar: Bar, chart: Chart, absent: Set<Text>) -> List<Piece> {
   pieces
 }
 
-pub view BarDrawing(bar: Bar, chart: Chart, absent: Set<Text>, label: Str) {
+// With `has_tab_stops`, the keyboard can show each piece's tooltip. That's for a bar with no table.
+pub view BarDrawing(
+  bar: Bar,
+  chart: Chart,
+  absent: Set<Text>,
+  label: Str,
+  has_tab_stops: Bool = false,
+) {
   require are_workers_named(bar, chart.members)
 
   live total = bar.total()
@@ -53,6 +60,7 @@ pub view BarDrawing(bar: Bar, chart: Chart, absent: Set<Text>, label: Str) {
         class.pointed-at={@pointed_at == piece.member_id}
         style.inset-inline-start="{length(piece.start, @total)}%"
         style.width="{length(piece.hours, @total)}%"
+        tabindex={if has_tab_stops { 0 }}
         aria-label={description}
         data-tip="{description}"
         on.pointerenter={point_at(piece.member_id)}

@@ -84,6 +84,7 @@ view Earlier(detail: Detail) {
           chart={detail.chart}
           absent={Set()}
           label="Who did it, {span}"
+          has_tab_stops
         />
       </div>
     }
