@@ -1,6 +1,7 @@
 import test_tabs { css }
 import server/scenarios { TestClient, anonymous, becomes_true, wait }
 import ./account { joined, signed_in }
+import ./coverage
 import ./kinds { add_kind, retire }
 import ./main { play }
 
@@ -42,6 +43,19 @@ test "work that's retired or unknown can't be wished for" {
     retire(admin, tofu)
     expect wish_for(admin, tofu) fails e and e.message.contains("Tofu has been retired")
     expect wish_for(admin, "no-such-kind") fails e and e.kind is :not_found
+  })
+}
+
+test "a member can take back a wish for work that has since been retired" with test_tabs {
+  play(() => {
+    (admin, ann) = (signed_in("admin"), joined("ann"))
+    tofu = add_kind(admin, "Tofu")
+    wish_for(ann, tofu)
+    retire(admin, tofu)
+    tab = ann.open_tab("/work/{tofu}")
+    expect tab.has_text(css("tbody"), "ann")
+    tab.click("I'd like to learn Tofu")
+    expect admin.send(Server.coverage.detail(tofu)).wished_since.is_empty()
   })
 }
 
