@@ -59,6 +59,24 @@ test "a member can take back a wish for work that has since been retired" with t
   })
 }
 
+test "each screen offers just the changes to a wish that the server accepts" with test_tabs {
+  set_time_limit(2m)
+  (is_wished, is_retired) = (each(false, true), each(false, true))
+  play(() => {
+    (admin, ann) = (signed_in("admin"), joined("ann"))
+    tofu = add_kind(admin, "Tofu")
+    for member in [admin, ann] { member.send(Server.wishes.set(tofu, is_wished)) }
+    if is_retired { retire(admin, tofu) }
+    addresses: List<Text> = ["/work", "/work/{tofu}"]
+    for member in [admin, ann] {
+      offers =
+        addresses.map(address => member.open_tab(address).is_visible("I'd like to learn Tofu"))
+      is_accepted = member.post_call(Server.wishes.set(tofu, not is_wished)).status() == 200
+      expect offers == [is_accepted, is_accepted]
+    }
+  })
+}
+
 test "a tick shows at once, and goes back if it can't be saved" with test_tabs {
   play(() => {
     admin = signed_in("admin")
