@@ -37,7 +37,7 @@ The brief is silent on these. Each says what the app does today.
 - The person on whom work rests isn't listed beside its bar as a learner, and nor is someone who has left. A learner who is ticked as away is struck through.
 - Work "needs a learner" when it's fragile or would lose over half its hours, and no learner would be there.
 - A kind's earlier bars show who did it then, so nobody is drawn as away in those, even if they've left.
-- A retired kind leaves the chart and takes no new reports or wishes. It keeps its hours and wishes, and can be brought back.
+- A retired kind leaves the chart and takes no new reports or wishes. It keeps its hours and wishes, and can be brought back. It's listed for planners, and for anyone who has it marked, so that they can unmark it.
 - Two kinds of work can't have the same name, and a member can't be given or take another's name. Capitals, extra spaces and invisible characters make no difference. An admin who is added at a start is called Admin, or Admin 2 and so on if that's taken.
 - A member's or a kind's name needs something visible, and can't have a control character or one that reverses text. A saved name that breaks either rule on names stays. Such a kind can be retired, but any other edit has to rename it.
 - Nobody joins without an invitation.

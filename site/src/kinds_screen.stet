@@ -16,6 +16,7 @@ view KindsScreen() at "/work" in Shell {
   live is_planner = await Server.account.is_planner()
   live wished = await Server.wishes.mine()
   live chart = await Server.coverage.chart()
+  live shown = @all_kinds.filter(kind => not kind.is_retired or @is_planner or @wished.has(kind.id))
   var is_adding = false
   var editing_id: Text? = none
 
@@ -39,7 +40,7 @@ view KindsScreen() at "/work" in Shell {
       "There are no kinds of work yet. A planner adds them, from cooking and child care to the bookkeeping."
     </p>
   }
-  for (area, listed) in shelves(@all_kinds, shows_retired: @is_planner) key area {
+  for (area, listed) in shelves(@shown) key area {
     <section class.retired={area is none}>
       <h2>
         if area is some(named) {
@@ -70,15 +71,12 @@ view KindsScreen() at "/work" in Shell {
 }
 
 // Groups the kinds by area. The retired ones come last, under no area.
-fn shelves(all_kinds: [Kind], shows_retired: Bool) -> List<(Area?, List<Kind>)> {
+fn shelves(all_kinds: [Kind]) -> List<(Area?, List<Kind>)> {
   var groups = Area.all.map(area => {
     (some(area), all_kinds.filter(kind => kind.details.area == area and not kind.is_retired))
   })
 
-  if shows_retired {
-    groups.push((none, all_kinds.filter(kind => kind.is_retired)))
-  }
-
+  groups.push((none, all_kinds.filter(kind => kind.is_retired)))
   groups.filter(group => not group.1.is_empty())
 }
 
@@ -99,7 +97,7 @@ view KindCard(kind: Kind, chart: Chart, is_wished: Bool, may_edit: Bool, on.edit
       }
     </div>
     <p class="about muted">{kind.details.about}</p>
-    if not kind.is_retired {
+    if not kind.is_retired or is_wished {
       <WishBox kind_id={kind.id} name={@name} is_wished={is_wished}/>
     }
   </li>

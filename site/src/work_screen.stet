@@ -26,9 +26,8 @@ view WorkScreen(id: Text) at "/work/{id}" in Shell {
       <h1>{@about.name}</h1>
       <p>{@about.about}</p>
     </hgroup>
-    if @detail.is_retired {
-      <span class="badge">"Retired"</span>
-    } else {
+    if @detail.is_retired { <span class="badge">"Retired"</span> }
+    if not @detail.is_retired or @wished.has(id) {
       <div class="card wishing">
         <WishBox kind_id={id} name={@about.name} is_wished={@wished.has(id)}/>
       </div>
