@@ -19,6 +19,8 @@ These are proved for every mutation, including any that's added later, and are a
 
 A server that refused everything would keep those rules too. So it's also proved that a new report or a wish is accepted exactly when it's valid, and that a report, a correction, a deletion or a wish saves what was asked for, and leaves the rest of its table alone. That a valid correction or deletion is accepted is only tested.
 
+Those rules go by who is signed in. The compiler checks that the app never sets another's address or password, or hands anyone their invitation's code. Whoever can read a member's mail can still sign in as them, as can whoever reads the log if SMTP is `log`.
+
 ### What the chart shows
 | Proved | Only tested |
 |-|-|
@@ -32,7 +34,7 @@ A server that refused everything would keep those rules too. So it's also proved
 | A share reads 0%, 50% or 100% only when it's exactly that, and is otherwise within half a point | Which hours each screen passes in |
 | Whenever a screen asks the chart for someone's name, the chart has it | |
 
-The compiler checks that the chart screen can't call any mutation, so trying out an absence never changes a saved record.
+The compiler checks that the chart screen can't call any mutation, and nor can the frames around it, except to sign in or out. So trying out an absence never changes a saved record.
 
 ### What others can learn of your reports
 It's proved that the chart and a kind's own screen are sent nothing that depends on anyone's reports, apart from each member's total for each kind and period. That covers the order of a reply, and a refusal. So a note makes no difference, and nor does a day that stays within its bar's period. It's also proved that your weekly sheet is only given reports that are yours.

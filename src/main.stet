@@ -10,6 +10,8 @@ import server/compression
 import server/config
 import server/earlier_pages
 import server/http
+import server/members
+import server/password_reset
 import server/private_rows
 import server/saved_state
 import ./access
@@ -31,6 +33,13 @@ claim never uses state.State.reports_in_weeks except [access.bar]
 
 // A bar for one day would tell who worked then. privacy.stet proves what these two queries tell.
 claim never uses access.bar except [coverage.chart, coverage.detail]
+
+// The rules go by who is signed in. So whoever could set another's address or password, or see the
+// code that's mailed to them, could change their hours without breaking one.
+claim never uses members.set_name
+claim never uses members.set_password
+claim never uses password_reset.invite_by_hand
+claim never uses password_reset.send_codes
 
 fn main() {
   system.private_file_modes()  // so that this machine's other users can't read what it saves

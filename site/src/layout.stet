@@ -1,4 +1,5 @@
-// The frames that go around the screens.
+// The frames that go around the screens. They can hear a tick on the chart, and read it from the
+// address, so like the chart they may save nothing.
 import avatar { Avatar }
 import icons { Icon }
 import router
@@ -11,6 +12,8 @@ import ./sign_in { SignInAgain }
 
 // Goes around every screen.
 pub view Layout(children: view()) {
+  claim never uses Server.mutations except [children, SignInAgain]
+
   <title>"Many Hands"</title>
   if Server.session_ended { <SignInAgain/> }
 
@@ -31,6 +34,8 @@ pub view Porch(children: view()) in Layout { <main class="flow narrow">children(
 
 // Goes around the screens that need one.
 pub view Shell(children: view()) in Layout {
+  claim never uses Server.mutations except [children]
+
   live name = await Server.account.my_name()
   live settings = await Server.community.settings()
   live is_planner = await Server.account.is_planner()
