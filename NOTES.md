@@ -5,8 +5,9 @@ The brief is silent on these. Each says what the app does today.
 
 - **Should only planners try out absences?** Every member may. It needs nothing but the bars, which they all see, and "what if I go away?" is a fair thing to ask.
 - **May a planner see someone's single reports?** No. Others see only a member's three-month totals for each kind of work. Someone who watched those totals from day to day could work out when the hours were done, but never read a note.
-- **Should a change of time zone move the chart at once?** It does. So a planner can move the period's ends by a day or a few, and see whose hours leave a bar or join it, which tells their day. Watching the totals would tell the same within three months. If days have to be secret, the chart would need coarser periods, such as whole months.
-- **Do the hours of someone who has left still count?** Yes, until they're over three months old, since that person did the work. They're always drawn as away.
+- **Should a change of time zone move the chart at once?** It does. So a planner can move the period's ends by a day or a few, and see whose hours leave a bar or join it, which tells their day. It can also turn a fragile mark on or off. Watching the totals would tell the same within three months. If days have to be secret, the chart would need coarser periods, such as whole months.
+- **Should a planner be able to rename work that already has hours or wishes?** They can, to mend its wording. But if Cooking is renamed Latrines, everyone's hours and wishes go with it, though only members may change those. The other choice is to fix a name once it's in use, so that a planner retires the kind and adds another.
+- **Do the hours of someone who has left still count?** Yes, until they're over three months old, since that person did the work. They're always drawn as away. They can't sign in, so nobody can correct a mistake in those hours unless they're welcomed back.
 - **Are 50 reports a day enough for anyone?** That's the limit. With none, one member could fill the server's memory and stop the chart for everyone. A day that already has more can be corrected, but gains none.
 - **Should letters of two alphabets that look alike count as the same?** They don't, so a member can copy the name Ann by spelling it with a Cyrillic A. A planner can tell the two apart by their addresses under People.
 

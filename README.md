@@ -15,7 +15,7 @@ These are proved for every mutation, including any that's added later, and are a
 - Only members themselves can add, change or delete their hours, or change their wish to learn, whatever the caller's role.
 - Only planners and admins can change the kinds of work or the settings, say who has left, or set someone else's name. No kind is ever deleted.
 - No member gets another's name, and nor does a kind of work. Which spellings count as the same name is only tested. That a new name can be read is checked on each save, and isn't proved.
-- Nobody reports a day that hasn't come, or over 24 hours for one day, or saves over 50 reports for one. Working out today's date from the time zone is only tested.
+- Nobody reports a day that hasn't come, or over 24 hours for one day, or saves over 50 reports for one. Working out today's date from the time zone is only tested, and so is counting a day's reports.
 
 A server that refused everything would keep those rules too. So it's also proved that a new report or a wish is accepted exactly when it's valid, and that a report, a correction, a deletion or a wish saves what was asked for, and leaves the rest of its table alone. That a valid correction or deletion is accepted is only tested.
 
@@ -32,12 +32,12 @@ Those rules go by who is signed in. The compiler checks that the app never sets 
 | The learners are those who marked the work, apart from anyone who has left and the person on whom it rests. Those who have done the most come first | The day on which each marked it |
 | Work needs a learner exactly when it's fragile or would lose over half, and no learner would be there | That the row says so |
 | A share reads 0%, 50% or 100% only when it's exactly that, and is otherwise within half a point | Which hours each screen passes in |
-| Whenever a screen asks the chart for someone's name, the chart has it | |
+| Whenever a screen asks the chart for someone's name, it gets the one that's saved, or a blank if there's none | That everyone who has hours still has a name |
 
 The compiler checks that the chart screen can't call any mutation, and nor can the frames around it, except to sign in or out. So trying out an absence never changes a saved record.
 
 ### What others can learn of your reports
-It's proved that the chart and a kind's own screen are sent nothing that depends on anyone's reports, apart from each member's total for each kind and period. That covers the order of a reply, and a refusal. So a note makes no difference, and nor does a day that stays within its bar's period. It's also proved that your weekly sheet is only given reports that are yours.
+It's proved that the chart and a kind's own screen are sent nothing that depends on anyone's reports, apart from each member's total for each kind and period. That covers the order of a reply, and a refusal. So a note makes no difference, and nor does a day that stays within its bar's period. It's also proved that your weekly sheet is only given reports that are yours. That it gets all of them is only tested.
 
 The compiler checks that only those two queries can get a bar, and that only src/access.stet and src/state.stet can open a report or search by its day. That the other routes tell nothing of a report is only tested, and so is what a visitor can see. Nothing covers how long a reply takes.
 
@@ -49,6 +49,7 @@ The proofs rely on Stet's store and its sign-in, and on its experimental model o
 
 ## Reading the code
 - src/state.stet has the saved data and its rules, and src/access.stet says who may see a report. The other files in src/ export what the screens call.
+- src/naming.stet says when two names look the same, and when one can be read.
 - share/bar.stet has the arithmetic of a bar, and share/chart.stet has what a planner reads off it, each with its proofs. Both the server and the page use share/.
 - src/tally.stet says what the saved reports add up to, and src/privacy.stet proves that the chart tells no more. Only proofs use those two.
 - site/src/ has the screens, starting from app.stet and chart_screen.stet.
