@@ -19,7 +19,7 @@ These are proved for every mutation, including any that's added later, and are a
 
 A server that refused everything would keep those rules too. So it's also proved that a new report or a wish is accepted exactly when it's valid, and that a report, a correction, a deletion or a wish saves what was asked for, and leaves the rest of its table alone. That a valid correction or deletion is accepted is only tested.
 
-Those rules go by who is signed in. The compiler checks that the app never sets another's address or password, or hands anyone their invitation's code. Whoever can read a member's mail can still sign in as them, as can whoever reads the log if SMTP is `log`.
+Those rules go by who is signed in. The compiler checks that the app never uses the calls with which staff could set a member's address or password, or see the code that's mailed to them. Whoever can read a member's mail can still sign in as them, as can whoever reads the log if SMTP is `log`.
 
 ### What the chart shows
 | Proved | Only tested |
