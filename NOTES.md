@@ -1,31 +1,30 @@
 # Notes
 
 ## Open questions
-The brief is silent on these. Each says what the app does today.
+Each says what the app does today.
 
-- **Should only planners try out absences?** Every member may. It needs nothing but the bars, which they all see, and "what if I go away?" is a fair thing to ask.
-- **May a planner see someone's single reports?** No. Others see only a member's three-month totals for each kind of work. Someone who watched those totals from day to day could work out when the hours were done, but never read a note.
-- **Should a change of time zone move the chart at once?** It does. So a planner can move the period's ends by a day or a few, and see whose hours leave a bar or join it, which tells their day. It can also turn a fragile mark on or off. Watching the totals would tell the same within three months. If days have to be secret, the chart would need coarser periods, such as whole months.
-- **Should a planner be able to rename work that already has hours or wishes?** They can, to mend its wording. But if Cooking is renamed Latrines, everyone's hours and wishes go with it, though only members may change those. The other choice is to fix a name once it's in use, so that a planner retires the kind and adds another.
-- **Do the hours of someone who has left still count?** Yes, until they're over three months old, since that person did the work. They're always drawn as away. They can't sign in, so nobody can correct a mistake in those hours unless they're welcomed back.
-- **Are 50 reports a day enough for anyone?** That's the limit. With none, one member could fill the server's memory and stop the chart for everyone. A day that already has more can be corrected, but gains none.
-- **Should letters of two alphabets that look alike count as the same?** They don't, so a member can copy the name Ann by spelling it with a Cyrillic A. A planner can tell the two apart by their addresses under People.
+- **Should an apprentice stay beside the bar once the work rests on them?** They don't, since the person on whom work rests is never listed as its learner. It can happen when a teacher stands back and the learner does most of the hours. The apprenticeship goes on, and is still on the kind's screen and on My hours.
+- **Should an apprenticeship end if its teacher could no longer be proposed?** It doesn't. Their hours or their trained mark only matter when it's proposed, so a teacher who has since lost both can still agree and sign off.
 
 ## Rules that always hold
 1. Only I can add, change or delete my hours. A planner or an admin can't.
 2. Only I can mark or unmark a kind of work as one that I'd like to learn.
 3. Work is marked fragile exactly when one person did more than half of its hours in the last three months. Exactly half isn't fragile, and nor is work that nobody did.
 4. Trying out an absence never changes a saved record, or which work is marked fragile.
-5. Nobody else can open my reports. They see my totals, and never my notes. No reply tells them a report's day, beyond which bar it's in, though comparing totals can, as the open questions say.
+5. Nobody else can open my reports. They see my totals, and never my notes. No reply tells them a report's day, beyond which bar it's in and whether it counts toward a running apprenticeship of mine. Comparing totals can tell more, as the owner has accepted below.
 6. Nobody reports hours for a day that hasn't come, or more than 24 hours for one day. Nobody saves more than 50 reports for one day.
 7. Only planners and admins can change the kinds of work or the community's settings. A kind is never deleted, so its hours are never lost.
 8. Someone who isn't signed in sees nothing of the community.
+9. No apprenticeship runs unless its learner and its teacher each agreed themselves, the learner still has the work marked, neither has left, and the kind isn't retired.
+10. Nobody becomes trained except by their own teacher's sign-off, with the goal reached.
+11. Apprenticeships never change anyone's hours or wishes, a bar, or which work is fragile.
 
 | Who | May |
 |-|-|
 | A visitor | Sign in, accept an invitation, or ask for a new password |
-| A member | See the bars and the learners, try out absences, and keep their own hours, wishes and name |
-| A planner | Also add, edit and retire kinds of work, set the community's name and time zone, invite members, and mark them as having left |
+| A member | See the bars, the learners, the apprenticeships and who is trained, try out absences, keep their own hours, wishes and name, and remove their own trained mark |
+| A learner or their teacher | Also agree to their apprenticeship, decline it or end it. Only the teacher can sign it off |
+| A planner | Also add, edit and retire kinds of work, set the community's name and time zone, invite members, mark them as having left, propose or end any apprenticeship, and remove any trained mark |
 | An admin | Also give out roles |
 
 ## Other rules
@@ -35,10 +34,31 @@ The brief is silent on these. Each says what the app does today.
 - A share is rounded to a whole percentage, but never onto 0, 50 or 100. It reads "over 50%" or "under 1%" instead.
 - The chart has fragile work first. While anyone is ticked, the work that would lose the largest share comes first. Next comes the work of which one person did the largest share, and ties go by name.
 - Ticked absences are kept only in the page's address, so a link shows someone else the same plan.
-- The person on whom work rests isn't listed beside its bar as a learner, and nor is someone who has left. A learner who is ticked as away is struck through.
-- Work "needs a learner" when it's fragile or would lose over half its hours, and no learner would be there.
+- Beside a bar, trained members are under "Can cover" in the order of their names, and aren't listed as learners. Neither list has the person on whom the work rests, or anyone who has left. Whoever is ticked as away is struck through.
+- Work "needs a learner" when it's fragile or would lose over half its hours, and nobody in either list would be there. "Fragile, with no learner" counts just the fragile rows that say so, and so follows the ticks.
 - A kind's earlier bars show who did it then, so nobody is drawn as away in those, even if they've left.
-- A retired kind leaves the chart and takes no new reports or wishes. It keeps its hours and wishes, and can be brought back. It's listed for planners, and for anyone who has it marked, so that they can unmark it.
+- A retired kind leaves the chart and takes no new reports or wishes. It keeps its hours, wishes and trained marks, and can be brought back. It's listed for planners, and for anyone who has it marked or is trained in it, so that they can take that back.
 - Two kinds of work can't have the same name, and a member can't be given or take another's name. Capitals, extra spaces and invisible characters make no difference. An admin who is added at a start is called Admin, or Admin 2 and so on if that's taken.
 - A member's or a kind's name needs something visible, and can't have a control character or one that reverses text. A saved name that breaks either rule on names stays. Such a kind can be retired, but any other edit has to rename it.
 - Nobody joins without an invitation.
+
+### Apprenticeships
+- A proposal has a learner, a teacher, a goal of over 0 and at most 500 hours, and a length of 1 to 52 whole weeks. These can't be edited.
+- The kind isn't retired, and neither person has left. The learner has it marked, isn't trained in it, and has no open (proposed or running) apprenticeship for it. The teacher is someone else, who has hours on its current bar or is trained in it. A refusal says why.
+- Each of the pair agrees for themselves, even one who proposed it. It starts on the community's date of the second agreement, and is due that many weeks later.
+- Progress is the learner's saved hours of that kind from the starting day through today, however old. It's 0 while a change of time zone has put today before the starting day. After the due day it's "Overdue" while short of the goal, and hours still count.
+- While it runs, every member sees that total, and the learner is told so before agreeing.
+- The teacher can sign it off while progress is at or over the goal. That closes it, and the learner stays trained until the mark is removed, whatever happens to hours, wishes or the teacher.
+- It ends when it's declined or ended, the learner unmarks the work, either of them leaves, or the kind is retired. An ended one disappears and never resumes. A late answer to it does nothing to a new one, even with the same terms.
+- A kind's screen lists its open apprenticeships, and who is trained, by whom and when, including those who have left. My hours lists my open ones.
+- Beside a bar, a learner whose apprenticeship is running has their teacher, their progress, any "Overdue", and "teacher away" while the teacher is ticked.
+- The teachers of open apprenticeships and trained members can be ticked even with no hours.
+
+### Decided by the owner
+- **Every member may try out absences,** and not only planners.
+- **A planner can't see someone's single reports.** Someone who watches a member's totals from day to day can work out when the hours were done, but never read a note.
+- **A change of time zone moves the chart at once.** So a planner can move the period's ends by a day or a few, and see whose hours leave a bar or join it, which tells their day. It can also turn a fragile mark on or off.
+- **A planner can rename work that's in use.** Everyone's hours and wishes go with it, and so do its apprenticeships and trained marks.
+- **The hours of someone who has left still count,** until they're over three months old. They're always drawn as away. Nobody can correct those hours unless the member is welcomed back.
+- **A day takes 50 reports at most,** so that one member can't fill the server's memory. A day that already has more can be corrected, but gains none.
+- **Letters of two alphabets that look alike don't count as the same.** So a member can copy the name Ann with a Cyrillic A. A planner can tell the two apart by their addresses under People.
