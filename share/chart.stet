@@ -1,5 +1,6 @@
 // What every member may see of the community's work.
 import json { Json }
+import ./apprenticeship { Apprenticeship }
 import ./bar { Bar, has_mainstay, held_by, units_in }
 import ./hours { Hours }
 import ./period { Period }
@@ -8,14 +9,26 @@ import ./work { KindDetails }
 // Someone who has left still has their hours, but is always away.
 pub data Member { key id: Text, name: Text, has_left: Bool = false }
 
-pub data Work { key id: Text, details: KindDetails, bar: Bar, learner_ids: List<Text> }
+pub data Work {
+  key id: Text,
+  details: KindDetails,
+  bar: Bar,
+  learner_ids: List<Text>,
+  apprenticeships: List<Apprenticeship>,  // those that are open
+}
 
-// Everyone who did the work or would like to learn it.
+// Everyone who did the work, would like to learn it, or is in an apprenticeship for it.
 pub fn Work.member_ids(self) -> List<Text> {
   claim every member_id, _ in @bar.hours { result.has(member_id) }
   claim every member_id in @learner_ids { result.has(member_id) }
+  claim every it in @apprenticeships {
+    result.has(it.terms.learner_id) and result.has(it.terms.teacher_id)
+  }
 
-  @bar.hours.keys() + @learner_ids
+  @bar.hours.keys()
+    + @learner_ids
+    + @apprenticeships.map(it => copy it.terms.learner_id)
+    + @apprenticeships.map(it => copy it.terms.teacher_id)
 }
 
 // The learners who have done the most come first. The person on whom the work rests isn't one,
@@ -46,7 +59,7 @@ pub type Chart {
   pub readonly members: Map<Text, Member>,
   pub readonly work: List<Work>,
 }
-  // The chart can name everyone who did any of the work or would like to learn it.
+  // The chart can name everyone who has a part in any of the work.
   // allow(slow-guard): it looks up each of those once, in a reply from our own server.
   claim every work in @work { are_all_named(work, @members) }
 
@@ -62,8 +75,14 @@ pub fn are_workers_named(bar: Bar, members: Map<Text, Member>) -> Bool {
   bar.hours.all((member_id, _) => members.has(member_id))
 }
 
+pub fn is_pair_named(apprenticeship: Apprenticeship, members: Map<Text, Member>) -> Bool {
+  members.has(apprenticeship.terms.learner_id) and members.has(apprenticeship.terms.teacher_id)
+}
+
 pub fn are_all_named(work: Work, members: Map<Text, Member>) -> Bool {
-  are_workers_named(work.bar, members) and work.learner_ids.all(member_id => members.has(member_id))
+  are_workers_named(work.bar, members)
+    and work.learner_ids.all(member_id => members.has(member_id))
+    and work.apprenticeships.all(it => is_pair_named(it, members))
 }
 
 pub fn Chart.name_of(self, member_id: Str) -> Text {

@@ -3,7 +3,13 @@ import ./hours { ReportedHours }
 import ./period { date, three_months_to }
 
 fn work_of(name: Str, reports: [(Str, ReportedHours)], learner_ids: [Text] = []) -> Work {
-  Work { id: name, details: KindDetails { name }, bar: bar_of(reports), learner_ids }
+  Work {
+    id: name,
+    details: KindDetails { name },
+    bar: bar_of(reports),
+    learner_ids,
+    apprenticeships: [],
+  }
 }
 
 // Dee has left.

@@ -6,7 +6,7 @@ import server/backend { User }
 import server/private_rows { Private }
 import ../share/bar { Bar, hours_by, hours_in, Stint }
 import ../share/hours { Hours }
-import ../share/period { Period }
+import ../share/period { Period, three_months_to }
 import ./state { inside, Report, State, week_number }
 import ./tally
 
@@ -89,4 +89,9 @@ pub fn bar(db: State, kind_id: Str, period: Period) -> Bar {
   }
 
   Bar.of(stints)
+}
+
+// Whether a member has hours on a kind's current bar, which any member can see.
+pub fn is_on_bar(db: State, kind_id: Str, member_id: Str, today: Date) -> Bool {
+  db.hours_at(kind_id, member_id, three_months_to(today)) > 0
 }

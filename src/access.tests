@@ -184,6 +184,7 @@ fn set_up_users(name: Str) -> Customer {
     staff: [copy admin, copy planner],  // They may see every user's data.
     staff_only: [
       "/_calls/people/*",
+      "/_calls/apprenticeships/propose",
       "/_calls/community/update",
       "/_calls/community/time_zones",
       "/_calls/kinds/* except /_calls/kinds/list",

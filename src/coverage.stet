@@ -2,6 +2,7 @@
 // looking at the chart can't change anything.
 import time { Date }
 import server/backend { Now, User }
+import ../share/apprenticeship { Apprenticeship, Terms }
 import ../share/bar { Bar }
 import ../share/chart { are_all_named, are_workers_named, Chart, Member, Work }
 import ../share/detail { Detail, Quarter }
@@ -9,7 +10,7 @@ import ../share/period { days_after, is_in_three_months_to, Period, three_months
 import ./access
 import ./account
 import ./kinds
-import ./state { Kind, State }
+import ./state { Kind, Pairing, State }
 import ./tally
 
 spec fn is_true_chart(db: State, now: Moment, chart: Chart) -> Bool {
@@ -121,8 +122,22 @@ fn work_for(db: State, id: Str, kind: Kind, period: Period) -> Work {
   claim result.id == id
     and if identical(db.kinds.row(id), some(kind)) { is_true_work(db, period, result) }
 
-  learner_ids = wishes_for(db, id).keys()
-  Work { id, details: kind.details, bar: access.bar(db, id, period), learner_ids }
+  Work {
+    id,
+    details: kind.details,
+    bar: access.bar(db, id, period),
+    learner_ids: wishes_for(db, id).keys(),
+    apprenticeships: apprenticeships_for(db, id),
+  }
+}
+
+fn apprenticeships_for(db: State, kind_id: Str) -> List<Apprenticeship> {
+  db.pairings.all().under(kind_id).to_list().map(((key, pairing)) => shown(key, pairing))
+}
+
+fn shown(key: (Text, Text), pairing: Pairing) -> Apprenticeship {
+  Pairing { id, teacher_id, goal, weeks } = pairing
+  Apprenticeship { id, terms: Terms { learner_id: key.1, teacher_id, goal, weeks } }
 }
 
 // Gives the day on which each learner marked this kind, and leaves out those who have left.

@@ -15,6 +15,7 @@ import server/password_reset
 import server/private_rows
 import server/saved_state
 import ./access
+import ./apprenticeships
 import ./coverage
 import ./people
 import ./privacy
@@ -22,17 +23,27 @@ import ./routes
 import ./state { database }
 
 // Nothing else can look inside a report.
-claim never uses private_rows.read_as except [access.open_own, access.bar, state.State.rules]
+claim never uses private_rows.read_as except [
+  access.open_own,
+  access.bar,
+  state.State.hours_at,
+  state.State.rules,
+]
+
 claim never uses private_rows.Private.read_for_index except [state.ReportIndexes.add_keys]
 
 // Nothing else can search the reports by their days.
 claim never uses state.State.reports_on except [access.own_hours_on, state.State.rules]
 claim never uses state.State.report_count_on except [access.own_report_count_on, state.State.rules]
-claim never uses state.State.reports_during except [access.own_reports]
+claim never uses state.State.reports_during except [access.own_reports, state.State.hours_at]
 claim never uses state.State.reports_in_weeks except [access.bar]
 
 // A bar for one day would tell who worked then. privacy.stet proves what these two queries tell.
 claim never uses access.bar except [coverage.chart, coverage.detail]
+
+// So would one member's total, if a caller could choose its period.
+claim never uses state.State.hours_at except [access.is_on_bar]
+claim never uses access.is_on_bar except [apprenticeships.propose]
 
 // The rules go by who is signed in. So whoever could set another's address or password, or see the
 // code that's mailed to them, could change their hours without breaking one.

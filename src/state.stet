@@ -7,6 +7,7 @@ import server/members
 import server/private_rows { Private }
 import server/saved_state
 import server/store
+import ../share/apprenticeship { Goal, Weeks }
 import ../share/hours { Hours, hours_in_a_day, ReportedHours }
 import ../share/period { Period }
 import ../share/work { KindDetails, Remark }
@@ -66,6 +67,16 @@ pub type ReportRow = (Text, Private<Report>)
 // A member's wish to learn a kind of work.
 pub data Wish { since: Date }
 
+// An open apprenticeship, which is saved under its kind and its learner. One that ends is removed.
+// Each proposal has an id of its own, so a late answer to one can't be taken for the next.
+pub data Pairing { id: Text, teacher_id: Text, goal: Goal, weeks: Weeks }
+
+pub data PairingIndexes { id: store.Index<Text> }
+
+pub PairingIndexes is store.Indexes<(Text, Text), Pairing> {
+  fn add_keys(edit self, _key: (Text, Text), pairing: Pairing) { @id.add_unique(pairing.id) }
+}
+
 pub type State {
   pub community: Community = Community {},
   // By user id. Show these to others, and not email addresses.
@@ -75,6 +86,8 @@ pub type State {
   pub kinds: store.Table<Text, Kind, store.InMemory, KindIndexes> = store.Table(),  // by id
   pub reports: store.Table<Text, Private<Report>, store.InMemory, ReportIndexes> = store.Table(),
   pub wishes: store.Table<(Text, Text), Wish> = store.Table(),  // by kind, and then by member
+  // by kind, and then by learner
+  pub pairings: store.Table<(Text, Text), Pairing, store.InMemory, PairingIndexes> = store.Table(),
 }
 
 pub State is store.Tables
@@ -179,7 +192,7 @@ pub State is saved_state.Stored {
   // This runs after every change, and if a rule is broken, nothing is saved. Each `proved require`
   // has `stet prove` show that no mutation ever breaks that rule.
   fn rules(before: State, after: State, edit tx: saved_state.Tx) {
-    State { community, names, departures, kinds, reports, wishes } = after
+    State { community, names, departures, kinds, reports, wishes, pairings } = after
     is_planner = tx.role >= Role.planner.rank()
 
     planners_keep_settings = is_planner or community == before.community
@@ -266,6 +279,18 @@ pub State is saved_state.Stored {
     )
     kept_reports_few = tx.keeps_rule("nobody saves too many reports for one day", are_reports_few)
     proved require kept_reports_few
+
+    planners_propose = pairings.all_changes(before.pairings, (_, old_pairing, new_pairing) => {
+      pairing = new_pairing else return true
+      earlier = old_pairing else return is_planner
+      pairing == earlier
+    })
+
+    kept_terms = tx.keeps_rule(
+      "only a planner proposes an apprenticeship, and its terms never change",
+      planners_propose,
+    )
+    proved require kept_terms
   }
 }
 
@@ -276,10 +301,20 @@ fn State.hours_on(self, member_id: Str, day: Date) -> Hours {
   Hours.units(@reports_on(member_id, day).sum(it => opened(it.1).hours.units))
 }
 
+// A member's hours at one kind of work. This opens anyone's reports, so main.stet limits who calls
+// it.
+pub fn State.hours_at(self, kind_id: Str, member_id: Str, period: Period) -> Hours {
+  found = @reports_during(member_id, period)
+  Hours.units(found.sum(it => {
+    report = opened(it.1)
+    if report.kind_id == kind_id { report.hours.units } else { 0 }
+  }))
+}
+
 // What a report says, for claims. It's never built, so no code can read a report with it.
 pub spec fn inside(stored: Private<Report>) -> Report { opened(stored) }
 
-// This opens anyone's report, so only the rules may call it.
+// This opens anyone's report, so only the rules and `hours_at` may call it.
 fn opened(stored: Private<Report>) -> read Report {
   from stored
 

@@ -139,3 +139,36 @@ test "only a planner can say who has left" {
   expect is_allowed("pat", :planner, db => db.departures.put("ann", Moment.epoch()))
   expect not is_allowed("bo", :member, db => db.departures.put("ann", Moment.epoch()))
 }
+
+// ## Apprenticeships
+
+const anns_cooking: (Text, Text) = ("cooking", "ann")
+
+fn with_cy() -> Pairing {
+  Pairing { id: "first", teacher_id: "cy", goal: 20, weeks: 4 }
+}
+
+// The sample, in which Cy is to teach Ann.
+fn paired_state() -> State {
+  var sample = sample_state()
+  sample.pairings.insert(anns_cooking, with_cy())
+  sample
+}
+
+test "only a planner proposes an apprenticeship, and its terms never change" {
+  expect is_allowed("pat", :planner, db => db.pairings.put(anns_cooking, with_cy()))
+  expect not is_allowed(each("ann", "cy"), :member, db => db.pairings.put(anns_cooking, with_cy()))
+
+  edited = each(
+    Pairing { ..with_cy(), id: "second" },
+    Pairing { ..with_cy(), teacher_id: "bo" },
+    Pairing { ..with_cy(), goal: 1 },
+    Pairing { ..with_cy(), weeks: 5 },
+  )
+  expect not is_allowed_from(
+    paired_state(),
+    "cy",
+    :admin,
+    db => db.pairings.put(anns_cooking, edited),
+  )
+}

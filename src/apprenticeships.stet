@@ -1,0 +1,70 @@
+// Pairs someone who would like to learn a kind of work with a teacher. The chart's queries, in
+// coverage.stet, show the pairs.
+import calls
+import time { Date }
+import server/backend { Staff, Tx }
+import ../share/apprenticeship { Terms }
+import ./access
+import ./account
+import ./kinds
+import ./state { Pairing, State }
+
+// Gives the new apprenticeship's id.
+export mutation propose(
+  _: Staff,
+  edit db: State,
+  edit tx: Tx,
+  kind_id: Text,
+  terms: Terms,
+) -> Text {
+  kind = kinds.find(db, kind_id)
+  if kind.is_retired {
+    fail calls.invalid("{kind.details.name} has been retired, so there's no need to learn it.")
+  }
+
+  check_learner(db, kind_id, terms.learner_id)
+  check_teacher(db, kind_id, terms, db.today(tx.now))
+  id = tx.new_id()
+  db.pairings.insert((kind_id, terms.learner_id), Pairing {
+    id,
+    teacher_id: terms.teacher_id,
+    goal: terms.goal,
+    weeks: terms.weeks,
+  })
+
+  id
+}
+
+fn check_learner(db: State, kind_id: Text, member_id: Text) {
+  check_lives_here(db, member_id, "learner_id")
+  key = (kind_id, member_id)
+  name = account.name_of(db, member_id)
+  if not db.wishes.has(key) {
+    fail calls.invalid("{name} hasn't marked this as work to learn.", field: "learner_id")
+  }
+
+  if db.pairings.has(key) {
+    fail calls.invalid("{name} already has an apprenticeship for this work.", field: "learner_id")
+  }
+}
+
+fn check_teacher(db: State, kind_id: Text, terms: Terms, today: Date) {
+  check_lives_here(db, terms.teacher_id, "teacher_id")
+  name = account.name_of(db, terms.teacher_id)
+  if terms.teacher_id == terms.learner_id {
+    fail calls.invalid("{name} can't be their own teacher.", field: "teacher_id")
+  }
+
+  if not access.is_on_bar(db, kind_id, terms.teacher_id, today) {
+    fail calls.invalid(
+      "{name} has no hours of this work in the last three months, and isn't trained in it.",
+      field: "teacher_id",
+    )
+  }
+}
+
+fn check_lives_here(db: State, member_id: Text, field: Str) {
+  name =
+    db.names.get(member_id) else fail calls.invalid("Choose someone from the list.", field: field)
+  if db.departures.has(member_id) { fail calls.invalid("{name} has left.", field: field) }
+}
