@@ -1,5 +1,5 @@
-// Who may see what. Only these functions and `State.rules` can look inside a report, as a claim in
-// main.stet says. What only planners may do is marked by `Staff` in each export.
+// Who may see and do what. Only these functions and `State.rules` can look inside a report, as a
+// claim in main.stet says. What only planners may do is marked by `Staff` in each export.
 import calls
 import time { Date }
 import server/backend { User }
@@ -7,7 +7,8 @@ import server/private_rows { Private }
 import ../share/bar { Bar, hours_by, hours_in, Stint }
 import ../share/hours { Hours }
 import ../share/period { Period, three_months_to }
-import ./state { inside, Report, State, week_number }
+import ./roles { Role }
+import ./state { inside, Pairing, PairingKey, Report, State, week_number }
 import ./tally
 
 // Returns none if the report is someone else's. No role makes a difference.
@@ -94,4 +95,12 @@ pub fn bar(db: State, kind_id: Str, period: Period) -> Bar {
 // Whether a member has hours on a kind's current bar, which any member can see.
 pub fn is_on_bar(db: State, kind_id: Str, member_id: Str, today: Date) -> Bool {
   db.hours_at(kind_id, member_id, three_months_to(today)) > 0
+}
+
+// ## Apprenticeships
+
+pub fn check_may_end(user: User, key: PairingKey, pairing: Pairing) {
+  if not state.is_in_pair(user.id, key, pairing) and user.role < Role.planner.rank() {
+    fail calls.forbidden("Only the learner, the teacher or a planner can end this.")
+  }
 }

@@ -2,6 +2,7 @@ import calls { Edit, Seen }
 import server/access_test { Customer }
 import server/scenarios { TestClient, anonymous }
 import server/two_worlds
+import ../share/apprenticeship { Terms }
 import ../share/hours { Hours }
 import ../share/period { date, days_after }
 import ../share/work { KindDetails, Remark }
@@ -12,6 +13,7 @@ import ./main { play }
 import ./people { id_of, invited }
 import ./reports { Entry, this_weeks, correct, entry_of, report }
 import ./wishes { wish_for }
+import ./apprenticeships
 import ./coverage
 
 // This fails if a user can see or change what's another's, or use what's only for staff. It finds
@@ -179,6 +181,8 @@ fn set_up_users(name: Str) -> Customer {
   kind_id = add_kind(admin, "Work {admin.send(Server.kinds.list()).size}")
   keep_hours(user, kind_id, "a note by {name}")
   keep_hours(leaver, kind_id, "a note by left-{name}")
+  terms = Terms { learner_id: leaver_id, teacher_id: id_of(admin, name), goal: 1, weeks: 1 }
+  user.send(Server.apprenticeships.end(admin.send(Server.apprenticeships.propose(kind_id, terms))))
   Customer {
     people: [user],
     staff: [copy admin, copy planner],  // They may see every user's data.

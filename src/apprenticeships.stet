@@ -2,12 +2,12 @@
 // coverage.stet, show the pairs.
 import calls
 import time { Date }
-import server/backend { Staff, Tx }
+import server/backend { Staff, Tx, User }
 import ../share/apprenticeship { Terms }
 import ./access
 import ./account
 import ./kinds
-import ./state { Pairing, State }
+import ./state { Pairing, PairingKey, State }
 
 // Gives the new apprenticeship's id.
 export mutation propose(
@@ -67,4 +67,15 @@ fn check_lives_here(db: State, member_id: Text, field: Str) {
   name =
     db.names.get(member_id) else fail calls.invalid("Choose someone from the list.", field: field)
   if db.departures.has(member_id) { fail calls.invalid("{name} has left.", field: field) }
+}
+
+// Declining one is the same as ending it.
+export mutation end(user: User, edit db: State, id: Text) {
+  (key, pairing) = find(db, id)
+  access.check_may_end(user, key, pairing)
+  db.pairings.remove(key)
+}
+
+fn find(db: State, id: Str) -> (PairingKey, Pairing) {
+  db.pairings.find(it => it.id, id) else fail calls.not_found("That apprenticeship is over.")
 }

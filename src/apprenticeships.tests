@@ -1,11 +1,11 @@
 // A scene starts on March 1, 2027. The numbers of the cases are those of the ticket that asked for
 // apprenticeships.
-import calls { CallError }
+import calls { Seen }
 import server/scenarios { TestClient, anonymous }
 import ../share/apprenticeship { Apprenticeship, Goal, Weeks }
 import ../share/chart { Work }
 import ./account { signed_in }
-import ./kinds { add_kind, retire }
+import ./kinds { add_kind, kind_with_id, retire }
 import ./main { play }
 import ./people { invited }
 import ./reports { report }
@@ -159,5 +159,78 @@ test "a teacher's hours have to be of this kind, and on its current bar" {
     expect office.refusal_of(terms).starts_with("Kenji has no hours of this work")
     _ = report(office.kenji.client, office.books, 0.01, "2026-12-02")
     _ = office.propose(terms)
+  })
+}
+
+// ## Ending
+
+fn Office.open_ids(self) -> List<Text> { @work().apprenticeships.map(it => copy it.id).sorted() }
+
+test "either of the pair, a planner or an admin can end it, and nobody else" {
+  play(() => {
+    office = new_office()
+    terms = terms_of(office.priya, office.wendell)
+    theos = office.propose(terms_of(office.theo, office.priya))
+    for name in ["priya", "wendell", "marisol", "admin"] {
+      ending = Server.apprenticeships.end(office.propose(terms))
+      for other in [office.kenji, office.theo] {
+        expect other.client.send(ending) fails e and e.kind is :forbidden
+      }
+
+      expect office.open_ids().size == 2
+      signed_in(name).send(ending)
+      expect office.open_ids() == [theos]
+    }
+  })
+}
+
+type Upset = unmarked | learner_left | teacher_left | retired
+
+fn Office.set_upset(self, upset: Upset, is_so: Bool) {
+  match upset {
+    :unmarked => @priya.client.send(Server.wishes.set(@books, not is_so))
+    :learner_left => @set_left(@priya, is_so)
+    :teacher_left => @set_left(@wendell, is_so)
+    :retired => {
+      seen = Seen.of(kind_with_id(@marisol.client, @books))
+      @marisol.client.send(Server.kinds.set_retired(seen, is_so))
+    }
+  }
+}
+
+test "case 6: unmarking, leaving or retiring ends it, and undoing that doesn't bring it back" {
+  upset = each(Upset.unmarked, Upset.learner_left, Upset.teacher_left, Upset.retired)
+  play(() => {
+    office = new_office()
+    terms = terms_of(office.priya, office.wendell)
+    _ = office.propose(terms)
+    for is_so in [true, false] {
+      office.set_upset(upset, is_so)
+      expect office.open_ids().is_empty()
+      if upset is :teacher_left | :retired or not is_so {
+        expect signed_in("priya").send(Server.wishes.mine()) == [office.books]
+      }
+    }
+
+    id = office.propose(terms)
+    expect office.open_ids() == [id]
+  })
+}
+
+test "it outlasts the teacher's unmarking, another's leaving, and another kind's retiring" {
+  play(() => {
+    office = new_office()
+    for member in [office.wendell, office.priya] { wish_for(member.client, office.cooking) }
+    wish_for(office.wendell.client, office.books)
+    id = office.propose(terms_of(office.priya, office.wendell))
+    _ = office.propose(terms_of(office.theo, office.wendell))
+
+    office.wendell.client.send(Server.wishes.set(office.books, false))
+    office.priya.client.send(Server.wishes.set(office.cooking, false))
+    wish_for(office.priya.client, office.books)
+    office.set_left(office.theo, true)
+    retire(office.marisol.client, office.cooking)
+    office.set_upset(each(Upset.teacher_left, Upset.retired), false)
+    expect office.open_ids() == [id]
   })
 }

@@ -10,7 +10,7 @@ import ../share/period { days_after, is_in_three_months_to, Period, three_months
 import ./access
 import ./account
 import ./kinds
-import ./state { Kind, Pairing, State }
+import ./state { Kind, Pairing, PairingKey, State }
 import ./tally
 
 spec fn is_true_chart(db: State, now: Moment, chart: Chart) -> Bool {
@@ -135,7 +135,7 @@ fn apprenticeships_for(db: State, kind_id: Str) -> List<Apprenticeship> {
   db.pairings.all().under(kind_id).to_list().map(((key, pairing)) => shown(key, pairing))
 }
 
-fn shown(key: (Text, Text), pairing: Pairing) -> Apprenticeship {
+fn shown(key: PairingKey, pairing: Pairing) -> Apprenticeship {
   Pairing { id, teacher_id, goal, weeks } = pairing
   Apprenticeship { id, terms: Terms { learner_id: key.1, teacher_id, goal, weeks } }
 }

@@ -36,11 +36,13 @@ export mutation update(
   kind.details
 }
 
+// Retiring a kind ends its apprenticeships.
 export mutation set_retired(_: Staff, edit db: State, seen: Seen<Kind>, is_retired: Bool) {
   id = seen.value.id
   kind = find(db, id)
   seen.check_unchanged(shown(id, kind))
   db.kinds.put(id, state.Kind { ..kind, is_retired })
+  if is_retired { _ = db.pairings.remove_range(:under(id)) }
 }
 
 pub fn find(db: State, id: Str) -> state.Kind {

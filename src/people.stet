@@ -96,7 +96,8 @@ export mutation set_role(staff: Staff, edit _db: State, edit tx: Tx, id: Text, r
   members.set_role(edit tx, id, role.rank(), members.as_staff(staff), database)
 }
 
-// For someone who has left. They're signed out and can't sign in, and their rows stay.
+// For someone who has left. They're signed out and can't sign in. Their apprenticeships end, and
+// their other rows stay.
 export mutation set_disabled(
   staff: Staff,
   edit db: State,
@@ -109,6 +110,7 @@ export mutation set_disabled(
   if is_disabled {
     members.disable(edit tx, id, members.as_staff(staff), database)
     db.departures.put(id, tx.now)
+    for key in db.pairings_of(id) { db.pairings.remove(key) }
   } else {
     members.enable(edit tx, id, members.as_staff(staff), database)
     db.departures.remove(id)

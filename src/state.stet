@@ -67,14 +67,21 @@ pub type ReportRow = (Text, Private<Report>)
 // A member's wish to learn a kind of work.
 pub data Wish { since: Date }
 
-// An open apprenticeship, which is saved under its kind and its learner. One that ends is removed.
-// Each proposal has an id of its own, so a late answer to one can't be taken for the next.
+// A kind's id and a learner's.
+pub type PairingKey = (Text, Text)
+
+// An open apprenticeship. One that ends is removed. Each proposal has an id of its own, so a late
+// answer to one can't be taken for the next.
 pub data Pairing { id: Text, teacher_id: Text, goal: Goal, weeks: Weeks }
+
+pub fn is_in_pair(member_id: Str, key: PairingKey, pairing: Pairing) -> Bool {
+  member_id == key.1 or member_id == pairing.teacher_id
+}
 
 pub data PairingIndexes { id: store.Index<Text> }
 
-pub PairingIndexes is store.Indexes<(Text, Text), Pairing> {
-  fn add_keys(edit self, _key: (Text, Text), pairing: Pairing) { @id.add_unique(pairing.id) }
+pub PairingIndexes is store.Indexes<PairingKey, Pairing> {
+  fn add_keys(edit self, _key: PairingKey, pairing: Pairing) { @id.add_unique(pairing.id) }
 }
 
 pub type State {
@@ -86,8 +93,7 @@ pub type State {
   pub kinds: store.Table<Text, Kind, store.InMemory, KindIndexes> = store.Table(),  // by id
   pub reports: store.Table<Text, Private<Report>, store.InMemory, ReportIndexes> = store.Table(),
   pub wishes: store.Table<(Text, Text), Wish> = store.Table(),  // by kind, and then by member
-  // by kind, and then by learner
-  pub pairings: store.Table<(Text, Text), Pairing, store.InMemory, PairingIndexes> = store.Table(),
+  pub pairings: store.Table<PairingKey, Pairing, store.InMemory, PairingIndexes> = store.Table(),
 }
 
 pub State is store.Tables
@@ -170,6 +176,12 @@ fn State.reports_in_week(self, kind_id: Str, week: Int) -> List<ReportRow> {
   }
 
   found
+}
+
+// The open apprenticeships in which this member learns or teaches.
+pub fn State.pairings_of(self, member_id: Str) -> List<PairingKey> {
+  rows = @pairings.all().to_list().filter(((key, pairing)) => is_in_pair(member_id, key, pairing))
+  rows.map(row => copy row.0)
 }
 
 pub const database = saved_state.Database<State>.new()
@@ -291,7 +303,57 @@ pub State is saved_state.Stored {
       planners_propose,
     )
     proved require kept_terms
+
+    pairs_end_their_own = pairings.all_changes(before.pairings, (key, old_pairing, new_pairing) => {
+      (some(pairing), none) = (old_pairing, new_pairing) else return true
+      is_planner or is_in_pair(tx.user_id, key, pairing)
+    })
+
+    kept_endings =
+      tx.keeps_rule("only the pair or a planner ends an apprenticeship", pairs_end_their_own)
+    proved require kept_endings
   }
+
+  // These run after every change too, and on all the rows when a new release starts.
+  fn invariants(before: State, after: State, edit checks: saved_state.Checks) {
+    State { departures, kinds, wishes, pairings, .. } = after
+
+    are_pairings_sound = pairings.all_changes(before.pairings, (key, _, new_pairing) => {
+      pairing = new_pairing else return true
+      after.may_be_open(key, pairing)
+    })
+
+    kept_sound = checks.keeps_rule("a saved apprenticeship may be open", are_pairings_sound)
+    proved require kept_sound
+
+    are_unmarked_ended = wishes.all_changes(before.wishes, (key, _, wish) => {
+      wish is not none or not pairings.has(key)
+    })
+
+    are_leavers_ended = departures.all_changes(before.departures, (member_id, _, left_at) => {
+      left_at is none or after.pairings_of(member_id).is_empty()
+    })
+
+    are_retired_ended = kinds.all_changes(before.kinds, (id, _, kind) => {
+      kind?.is_retired == false or pairings.count_under(id) == 0
+    })
+
+    kept_ended = checks.keeps_rule(
+      "an apprenticeship ends with its wish, its kind or a departure",
+      are_unmarked_ended and are_leavers_ended and are_retired_ended,
+    )
+    proved require kept_ended
+  }
+}
+
+// What has to stay true for as long as an apprenticeship is open.
+fn State.may_be_open(self, key: PairingKey, pairing: Pairing) -> Bool {
+  (kind_id, learner_id) = key
+  @wishes.has(key)
+    and @kinds.get(kind_id)?.is_retired == false
+    and learner_id != pairing.teacher_id
+    and not @departures.has(learner_id)
+    and not @departures.has(pairing.teacher_id)
 }
 
 // This opens anyone's reports, so only the rules may call it.

@@ -142,7 +142,7 @@ test "only a planner can say who has left" {
 
 // ## Apprenticeships
 
-const anns_cooking: (Text, Text) = ("cooking", "ann")
+const anns_cooking: PairingKey = ("cooking", "ann")
 
 fn with_cy() -> Pairing {
   Pairing { id: "first", teacher_id: "cy", goal: 20, weeks: 4 }
@@ -171,4 +171,46 @@ test "only a planner proposes an apprenticeship, and its terms never change" {
     :admin,
     db => db.pairings.put(anns_cooking, edited),
   )
+}
+
+test "only the pair or a planner ends an apprenticeship" {
+  for (user_id, role, may_end) in [
+    ("ann", Role.member, true),
+    ("cy", Role.member, true),
+    ("pat", Role.planner, true),
+    ("bo", Role.member, false),
+  ] {
+    expect is_allowed_from(paired_state(), user_id, role, db => db.pairings.remove(anns_cooking))
+      == may_end
+  }
+}
+
+test "a saved apprenticeship may be open" {
+  expect not is_allowed("pat", :planner, db => db.pairings.put(("cooking", "bo"), with_cy()))
+  own = Pairing { ..with_cy(), teacher_id: "ann" }
+  expect not is_allowed("pat", :planner, db => db.pairings.put(anns_cooking, own))
+}
+
+type Cause = unmarked | learner_left | teacher_left | retired
+
+fn bring_about(edit db: State, cause: Cause) {
+  match cause {
+    :unmarked => db.wishes.remove(anns_cooking)
+    :learner_left => db.departures.put("ann", Moment.epoch())
+    :teacher_left => db.departures.put("cy", Moment.epoch())
+    :retired => db.kinds.put("cooking", Kind { ..kind_named("Cooking"), is_retired: true })
+  }
+}
+
+test "an apprenticeship ends with its wish, its kind or a departure, and can't then begin" {
+  cause = each(Cause.unmarked, Cause.learner_left, Cause.teacher_left, Cause.retired)
+  expect not is_allowed_from(paired_state(), "ann", :admin, db => bring_about(edit db, cause))
+  expect is_allowed_from(paired_state(), "ann", :admin, db => {
+    bring_about(edit db, cause)
+    db.pairings.remove(anns_cooking)
+  })
+
+  var upset = sample_state()
+  bring_about(edit upset, cause)
+  expect not is_allowed_from(upset, "pat", :planner, db => db.pairings.put(anns_cooking, with_cy()))
 }

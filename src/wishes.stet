@@ -11,7 +11,7 @@ export query mine(user: User, db: State) -> List<Text> {
 }
 
 // This takes the new value and isn't a toggle, so a screen that's behind can't do the opposite of
-// what was meant.
+// what was meant. Unmarking the work ends their apprenticeship for it.
 export mutation set(_: User, edit db: State, edit tx: Tx, kind_id: Text, is_wished: Bool) {
   claim succeeds
     == ((old db).kinds.row(kind_id) is some(saved) and not (is_wished and saved.is_retired))
@@ -27,6 +27,7 @@ export mutation set(_: User, edit db: State, edit tx: Tx, kind_id: Text, is_wish
   key = (kind_id, tx.user_id)
   if not is_wished {
     db.wishes.remove(key)
+    db.pairings.remove(key)
   } else if kind.is_retired {
     fail calls.invalid("{kind.details.name} has been retired, so there's no need to learn it.")
   } else if not db.wishes.has(key) {
