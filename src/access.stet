@@ -4,6 +4,7 @@ import calls
 import time { Date }
 import server/backend { User }
 import server/private_rows { Private }
+import ../share/apprenticeship { Progress }
 import ../share/bar { Bar, hours_by, hours_in, Stint }
 import ../share/hours { Hours }
 import ../share/period { Period, three_months_to }
@@ -99,8 +100,25 @@ pub fn is_on_bar(db: State, kind_id: Str, member_id: Str, today: Date) -> Bool {
 
 // ## Apprenticeships
 
+pub type Side = learner | teacher
+
+// Nobody can agree for another, whatever their role.
+pub fn side_of(user: User, key: PairingKey, pairing: Pairing) -> Side {
+  if user.id == key.1 { return :learner }
+  if user.id == pairing.teacher_id { return :teacher }
+  fail calls.forbidden("Only the learner and the teacher can agree, each for themselves.")
+}
+
 pub fn check_may_end(user: User, key: PairingKey, pairing: Pairing) {
   if not state.is_in_pair(user.id, key, pairing) and user.role < Role.planner.rank() {
     fail calls.forbidden("Only the learner, the teacher or a planner can end this.")
   }
+}
+
+// Any member may see this one total of a learner's, once they and their teacher have agreed. It's
+// none until then.
+pub fn progress(db: State, key: PairingKey, pairing: Pairing, today: Date) -> Progress? {
+  :running(started) = pairing.stage else return none
+  hours = db.hours_at(key.0, key.1, Period { first: started, last: today })
+  Progress.of(pairing.terms(key), started, today, hours)
 }

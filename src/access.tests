@@ -182,7 +182,9 @@ fn set_up_users(name: Str) -> Customer {
   keep_hours(user, kind_id, "a note by {name}")
   keep_hours(leaver, kind_id, "a note by left-{name}")
   terms = Terms { learner_id: leaver_id, teacher_id: id_of(admin, name), goal: 1, weeks: 1 }
-  user.send(Server.apprenticeships.end(admin.send(Server.apprenticeships.propose(kind_id, terms))))
+  id = admin.send(Server.apprenticeships.propose(kind_id, terms))
+  user.send(Server.apprenticeships.agree(id))
+  user.send(Server.apprenticeships.end(id))
   Customer {
     people: [user],
     staff: [copy admin, copy planner],  // They may see every user's data.

@@ -7,7 +7,7 @@ import ../share/apprenticeship { Terms }
 import ./access
 import ./account
 import ./kinds
-import ./state { Pairing, PairingKey, State }
+import ./state { Pairing, PairingKey, Stage, State }
 
 // Gives the new apprenticeship's id.
 export mutation propose(
@@ -67,6 +67,19 @@ fn check_lives_here(db: State, member_id: Text, field: Str) {
   name =
     db.names.get(member_id) else fail calls.invalid("Choose someone from the list.", field: field)
   if db.departures.has(member_id) { fail calls.invalid("{name} has left.", field: field) }
+}
+
+// Agreeing again changes nothing.
+export mutation agree(user: User, edit db: State, edit tx: Tx, id: Text) {
+  (key, pairing) = find(db, id)
+  stage: Stage = match (pairing.stage, access.side_of(user, key, pairing)) {
+    (:proposed, :learner) => :learner_agreed
+    (:proposed, :teacher) => :teacher_agreed
+    (:learner_agreed, :teacher) | (:teacher_agreed, :learner) => :running(db.today(tx.now))
+    else => return
+  }
+
+  db.pairings.put(key, Pairing { ..pairing, stage })
 }
 
 // Declining one is the same as ending it.

@@ -1,14 +1,18 @@
 // A scene starts on March 1, 2027. The numbers of the cases are those of the ticket that asked for
 // apprenticeships.
 import calls { Seen }
-import server/scenarios { TestClient, anonymous }
+import tasks
+import server/scenarios { TestClient, anonymous, wait }
 import ../share/apprenticeship { Apprenticeship, Goal, Weeks }
 import ../share/chart { Work }
+import ../share/hours { Hours }
+import ../share/period { date, days_after }
 import ./account { signed_in }
+import ./community { move_to }
 import ./kinds { add_kind, kind_with_id, retire }
 import ./main { play }
 import ./people { invited }
-import ./reports { report }
+import ./reports { correct, entry_of, OwnReport, report }
 import ./roles { Role }
 import ./wishes { wish_for }
 import ./coverage
@@ -162,6 +166,187 @@ test "a teacher's hours have to be of this kind, and on its current bar" {
   })
 }
 
+// ## Agreeing
+
+pub fn Resident.agree(self, id: Str) { @client.send(Server.apprenticeships.agree(id)) }
+
+fn Office.only_one(self) -> Apprenticeship {
+  [only] = @work().apprenticeships else panic("there isn't just one")
+  only
+}
+
+// What Kenji is told of the only apprenticeship.
+fn Office.standing(self) -> Text {
+  only = @only_one()
+  progress = only.progress else return "not running"
+  overdue = if progress.is_overdue { ", overdue" } else { "" }
+  "{progress.toward(only.terms.goal)}, due {progress.due}{overdue}"
+}
+
+// Ends on March 2, and returns the apprenticeship's id.
+pub fn Office.case_1(self) -> Text {
+  id = @propose(terms_of(@priya, @wendell))
+  @priya.agree(id)
+  wait(24h)
+  @wendell.agree(id)
+  id
+}
+
+test "case 1: each agrees for themselves, and it starts with the second" {
+  is_priya_first = each(true, false)
+  play(() => {
+    office = new_office()
+    Office { priya, wendell, .. } = office
+    (first, second) = if is_priya_first { (priya, wendell) } else { (wendell, priya) }
+    id = office.propose(terms_of(priya, wendell))
+    expect office.only_one().waiting_for == [priya.id, wendell.id]
+
+    for _ in 0..2 { first.agree(id) }
+    for name in ["marisol", "admin", "theo"] {
+      expect signed_in(name).send(Server.apprenticeships.agree(id)) fails e and e.kind is :forbidden
+    }
+
+    expect office.only_one().waiting_for == [second.id] and office.standing() == "not running"
+    for _ in 0..2 {
+      wait(24h)
+      second.agree(id)
+      expect office.only_one().waiting_for.is_empty()
+      expect office.standing() == "0 of 10 hours, due 2027-03-30"
+    }
+  })
+}
+
+test "a planner who proposes their own apprenticeship still has to agree to it" {
+  play(() => {
+    office = new_office()
+    wish_for(office.marisol.client, office.books)
+    id = office.propose(terms_of(office.marisol, office.wendell))
+    office.wendell.agree(id)
+    expect office.only_one().waiting_for == [office.marisol.id]
+    office.marisol.agree(id)
+    expect office.standing() == "0 of 10 hours, due 2027-03-29"
+  })
+}
+
+test "a late answer to one that has ended does nothing to a new one" {
+  play(() => {
+    office = new_office()
+    terms = terms_of(office.priya, office.wendell)
+    ended = office.propose(terms)
+    office.priya.agree(ended)
+    office.wendell.client.send(Server.apprenticeships.end(ended))
+    _ = office.propose(terms)
+    expect office.priya.agree(ended) fails e and e.kind is :not_found
+    expect office.priya.client.send(Server.apprenticeships.end(ended)) fails e
+      and e.kind is :not_found
+    expect office.only_one().waiting_for.size == 2
+  })
+}
+
+test "of proposals at the same time one is accepted, and agreements at the same time both count" {
+  play(() => {
+    office = new_office()
+    proposing = Server.apprenticeships.propose(office.books, terms_of(office.priya, office.wendell))
+    planners = [signed_in("marisol"), signed_in("admin")]
+    replies = tasks.map_index(4, i => planners[i % 2].post_call(proposing))
+    expect replies.count(reply => reply.status() == 200) == 1
+
+    (id, pair) = (copy office.only_one().id, [office.priya.client, office.wendell.client])
+    _ = tasks.map_index(4, i => pair[i % 2].post_call(Server.apprenticeships.agree(id)))
+    expect office.standing() == "0 of 10 hours, due 2027-03-29"
+  })
+}
+
+// ## Progress
+
+// Goes on from case 1, and ends on March 3. Returns the report that Priya first made for March 1.
+fn Office.report_three_days(self) -> OwnReport {
+  wait(24h)
+  first = report(@priya.client, @books, 3, "2027-03-01")
+  _ = report(@priya.client, @books, 4, "2027-03-02")
+  _ = report(@priya.client, @books, 2.5, "2027-03-03")
+  _ = report(@priya.client, @cooking, 5, "2027-03-03")
+  first
+}
+
+// Ends on March 3, and returns the apprenticeship's id.
+pub fn Office.case_2(self) -> Text {
+  id = @case_1()
+  correct(@priya.client, @report_three_days(), entry_of(@books, 3, "2027-03-02"))
+  id
+}
+
+test "case 2: progress is the learner's hours of this kind, from the starting day on" {
+  play(() => {
+    office = new_office()
+    _ = office.case_1()
+    first = office.report_three_days()
+    expect office.standing() == "6.5 of 10 hours, due 2027-03-30"
+
+    correct(office.priya.client, first, entry_of(office.books, 3, "2027-03-02"))
+    expect office.standing() == "9.5 of 10 hours, due 2027-03-30"
+    bar = office.work().bar
+    expect bar.total() == 41.5 and bar.rests_on() == office.wendell.id
+  })
+}
+
+// It's still February 28 in Honolulu, when it's 09:00 on March 1 in UTC.
+test "the starting day is the community's" {
+  play(() => {
+    office = new_office()
+    move_to(office.marisol.client, "Pacific/Honolulu")
+    _ = report(office.priya.client, office.books, 1, "2027-02-28")
+    id = office.propose(terms_of(office.priya, office.wendell, weeks: 1))
+    for member in [office.priya, office.wendell] { member.agree(id) }
+    expect office.standing() == "1 of 10 hours, due 2027-03-07"
+  })
+}
+
+test "there's no progress while a change of time zone has put today before the starting day" {
+  play(() => {
+    office = new_office()
+    id = office.propose(terms_of(office.priya, office.wendell))
+    for member in [office.priya, office.wendell] { member.agree(id) }
+    for day in ["2027-02-28", "2027-03-01"] {
+      _ = report(office.priya.client, office.books, 3, day)
+    }
+
+    for (zone, hours) in [("Pacific/Honolulu", 0), ("UTC", 3)] {
+      move_to(office.marisol.client, zone)
+      expect office.standing() == "{hours} of 10 hours, due 2027-03-29"
+    }
+  })
+}
+
+// It starts on March 2, and so is due on March 9.
+type DayNumber = Int where -3 <= it <= 9
+type Worked = Int where 1 <= it <= 2
+data Shift { is_priyas: Bool, is_books: Bool, day: DayNumber, hours: Worked, is_deleted: Bool }
+
+test "progress agrees with a plain count of the reports" (shifts: [Shift; 10]) {
+  set_time_limit(2m)
+  play(() => {
+    office = new_office()
+    id = office.propose(terms_of(office.priya, office.wendell, goal: 3, weeks: 1))
+    wait(24h)
+    for member in [office.priya, office.wendell] { member.agree(id) }
+    wait(24h * 8)
+    for shift in shifts {
+      member = if shift.is_priyas { office.priya } else { office.theo }
+      kind_id = if shift.is_books { office.books } else { office.cooking }
+      day = "{days_after(date("2027-03-01"), shift.day)}"
+      saved = report(member.client, kind_id, Hours.units(shift.hours * 100), day)
+      if shift.is_deleted { member.client.send(Server.reports.delete(Seen.of(saved))) }
+    }
+
+    counted =
+      shifts.filter(it => it.is_priyas and it.is_books and it.day >= 1 and not it.is_deleted)
+    hours = counted.sum(shift => Int(shift.hours))
+    overdue = if hours < 3 { ", overdue" } else { "" }
+    expect office.standing() == "{hours} of 3 hours, due 2027-03-09{overdue}"
+  })
+}
+
 // ## Ending
 
 fn Office.open_ids(self) -> List<Text> { @work().apprenticeships.map(it => copy it.id).sorted() }
@@ -200,10 +385,11 @@ fn Office.set_upset(self, upset: Upset, is_so: Bool) {
 
 test "case 6: unmarking, leaving or retiring ends it, and undoing that doesn't bring it back" {
   upset = each(Upset.unmarked, Upset.learner_left, Upset.teacher_left, Upset.retired)
+  is_running = each(true, false)
   play(() => {
     office = new_office()
     terms = terms_of(office.priya, office.wendell)
-    _ = office.propose(terms)
+    _ = if is_running { office.case_1() } else { office.propose(terms) }
     for is_so in [true, false] {
       office.set_upset(upset, is_so)
       expect office.open_ids().is_empty()

@@ -2,7 +2,7 @@
 // looking at the chart can't change anything.
 import time { Date }
 import server/backend { Now, User }
-import ../share/apprenticeship { Apprenticeship, Terms }
+import ../share/apprenticeship { Apprenticeship }
 import ../share/bar { Bar }
 import ../share/chart { are_all_named, are_workers_named, Chart, Member, Work }
 import ../share/detail { Detail, Quarter }
@@ -127,17 +127,24 @@ fn work_for(db: State, id: Str, kind: Kind, period: Period) -> Work {
     details: kind.details,
     bar: access.bar(db, id, period),
     learner_ids: wishes_for(db, id).keys(),
-    apprenticeships: apprenticeships_for(db, id),
+    apprenticeships: apprenticeships_for(db, id, period.last),
   }
 }
 
-fn apprenticeships_for(db: State, kind_id: Str) -> List<Apprenticeship> {
-  db.pairings.all().under(kind_id).to_list().map(((key, pairing)) => shown(key, pairing))
+fn apprenticeships_for(db: State, kind_id: Str, today: Date) -> List<Apprenticeship> {
+  db.pairings.all().under(kind_id).to_list().map(((key, pairing)) => shown(db, key, pairing, today))
 }
 
-fn shown(key: PairingKey, pairing: Pairing) -> Apprenticeship {
-  Pairing { id, teacher_id, goal, weeks } = pairing
-  Apprenticeship { id, terms: Terms { learner_id: key.1, teacher_id, goal, weeks } }
+fn shown(db: State, key: PairingKey, pairing: Pairing, today: Date) -> Apprenticeship {
+  waiting_for: List<Text> = match pairing.stage {
+    :proposed => [key.1, pairing.teacher_id]
+    :learner_agreed => [pairing.teacher_id]
+    :teacher_agreed => [key.1]
+    :running(_) => []
+  }
+
+  progress = access.progress(db, key, pairing, today)
+  Apprenticeship { id: pairing.id, terms: pairing.terms(key), waiting_for, progress }
 }
 
 // Gives the day on which each learner marked this kind, and leaves out those who have left.

@@ -7,7 +7,7 @@ import server/members
 import server/private_rows { Private }
 import server/saved_state
 import server/store
-import ../share/apprenticeship { Goal, Weeks }
+import ../share/apprenticeship { Goal, Terms, Weeks }
 import ../share/hours { Hours, hours_in_a_day, ReportedHours }
 import ../share/period { Period }
 import ../share/work { KindDetails, Remark }
@@ -70,9 +70,15 @@ pub data Wish { since: Date }
 // A kind's id and a learner's.
 pub type PairingKey = (Text, Text)
 
+pub type Stage = proposed | learner_agreed | teacher_agreed | running(started: Date)
+
 // An open apprenticeship. One that ends is removed. Each proposal has an id of its own, so a late
 // answer to one can't be taken for the next.
-pub data Pairing { id: Text, teacher_id: Text, goal: Goal, weeks: Weeks }
+pub data Pairing { id: Text, teacher_id: Text, goal: Goal, weeks: Weeks, stage: Stage = :proposed }
+
+pub fn Pairing.terms(self, key: PairingKey) -> Terms {
+  Terms { learner_id: key.1, teacher_id: @teacher_id, goal: @goal, weeks: @weeks }
+}
 
 pub fn is_in_pair(member_id: Str, key: PairingKey, pairing: Pairing) -> Bool {
   member_id == key.1 or member_id == pairing.teacher_id
@@ -295,7 +301,7 @@ pub State is saved_state.Stored {
     planners_propose = pairings.all_changes(before.pairings, (_, old_pairing, new_pairing) => {
       pairing = new_pairing else return true
       earlier = old_pairing else return is_planner
-      pairing == earlier
+      pairing == Pairing { ..earlier, stage: pairing.stage }
     })
 
     kept_terms = tx.keeps_rule(
@@ -303,6 +309,25 @@ pub State is saved_state.Stored {
       planners_propose,
     )
     proved require kept_terms
+
+    each_agrees_alone = pairings.all_changes(before.pairings, (key, old_pairing, new_pairing) => {
+      pairing = new_pairing else return true
+      (is_learner, is_teacher) = (tx.user_id == key.1, tx.user_id == pairing.teacher_id)
+      match (old_pairing?.stage, pairing.stage) {
+        (none, :proposed) => true
+        (some(:proposed), :learner_agreed) => is_learner
+        (some(:proposed), :teacher_agreed) => is_teacher
+        (some(:teacher_agreed), :running(started)) => is_learner and started == after.today(tx.now)
+        (some(:learner_agreed), :running(started)) => is_teacher and started == after.today(tx.now)
+        (old_stage, stage) => old_stage == stage
+      }
+    })
+
+    kept_agreements = tx.keeps_rule(
+      "each of the pair agrees for themselves, and it starts on the day that both have",
+      each_agrees_alone,
+    )
+    proved require kept_agreements
 
     pairs_end_their_own = pairings.all_changes(before.pairings, (key, old_pairing, new_pairing) => {
       (some(pairing), none) = (old_pairing, new_pairing) else return true

@@ -144,14 +144,14 @@ test "only a planner can say who has left" {
 
 const anns_cooking: PairingKey = ("cooking", "ann")
 
-fn with_cy() -> Pairing {
-  Pairing { id: "first", teacher_id: "cy", goal: 20, weeks: 4 }
+fn with_cy(stage: Stage = :proposed) -> Pairing {
+  Pairing { id: "first", teacher_id: "cy", goal: 20, weeks: 4, stage }
 }
 
 // The sample, in which Cy is to teach Ann.
-fn paired_state() -> State {
+fn paired_state(stage: Stage = :proposed) -> State {
   var sample = sample_state()
-  sample.pairings.insert(anns_cooking, with_cy())
+  sample.pairings.insert(anns_cooking, with_cy(stage))
   sample
 }
 
@@ -171,6 +171,33 @@ test "only a planner proposes an apprenticeship, and its terms never change" {
     :admin,
     db => db.pairings.put(anns_cooking, edited),
   )
+}
+
+test "each of the pair agrees for themselves, and it starts on the day that both have" {
+  (today, yesterday) = (Stage.running(date("1970-01-01")), Stage.running(date("1969-12-31")))
+  stages = [Stage.proposed, Stage.learner_agreed, Stage.teacher_agreed, today, yesterday]
+  steps = [
+    ("ann", Stage.proposed, Stage.learner_agreed),
+    ("ann", Stage.teacher_agreed, today),
+    ("cy", Stage.proposed, Stage.teacher_agreed),
+    ("cy", Stage.learner_agreed, today),
+  ]
+
+  user_id = each("ann", "cy", "pat")
+  for stage in stages {
+    saved = with_cy(stage)
+    expect is_allowed(user_id, :admin, db => db.pairings.put(anns_cooking, saved))
+      == (stage is :proposed)
+    for was in stages {
+      is_kept = is_allowed_from(
+        paired_state(was),
+        user_id,
+        :admin,
+        db => db.pairings.put(anns_cooking, saved),
+      )
+      expect is_kept == (was == stage or steps.has((user_id, was, stage)))
+    }
+  }
 }
 
 test "only the pair or a planner ends an apprenticeship" {
