@@ -28,3 +28,6 @@ pub fn Progress.toward(self, goal: Goal) -> Text { "{figure(@hours)} of {in_word
 
 // `waiting_for` has the ids of those who have yet to agree. There's progress once both have.
 pub data Apprenticeship { key id: Text, terms: Terms, waiting_for: List<Text>, progress: Progress? }
+
+// Someone whom their teacher signed off on this day.
+pub data Trained { key member_id: Text, teacher_id: Text, day: Date }

@@ -109,6 +109,16 @@ pub fn side_of(user: User, key: PairingKey, pairing: Pairing) -> Side {
   fail calls.forbidden("Only the learner and the teacher can agree, each for themselves.")
 }
 
+pub fn check_may_sign_off(user: User, pairing: Pairing) {
+  if user.id != pairing.teacher_id { fail calls.forbidden("Only the teacher can sign this off.") }
+}
+
+pub fn check_may_remove_mark(user: User, member_id: Str) {
+  if user.id != member_id and user.role < Role.planner.rank() {
+    fail calls.forbidden("Only the trained member or a planner can remove this mark.")
+  }
+}
+
 pub fn check_may_end(user: User, key: PairingKey, pairing: Pairing) {
   if not state.is_in_pair(user.id, key, pairing) and user.role < Role.planner.rank() {
     fail calls.forbidden("Only the learner, the teacher or a planner can end this.")

@@ -13,6 +13,7 @@ import ./main { play }
 import ./people { id_of, invited }
 import ./reports { Entry, this_weeks, correct, entry_of, report }
 import ./wishes { wish_for }
+import ./account
 import ./apprenticeships
 import ./coverage
 
@@ -165,6 +166,26 @@ fn keep_hours(member: TestClient, kind_id: Str, note: Str) {
   expect this_weeks(member).size == 1
 }
 
+// The same for apprenticeships. The pair have each called `keep_hours`.
+fn keep_apprenticeships(
+  planner: TestClient,
+  learner: TestClient,
+  teacher: TestClient,
+  kind_id: Str,
+) {
+  (learner_id, teacher_id) =
+    (learner.send(Server.account.my_id()), teacher.send(Server.account.my_id()))
+  proposing =
+    Server.apprenticeships.propose(kind_id, Terms { learner_id, teacher_id, goal: 1, weeks: 1 })
+  learner.send(Server.apprenticeships.end(planner.send(proposing)))
+
+  id = planner.send(proposing)
+  for member in [learner, teacher] { member.send(Server.apprenticeships.agree(id)) }
+  teacher.send(Server.apprenticeships.sign_off(id))
+  mark = learner.send(Server.coverage.detail(kind_id)).trained[0]
+  learner.send(Server.apprenticeships.remove_mark(kind_id, Seen.of(mark)))
+}
+
 // List what a lower role may use after `except`, so that a route that's added later is refused too.
 const only_for_admins = """
   /_calls/people/* except /_calls/people/list /_calls/people/invite /_calls/people/withdraw
@@ -181,12 +202,11 @@ fn set_up_users(name: Str) -> Customer {
   kind_id = add_kind(admin, "Work {admin.send(Server.kinds.list()).size}")
   keep_hours(user, kind_id, "a note by {name}")
   keep_hours(leaver, kind_id, "a note by left-{name}")
-  terms = Terms { learner_id: leaver_id, teacher_id: id_of(admin, name), goal: 1, weeks: 1 }
-  id = admin.send(Server.apprenticeships.propose(kind_id, terms))
-  user.send(Server.apprenticeships.agree(id))
-  user.send(Server.apprenticeships.end(id))
+  colleague = joined("with-{name}")
+  keep_hours(colleague, kind_id, "a note by with-{name}")
+  keep_apprenticeships(admin, user, colleague, kind_id)
   Customer {
-    people: [user],
+    people: [user, colleague],
     staff: [copy admin, copy planner],  // They may see every user's data.
     staff_only: [
       "/_calls/people/*",

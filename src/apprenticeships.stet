@@ -1,13 +1,13 @@
 // Pairs someone who would like to learn a kind of work with a teacher. The chart's queries, in
 // coverage.stet, show the pairs.
-import calls
+import calls { Seen }
 import time { Date }
 import server/backend { Staff, Tx, User }
-import ../share/apprenticeship { Terms }
+import ../share/apprenticeship { Terms, Trained }
 import ./access
 import ./account
 import ./kinds
-import ./state { Pairing, PairingKey, Stage, State }
+import ./state { Pairing, PairingKey, Stage, State, Training }
 
 // Gives the new apprenticeship's id.
 export mutation propose(
@@ -43,6 +43,10 @@ fn check_learner(db: State, kind_id: Text, member_id: Text) {
     fail calls.invalid("{name} hasn't marked this as work to learn.", field: "learner_id")
   }
 
+  if db.trainings.has(key) {
+    fail calls.invalid("{name} is already trained in this work.", field: "learner_id")
+  }
+
   if db.pairings.has(key) {
     fail calls.invalid("{name} already has an apprenticeship for this work.", field: "learner_id")
   }
@@ -55,7 +59,8 @@ fn check_teacher(db: State, kind_id: Text, terms: Terms, today: Date) {
     fail calls.invalid("{name} can't be their own teacher.", field: "teacher_id")
   }
 
-  if not access.is_on_bar(db, kind_id, terms.teacher_id, today) {
+  is_trained = db.trainings.has((kind_id, terms.teacher_id))
+  if not is_trained and not access.is_on_bar(db, kind_id, terms.teacher_id, today) {
     fail calls.invalid(
       "{name} has no hours of this work in the last three months, and isn't trained in it.",
       field: "teacher_id",
@@ -87,6 +92,29 @@ export mutation end(user: User, edit db: State, id: Text) {
   (key, pairing) = find(db, id)
   access.check_may_end(user, key, pairing)
   db.pairings.remove(key)
+}
+
+export mutation sign_off(user: User, edit db: State, edit tx: Tx, id: Text) {
+  (key, pairing) = find(db, id)
+  access.check_may_sign_off(user, pairing)
+  today = db.today(tx.now)
+  progress = access.progress(db, key, pairing, today)
+    else fail calls.invalid("It doesn't start until you've both agreed.")
+  if progress.hours < pairing.goal {
+    fail calls.invalid("The goal hasn't been reached. It's at {progress.toward(pairing.goal)}.")
+  }
+
+  db.pairings.remove(key)
+  db.trainings.put(key, Training { teacher_id: pairing.teacher_id, day: today })
+}
+
+export mutation remove_mark(user: User, edit db: State, kind_id: Text, seen: Seen<Trained>) {
+  member_id = seen.value.member_id
+  access.check_may_remove_mark(user, member_id)
+  Training { teacher_id, day } = db.trainings.get((kind_id, member_id))
+    else fail calls.not_found("That mark has already been removed.")
+  seen.check_unchanged(Trained { member_id, teacher_id, day })
+  db.trainings.remove((kind_id, member_id))
 }
 
 fn find(db: State, id: Str) -> (PairingKey, Pairing) {

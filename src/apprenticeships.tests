@@ -12,9 +12,10 @@ import ./community { move_to }
 import ./kinds { add_kind, kind_with_id, retire }
 import ./main { play }
 import ./people { invited }
-import ./reports { correct, entry_of, OwnReport, report }
+import ./reports { correct, entry_of, OwnReport, report, this_weeks }
 import ./roles { Role }
 import ./wishes { wish_for }
+import ./community
 import ./coverage
 
 with scenarios
@@ -57,6 +58,19 @@ pub fn new_office() -> Office {
   _ = report(office.priya.client, office.books, 2, "2027-02-12")
   for learner in [office.priya, office.theo] { wish_for(learner.client, office.books) }
   office
+}
+
+// Lets these days pass. A sign-in lasts for 30, so everyone signs in again.
+pub fn Office.days_later(self, days: Int) -> Office {
+  wait(24h * days)
+  Office {
+    ..self,
+    marisol: Resident { ..@marisol, client: signed_in("marisol") },
+    wendell: Resident { ..@wendell, client: signed_in("wendell") },
+    priya: Resident { ..@priya, client: signed_in("priya") },
+    theo: Resident { ..@theo, client: signed_in("theo") },
+    kenji: Resident { ..@kenji, client: signed_in("kenji") },
+  }
 }
 
 pub fn terms_of(learner: Resident, teacher: Resident, goal: Goal = 10, weeks: Weeks = 4) -> Terms {
@@ -344,6 +358,123 @@ test "progress agrees with a plain count of the reports" (shifts: [Shift; 10]) {
     hours = counted.sum(shift => Int(shift.hours))
     overdue = if hours < 3 { ", overdue" } else { "" }
     expect office.standing() == "{hours} of 3 hours, due 2027-03-09{overdue}"
+  })
+}
+
+// ## Signing off
+
+fn Resident.sign_off(self, id: Str) { @client.send(Server.apprenticeships.sign_off(id)) }
+
+fn Office.trained(self) -> List<Trained> {
+  copy @kenji.client.send(Server.coverage.detail(@books)).trained
+}
+
+// Has the pair agree to an hour, which the learner works today. Returns the apprenticeship's id.
+pub fn Office.reach_goal(self, learner: Resident, teacher: Resident) -> Text {
+  id = @propose(terms_of(learner, teacher, goal: 1))
+  for member in [learner, teacher] { member.agree(id) }
+  _ = report(learner.client, @books, 1, "{learner.client.send(Server.community.today())}")
+  id
+}
+
+pub fn Office.train(self, learner: Resident, teacher: Resident) {
+  teacher.sign_off(@reach_goal(learner, teacher))
+}
+
+test "cases 2 and 3: the teacher alone signs it off, once the goal is reached" {
+  play(() => {
+    var office = new_office()
+    id = office.case_2()
+    expect office.wendell.sign_off(id) fails e
+      and e.message == "The goal hasn't been reached. It's at 9.5 of 10 hours."
+
+    office = office.days_later(27)
+    Office { priya, wendell, books, .. } = office
+    expect office.standing() == "9.5 of 10 hours, due 2027-03-30"
+    wait(24h)
+    expect office.standing() == "9.5 of 10 hours, due 2027-03-30, overdue"
+    last = report(priya.client, books, 0.5, "2027-03-31")
+    expect office.standing() == "10 of 10 hours, due 2027-03-30"
+
+    for name in ["priya", "marisol", "admin", "theo"] {
+      expect signed_in(name).send(Server.apprenticeships.sign_off(id)) fails e
+        and e.kind is :forbidden
+    }
+
+    wendell.sign_off(id)
+    mark = Trained { member_id: priya.id, teacher_id: wendell.id, day: date("2027-03-31") }
+    expect office.trained() == [mark] and office.open_ids().is_empty()
+    expect priya.client.send(Server.wishes.mine()) == [books]
+    expect office.refusal_of(terms_of(priya, wendell)) == "Priya is already trained in this work."
+
+    priya.client.send(Server.reports.delete(Seen.of(last)))
+    priya.client.send(Server.wishes.set(books, false))
+    expect office.trained() == [mark]
+  })
+}
+
+test "it can't be signed off before it starts, or once the hours are taken back" {
+  play(() => {
+    office = new_office()
+    Office { priya, wendell, .. } = office
+    hours = report(priya.client, office.books, 12)
+    id = office.propose(terms_of(priya, wendell))
+    wendell.agree(id)
+    expect wendell.sign_off(id) fails e
+      and e.message == "It doesn't start until you've both agreed."
+
+    priya.agree(id)
+    expect office.standing() == "12 of 10 hours, due 2027-03-29"
+    correct(priya.client, hours, entry_of(office.books, 9.99))
+    expect wendell.sign_off(id) fails e and e.message.ends_with("9.99 of 10 hours.")
+    expect office.trained().is_empty()
+  })
+}
+
+test "a sign-off and an ending at the same time don't both happen" {
+  first = each(0, 1)
+  play(() => {
+    office = new_office()
+    id = office.reach_goal(office.priya, office.wendell)
+    statuses = tasks.map_index(2, i => if i == first {
+      office.wendell.client.post_call(Server.apprenticeships.sign_off(id)).status()
+    } else {
+      office.marisol.client.post_call(Server.apprenticeships.end(id)).status()
+    })
+
+    expect statuses.sorted() == [200, 404] and office.open_ids().is_empty()
+    expect office.trained().is_empty() == (statuses[first] == 404)
+  })
+}
+
+test "a trained member can teach with no hours, and their mark outlasts any departure or retiring" {
+  play(() => {
+    office = new_office()
+    office.train(office.theo, office.wendell)
+    theos = this_weeks(office.theo.client)[0]
+    office.theo.client.send(Server.reports.delete(Seen.of(theos)))
+    office.train(office.priya, office.theo)
+
+    marks = office.trained()
+    for member in [office.wendell, office.theo] { office.set_left(member, true) }
+    retire(office.marisol.client, office.books)
+    expect marks.size == 2 and office.trained() == marks
+  })
+}
+
+test "the trained member, a planner or an admin can remove the mark, and nobody else" {
+  play(() => {
+    office = new_office()
+    for name in ["priya", "marisol", "admin"] {
+      office.train(office.priya, office.wendell)
+      removing = Server.apprenticeships.remove_mark(office.books, Seen.of(office.trained()[0]))
+      for other in [office.theo, office.wendell] {
+        expect other.client.send(removing) fails e and e.kind is :forbidden
+      }
+
+      signed_in(name).send(removing)
+      expect office.trained().is_empty()
+    }
   })
 }
 

@@ -2,7 +2,7 @@
 // looking at the chart can't change anything.
 import time { Date }
 import server/backend { Now, User }
-import ../share/apprenticeship { Apprenticeship }
+import ../share/apprenticeship { Apprenticeship, Trained }
 import ../share/bar { Bar }
 import ../share/chart { are_all_named, are_workers_named, Chart, Member, Work }
 import ../share/detail { Detail, Quarter }
@@ -95,14 +95,18 @@ export query detail(_: User, db: State, now: Now, id: Text) -> Detail {
 // This is inline so that the proof in privacy.stet can look inside it.
 inline fn detail_for(db: State, id: Str, kind: Kind, period: Period) -> Detail {
   (work, earlier) = (work_for(db, id, kind, period), quarters_before(db, id, period))
-  member_ids = work.member_ids() + earlier.flat_map(quarter => quarter.bar.hours.keys())
+  trained = trained_for(db, id)
+  member_ids = work.member_ids()
+    + earlier.flat_map(quarter => quarter.bar.hours.keys())
+    + trained.map(it => copy it.member_id)
+    + trained.map(it => copy it.teacher_id)
   members = members_for(db, member_ids)
   prove every quarter in earlier {
     every member_id in quarter.bar.hours.keys() { member_ids.has(member_id) }
   }
 
   prove every quarter in earlier { are_workers_named(quarter.bar, members) }
-  Detail(Chart(period, members, [work]), kind.is_retired, wishes_for(db, id), earlier)
+  Detail(Chart(period, members, [work]), kind.is_retired, wishes_for(db, id), earlier, trained)
 }
 
 fn quarters_before(db: State, kind_id: Str, latest: Period) -> List<Quarter> {
@@ -145,6 +149,12 @@ fn shown(db: State, key: PairingKey, pairing: Pairing, today: Date) -> Apprentic
 
   progress = access.progress(db, key, pairing, today)
   Apprenticeship { id: pairing.id, terms: pairing.terms(key), waiting_for, progress }
+}
+
+fn trained_for(db: State, kind_id: Str) -> List<Trained> {
+  db.trainings.all().under(kind_id).to_list().map(((key, training)) => {
+    Trained { member_id: key.1, teacher_id: training.teacher_id, day: training.day }
+  })
 }
 
 // Gives the day on which each learner marked this kind, and leaves out those who have left.

@@ -42,9 +42,9 @@ claim never uses state.State.reports_in_weeks except [access.bar]
 claim never uses access.bar except [coverage.chart, coverage.detail]
 
 // So would one member's total, if a caller could choose its period.
-claim never uses state.State.hours_at except [access.is_on_bar, access.progress]
+claim never uses state.State.hours_at except [access.is_on_bar, access.progress, state.State.rules]
 claim never uses access.is_on_bar except [apprenticeships.propose]
-claim never uses access.progress except [coverage.chart, coverage.detail]
+claim never uses access.progress except [coverage.chart, coverage.detail, apprenticeships.sign_off]
 
 // The rules go by who is signed in. So whoever could set another's address or password, or see the
 // code that's mailed to them, could change their hours without breaking one.

@@ -90,6 +90,9 @@ pub PairingIndexes is store.Indexes<PairingKey, Pairing> {
   fn add_keys(edit self, _key: PairingKey, pairing: Pairing) { @id.add_unique(pairing.id) }
 }
 
+// The mark that a teacher's sign-off leaves.
+pub data Training { teacher_id: Text, day: Date }
+
 pub type State {
   pub community: Community = Community {},
   // By user id. Show these to others, and not email addresses.
@@ -100,6 +103,7 @@ pub type State {
   pub reports: store.Table<Text, Private<Report>, store.InMemory, ReportIndexes> = store.Table(),
   pub wishes: store.Table<(Text, Text), Wish> = store.Table(),  // by kind, and then by member
   pub pairings: store.Table<PairingKey, Pairing, store.InMemory, PairingIndexes> = store.Table(),
+  pub trainings: store.Table<PairingKey, Training> = store.Table(),
 }
 
 pub State is store.Tables
@@ -210,7 +214,7 @@ pub State is saved_state.Stored {
   // This runs after every change, and if a rule is broken, nothing is saved. Each `proved require`
   // has `stet prove` show that no mutation ever breaks that rule.
   fn rules(before: State, after: State, edit tx: saved_state.Tx) {
-    State { community, names, departures, kinds, reports, wishes, pairings } = after
+    State { community, names, departures, kinds, reports, wishes, pairings, trainings } = after
     is_planner = tx.role >= Role.planner.rank()
 
     planners_keep_settings = is_planner or community == before.community
@@ -337,6 +341,31 @@ pub State is saved_state.Stored {
     kept_endings =
       tx.keeps_rule("only the pair or a planner ends an apprenticeship", pairs_end_their_own)
     proved require kept_endings
+
+    are_marks_earned = trainings.all_changes(before.trainings, (key, _, new_training) => {
+      training = new_training else return true
+      pairing = before.pairings.get(key) else return false
+      :running(started) = pairing.stage else return false
+      today = before.today(tx.now)
+      tx.user_id == pairing.teacher_id
+        and before.hours_at(key.0, key.1, Period { first: started, last: today }) >= pairing.goal
+        and training == Training { teacher_id: tx.user_id, day: today }
+        and not pairings.has(key)
+    })
+
+    kept_marks_earned = tx.keeps_rule(
+      "nobody becomes trained except by their own teacher's sign-off, with the goal reached",
+      are_marks_earned,
+    )
+    proved require kept_marks_earned
+
+    only_own_mark = trainings.all_changes(before.trainings, (key, _, new_training) => {
+      new_training is not none or is_planner or key.1 == tx.user_id
+    })
+
+    kept_marks =
+      tx.keeps_rule("only a planner can remove someone else's trained mark", only_own_mark)
+    proved require kept_marks
   }
 
   // These run after every change too, and on all the rows when a new release starts.

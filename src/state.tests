@@ -241,3 +241,39 @@ test "an apprenticeship ends with its wish, its kind or a departure, and can't t
   bring_about(edit upset, cause)
   expect not is_allowed_from(upset, "pat", :planner, db => db.pairings.put(anns_cooking, with_cy()))
 }
+
+fn sign_off(edit db: State, teacher_id: Str = "cy", day: Str = "1970-01-01") {
+  db.pairings.remove(anns_cooking)
+  db.trainings.put(anns_cooking, Training { teacher_id, day: date(day) })
+}
+
+// Ann's 20 hours are just the goal.
+test "nobody becomes trained except by their own teacher's sign-off, with the goal reached" {
+  running = paired_state(:running(date("1970-01-01")))
+  expect is_allowed_from(running, "cy", :member, db => sign_off(edit db))
+  for other in ["ann", "pat"] {
+    expect not is_allowed_from(running, other, :admin, db => sign_off(edit db, each("cy", other)))
+  }
+
+  expect not is_allowed_from(running, "cy", :member, db => sign_off(edit db, "bo"))
+  expect not is_allowed_from(running, "cy", :member, db => sign_off(edit db, day: "1969-12-31"))
+  expect not is_allowed_from(running, "cy", :member, db => {
+    db.trainings.put(anns_cooking, Training { teacher_id: "cy", day: date("1970-01-01") })
+  })
+
+  var short = copy running
+  short.reports.put("anns", report_by("ann", 19.99))
+  short.reports.put("earlier", report_by("ann", 1, "1969-12-31"))
+  short.reports.put("another's", report_by("bo", 1))
+  for unready in [short, paired_state(:learner_agreed), sample_state()] {
+    expect not is_allowed_from(unready, "cy", :admin, db => sign_off(edit db))
+  }
+}
+
+test "only a planner can remove someone else's trained mark" {
+  var trained = sample_state()
+  sign_off(edit trained)
+  expect is_allowed_from(trained, "ann", :member, db => db.trainings.remove(anns_cooking))
+  expect is_allowed_from(trained, "pat", :planner, db => db.trainings.remove(anns_cooking))
+  expect not is_allowed_from(trained, "cy", :member, db => db.trainings.remove(anns_cooking))
+}
