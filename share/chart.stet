@@ -9,49 +9,73 @@ import ./work { KindDetails }
 // Someone who has left still has their hours, but is always away.
 pub data Member { key id: Text, name: Text, has_left: Bool = false }
 
+// `learner_ids` has those who have marked the work, and `trained_ids` those who are trained in it.
+// Someone may be in both, and neither has anyone who has left.
 pub data Work {
   key id: Text,
   details: KindDetails,
   bar: Bar,
   learner_ids: List<Text>,
+  trained_ids: List<Text>,
   apprenticeships: List<Apprenticeship>,  // those that are open
 }
 
-// Everyone who did the work, would like to learn it, or is in an apprenticeship for it.
+// Everyone who did the work, would like to learn it, is trained, or is in an apprenticeship for it.
 pub fn Work.member_ids(self) -> List<Text> {
   claim every member_id, _ in @bar.hours { result.has(member_id) }
   claim every member_id in @learner_ids { result.has(member_id) }
+  claim every member_id in @trained_ids { result.has(member_id) }
   claim every it in @apprenticeships {
     result.has(it.terms.learner_id) and result.has(it.terms.teacher_id)
   }
 
   @bar.hours.keys()
     + @learner_ids
+    + @trained_ids
     + @apprenticeships.map(it => copy it.terms.learner_id)
     + @apprenticeships.map(it => copy it.terms.teacher_id)
 }
 
 // The learners who have done the most come first. The person on whom the work rests isn't one,
-// even if they still have it marked, since they can't cover for themselves.
+// even if they still have it marked, since they can't cover for themselves. Nor is anyone who is
+// trained.
 pub fn Work.learners(self) -> List<Text> {
-  claim is_permutation(result, @learner_ids.filter(id => @bar.rests_on() != id))
+  claim is_permutation(
+    result,
+    @learner_ids.filter(id => @bar.rests_on() != id and not @trained_ids.has(id)),
+  )
   claim every id: Text {
-    result.has(id) == (@learner_ids.has(id) and @bar.rests_on() != id)
+    result.has(id) == (@learner_ids.has(id) and @bar.rests_on() != id and not @trained_ids.has(id))
   }
 
   claim every i in 1..result.size { @bar.hours_of(result[i - 1]) >= @bar.hours_of(result[i]) }
 
   mainstay = @bar.rests_on()
-  @learner_ids.filter(id => mainstay != id).sorted_by(id => -@bar.hours_of(id).units)
+  @learner_ids
+    .filter(id => mainstay != id and not @trained_ids.has(id))
+    .sorted_by(id => -@bar.hours_of(id).units)
+}
+
+// Those who are trained, apart from the person on whom the work rests.
+pub fn Work.can_cover(self) -> List<Text> {
+  claim every id: Text {
+    result.has(id) == (@trained_ids.has(id) and @bar.rests_on() != id)
+  }
+
+  mainstay = @bar.rests_on()
+  @trained_ids.filter(id => mainstay != id)
 }
 
 pub fn Work.needs_a_learner(self, absent: Set<Text>) -> Bool {
   spec would_lose_most = 2 * held_by(@bar.hours, absent) > units_in(@bar)
-  spec has_cover = any id in @learner_ids { not absent.has(id) and @bar.rests_on() != id }
+  spec has_cover = any id: Text {
+    (@learner_ids.has(id) or @trained_ids.has(id)) and not absent.has(id) and @bar.rests_on() != id
+  }
+
   claim result == ((has_mainstay(@bar) or would_lose_most) and not has_cover)
 
   is_at_risk = @bar.is_fragile() or @bar.uncovered(absent) * 2 > @bar.total()
-  is_at_risk and @learners().all(id => absent.has(id))
+  is_at_risk and @learners().all(id => absent.has(id)) and @can_cover().all(id => absent.has(id))
 }
 
 pub type Chart {
@@ -82,6 +106,7 @@ pub fn is_pair_named(apprenticeship: Apprenticeship, members: Map<Text, Member>)
 pub fn are_all_named(work: Work, members: Map<Text, Member>) -> Bool {
   are_workers_named(work.bar, members)
     and work.learner_ids.all(member_id => members.has(member_id))
+    and work.trained_ids.all(member_id => members.has(member_id))
     and work.apprenticeships.all(it => is_pair_named(it, members))
 }
 
@@ -179,14 +204,17 @@ pub proof fn deserted_work_needs_a_learner(work: Work, absent: Set<Text>) {
   require units_in(work.bar) > 0
   require every member_id, _ in work.bar.hours { absent.has(member_id) }
   require every member_id in work.learner_ids { absent.has(member_id) }
+  require every member_id in work.trained_ids { absent.has(member_id) }
   claim work.needs_a_learner(absent)
 }
 
-// Nor may someone hide that work rests on them, by marking it as one that they'd like to learn.
+// Nor may someone hide that work rests on them, by marking it as one that they'd like to learn or
+// by being trained in it.
 pub proof fn nobody_covers_for_themselves(work: Work, absent: Set<Text>, member_id: Text) {
   require work.bar.rests_on() == member_id
   require every learner_id in work.learner_ids { learner_id == member_id }
-  claim work.needs_a_learner(absent) and work.learners().is_empty()
+  require every trained_id in work.trained_ids { trained_id == member_id }
+  claim work.needs_a_learner(absent) and work.learners().is_empty() and work.can_cover().is_empty()
 }
 
 // A planner who reads only the top of the chart mustn't miss fragile work.

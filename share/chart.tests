@@ -8,6 +8,7 @@ fn work_of(name: Str, reports: [(Str, ReportedHours)], learner_ids: [Text] = [])
     details: KindDetails { name },
     bar: bar_of(reports),
     learner_ids,
+    trained_ids: [],
     apprenticeships: [],
   }
 }

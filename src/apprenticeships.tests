@@ -363,9 +363,9 @@ test "progress agrees with a plain count of the reports" (shifts: [Shift; 10]) {
 
 // ## Signing off
 
-fn Resident.sign_off(self, id: Str) { @client.send(Server.apprenticeships.sign_off(id)) }
+pub fn Resident.sign_off(self, id: Str) { @client.send(Server.apprenticeships.sign_off(id)) }
 
-fn Office.trained(self) -> List<Trained> {
+pub fn Office.trained(self) -> List<Trained> {
   copy @kenji.client.send(Server.coverage.detail(@books)).trained
 }
 

@@ -131,6 +131,9 @@ fn work_for(db: State, id: Str, kind: Kind, period: Period) -> Work {
     details: kind.details,
     bar: access.bar(db, id, period),
     learner_ids: wishes_for(db, id).keys(),
+    trained_ids: trained_for(db, id)
+      .map(it => copy it.member_id)
+      .filter(it => not db.departures.has(it)),
     apprenticeships: apprenticeships_for(db, id, period.last),
   }
 }

@@ -1,15 +1,16 @@
 // A scene starts on March 1, 2027, so its three months begin on December 2.
 import calls { Seen }
 import test_tabs { BrowserTab, css, role }
-import server/scenarios { TestClient, anonymous, becomes_true, wait }
+import server/scenarios { TestClient, anonymous, becomes_true, kill, start, wait }
 import ../share/hours { Hours }
 import ../share/period { date, days_after }
 import ./account { joined, signed_in }
+import ./apprenticeships { new_office, terms_of }
 import ./community { move_to }
 import ./kinds { add_kind, retire }
 import ./main { play }
 import ./people { id_of, invited }
-import ./reports { correct, entry_of, report }
+import ./reports { correct, entry_of, report, this_weeks }
 import ./wishes { wish_for }
 
 with scenarios
@@ -316,6 +317,125 @@ test "a long list of people can be searched, and keeps the ticks that it hides" 
     expect tab.texts(css(".person .name")) == ["m25"]
     tab.click("m25 is away")
     expect tab.texts(css(".all-uncovered dd")) == ["2", "13%, with 2 away"]
+  })
+}
+
+// ## Apprentices, and who can cover
+
+fn beside_books(tab: BrowserTab) -> List<Text> {
+  tab.texts(within("Bookkeeping", ".learners :is(h4, .name, small, .wanted)"))
+}
+
+fn figure_with_no_learner(tab: BrowserTab) -> Text { copy tab.texts(css(".stats dd"))[2] }
+
+test "a learner's teacher and progress are beside the bar, once it's running" with test_tabs {
+  play(() => {
+    office = new_office()
+    office.theo.agree(office.propose(terms_of(office.theo, office.priya)))
+    _ = office.case_2()
+    tab = office.kenji.client.open_tab("/")
+    expect beside_books(tab) == [
+      "Would like to learn",
+      "Priya",
+      "11.5 h so far",
+      "with Wendell",
+      "9.5 of 10 hours",
+      "Theo",
+    ]
+    expect tab.texts(within("Bookkeeping", ".verdict")) == ["Rests on Wendell, who did 72% of it."]
+    expect tab.texts(css(".work:has(.fragile) .total")) == ["5 hours", "41.5 hours"]
+
+    tab.click("Priya is away")
+    expect beside_books(tab)
+      == ["Would like to learn", "Priya", "away", "with Wendell", "9.5 of 10 hours", "Theo"]
+  })
+}
+
+test "cases 3 and 4: someone who is trained can cover, unless they'd be away" with test_tabs {
+  play(() => {
+    var office = new_office()
+    id = office.case_2()
+    office = office.days_later(28)
+    (priya, books) = (office.priya, office.books)
+    last = report(priya.client, books, 0.5, "2027-03-31")
+    office.wendell.sign_off(id)
+    expect beside_books(office.kenji.client.open_tab("/"))
+      == ["Can cover", "Priya", "Would like to learn", "Theo"]
+
+    priya.client.send(Server.reports.delete(Seen.of(last)))
+    for member in [priya, office.theo] { member.client.send(Server.wishes.set(books, false)) }
+    before = priya.client.send(Server.coverage.chart())
+    tab = office.marisol.client.open_tab("/")
+    tab.click("Wendell is away")
+    expect beside_books(tab) == ["Can cover", "Priya"] and tab.count(css(".cover.away")) == 0
+    expect figure_with_no_learner(tab) == "1"  // Cooking rests on Priya.
+
+    tab.click("Priya is away")
+    expect beside_books(tab) == ["Can cover", "Priya", "away", "Needs a learner"]
+    expect tab.count(css(".cover.away")) == 1 and figure_with_no_learner(tab) == "2"
+    expect priya.client.send(Server.coverage.chart()) == before
+
+    tab.click("Clear")
+    removing = Server.apprenticeships.remove_mark(books, Seen.of(office.trained()[0]))
+    expect office.theo.client.send(removing) fails e and e.kind is :forbidden
+    priya.client.send(removing)
+    expect becomes_true(15s, () => beside_books(tab) == ["Needs a learner"])
+  })
+}
+
+test "case 7: progress outlasts a restart and the bar, and its teacher can be ticked"
+    with test_tabs {
+  play(() => {
+    var office = new_office()
+    _ = office.case_2()
+    kill()
+    start([])
+    office = office.days_later(120)
+    tab = office.kenji.client.open_tab("/")
+    expect tab.has_text(css("hgroup"), "Apr 2 – Jul 1, 2027")
+    expect tab.texts(within("Bookkeeping", ".bar")) == ["No hours reported"]
+    expect tab.count(css(".work .fragile")) == 0
+    expect tab.texts(css(".teaching > *")) == ["with Wendell", "9.5 of 10 hours", "Overdue"]
+
+    tab.click("Wendell is away")
+    expect tab.texts(css(".learner:has(.teaching) :is(.name, small)"))
+      == ["Priya", "with Wendell", "teacher away", "9.5 of 10 hours", "Overdue"]
+
+    expect anonymous().send(Server.coverage.chart()) fails e and e.kind is :signed_out
+    expect anonymous().send(Server.coverage.detail(office.books)) fails e and e.kind is :signed_out
+  })
+}
+
+test "those who can cover are in the order of their names, without a leaver or the mainstay"
+    with test_tabs {
+  play(() => {
+    office = new_office()
+    (kenji, priya, theo, books) = (office.kenji, office.priya, office.theo, office.books)
+    wish_for(kenji.client, books)
+    for learner in [theo, kenji, priya] { office.train(learner, office.wendell) }
+    kenji.client.send(Server.reports.delete(Seen.of(this_weeks(kenji.client)[0])))
+    kenji.client.send(Server.wishes.set(books, false))
+    tab = kenji.client.open_tab("/")
+    expect beside_books(tab) == ["Can cover", "Kenji", "Priya", "Theo"]
+
+    office.set_left(theo, true)
+    for day in ["2027-02-01", "2027-02-02"] { _ = report(priya.client, books, 20, day) }
+    expect becomes_true(15s, () => beside_books(tab) == ["Can cover", "Kenji"])
+    tab.click("Kenji is away")
+    expect beside_books(tab) == ["Can cover", "Kenji", "away", "Needs a learner"]
+  })
+}
+
+test "the figure for no learner counts just the fragile rows that say they need one"
+    with test_tabs {
+  play(() => {
+    tab = small_commune().admin.open_tab("/")
+    for (name, fragile, all) in [("ann", 2, 2), ("cy", 2, 3), ("bo", 3, 4)] {
+      tab.click("{name} is away")
+      expect figure_with_no_learner(tab) == "{fragile}"
+      expect tab.count(css(".work:has(.fragile):has(.wanted)")) == fragile
+      expect tab.count(css(".wanted")) == all
+    }
   })
 }
 

@@ -3,6 +3,7 @@ import locale
 import text_search
 import ../../share/chart { Chart, Member }
 import ./bar_drawing
+import ./words { by_name }
 
 // With more people than this, the list gets a search field.
 const long_list = 15
@@ -55,11 +56,6 @@ pub view AbsencePicker(chart: Chart, edit away: Text) {
       }
     </div>
   </aside>
-}
-
-fn by_name(take members: List<Member>) -> List<Member> {
-  locale.sort_by(edit members, member => copy member.name)
-  members
 }
 
 // `carries` names the kinds of work that rest on them.

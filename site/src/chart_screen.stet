@@ -71,7 +71,7 @@ view Figures(chart: Chart, absent: Set<Text>) {
     </div>
     <div>
       <dt>"Fragile, with no learner"</dt>
-      <dd>"{@fragile.count(work => work.learners().is_empty())}"</dd>
+      <dd>"{@fragile.count(work => work.needs_a_learner(absent))}"</dd>
       <dd>"of {@fragile.size.with_noun("kind", "kinds")}"</dd>
     </div>
     <div>

@@ -13,7 +13,10 @@
 .learners { display: grid; gap: .4rem; align-content: start; padding-top: .3rem; font-size: .85rem }
 .learners h4 { margin: 0; color: var(--muted-foreground); font: 500 .78rem var(--font-sans) }
 .learners ul { display: flex; flex-wrap: wrap; gap: .3rem; margin: 0; padding: 0; list-style: none }
-.learner { display: flex; flex-wrap: wrap; gap: 0 .35rem; align-items: baseline; margin: 0; padding: .15rem .6rem; border-radius: 1rem; background: var(--selected); overflow-wrap: anywhere }
+.learner, .cover { display: flex; flex-wrap: wrap; gap: 0 .35rem; align-items: baseline; margin: 0; padding: .15rem .6rem; border-radius: 1rem; background: var(--selected); overflow-wrap: anywhere }
+.learner:has(.teaching) { padding-block: .3rem; border-radius: 8px }
+.teaching { display: flex; flex-wrap: wrap; gap: 0 .5rem; width: 100% }
+.setback { color: var(--fragile); font-weight: 600 }
 .name { font-weight: 600 }
 .away { background: var(--secondary); color: var(--muted-foreground) }
 .away .name { font-weight: 400; text-decoration: line-through }

@@ -1,13 +1,16 @@
-// One kind of work on the chart: its bar, and beside that the people who would like to learn it.
+// One kind of work on the chart: its bar, and beside that who can cover it or would like to learn
+// it.
 must only panic explicitly
 
 import icons { Icon }
+import ../../share/apprenticeship { Apprenticeship }
 import ../../share/bar { Bar }
-import ../../share/chart { are_all_named, are_workers_named, Chart, Work }
+import ../../share/chart { are_all_named, are_workers_named, Chart, is_pair_named, Work }
 import ../../share/hours { figure, in_words }
 import ../../share/percent { percent }
 import ./area_icon { AreaIcon }
 import ./bar_drawing { BarDrawing }
+import ./words { by_name }
 
 pub view WorkRow(work: Work, chart: Chart, absent: Set<Text>) {
   require are_all_named(work, chart.members)
@@ -75,6 +78,7 @@ view Learners(work: Work, chart: Chart, absent: Set<Text>) {
   learner_ids = work.learners()
 
   <div class="learners">
+    <CanCover work={work} chart={chart} absent={absent}/>
     if not learner_ids.is_empty() {
       <h4>"Would like to learn"</h4>
       <ul>
@@ -87,6 +91,9 @@ view Learners(work: Work, chart: Chart, absent: Set<Text>) {
             } else if so_far > 0 {
               <small>"{figure(so_far)} h so far"</small>
             }
+            if work.apprenticeships.first_where(it => it.terms.learner_id == id) is some(theirs) {
+              <Teaching apprenticeship={theirs} chart={chart} absent={absent}/>
+            }
           </li>
         }
       </ul>
@@ -96,5 +103,35 @@ view Learners(work: Work, chart: Chart, absent: Set<Text>) {
         <Icon name={icons.triangle_alert}/><a href="/work/{work.id}">"Needs a learner"</a>
       </p>
     }
+  </div>
+}
+
+view CanCover(work: Work, chart: Chart, absent: Set<Text>) {
+  member_ids = work.can_cover()
+
+  if member_ids.is_empty() { return }
+  <h4>"Can cover"</h4>
+  <ul>
+    for member in by_name(chart.members.values().filter(it => member_ids.has(it.id))) {
+      <li class="cover" class.away={absent.has(member.id)}>
+        <span class="name">{member.name}</span>
+        if absent.has(member.id) { <small>"away"</small> }
+      </li>
+    }
+  </ul>
+}
+
+// Draws nothing until the apprenticeship is running.
+view Teaching(apprenticeship: Apprenticeship, chart: Chart, absent: Set<Text>) {
+  require is_pair_named(apprenticeship, chart.members)
+
+  terms = apprenticeship.terms
+  progress = apprenticeship.progress else return
+
+  <div class="teaching">
+    <small>"with {chart.name_of(terms.teacher_id)}"</small>
+    if absent.has(terms.teacher_id) { <small class="setback">"teacher away"</small> }
+    <small>{progress.toward(terms.goal)}</small>
+    if progress.is_overdue { <small class="setback">"Overdue"</small> }
   </div>
 }
