@@ -12,6 +12,10 @@ pub type Weeks = Int where 1 <= it <= 52, "Enter from 1 to 52 whole weeks."
 // What a planner proposes.
 pub data Terms { learner_id: Text, teacher_id: Text, goal: Goal, weeks: Weeks }
 
+pub fn Terms.involves(self, member_id: Str) -> Bool {
+  member_id == @learner_id or member_id == @teacher_id
+}
+
 // `hours` are the learner's, from the starting day through today.
 pub data Progress { hours: Hours, due: Date, is_overdue: Bool }
 

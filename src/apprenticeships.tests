@@ -2,7 +2,8 @@
 // apprenticeships.
 import calls { Seen }
 import tasks
-import server/scenarios { TestClient, anonymous, wait }
+import test_tabs { BrowserTab, css }
+import server/scenarios { TestClient, anonymous, becomes_true, wait }
 import ../share/apprenticeship { Apprenticeship, Goal, Weeks }
 import ../share/chart { Work }
 import ../share/hours { Hours }
@@ -549,5 +550,80 @@ test "it outlasts the teacher's unmarking, another's leaving, and another kind's
     retire(office.marisol.client, office.cooking)
     office.set_upset(each(Upset.teacher_left, Upset.retired), false)
     expect office.open_ids() == [id]
+  })
+}
+
+// ## Through the page
+
+const priyas = "Priya's apprenticeship in Bookkeeping"
+
+fn listed(tab: BrowserTab) -> List<Text> { tab.texts(css(".apprenticeship :is(p, button)")) }
+
+test "the pair find it on My hours, where the learner is told what will be seen" with test_tabs {
+  play(() => {
+    office = new_office()
+    _ = office.propose(terms_of(office.priya, office.wendell))
+    for other in [office.theo, office.marisol] {
+      expect not other.client.open_tab("/hours").is_visible("Your apprenticeships")
+    }
+
+    (hers, his) = (office.priya.client.open_tab("/hours"), office.wendell.client.open_tab("/hours"))
+    (pair, terms) = ("Priya learns Bookkeeping from Wendell", "10 hours in 4 weeks")
+    told = "While this runs, every member will see your total hours of Bookkeeping from the day it starts. Your reports and notes stay private."
+    waiting = "Waiting for Priya and Wendell to agree"
+    expect listed(hers) == [pair, terms, waiting, told, "Agree", "Decline"]
+    expect listed(his) == [pair, terms, waiting, "Agree", "Decline"]
+
+    hers.click("Agree to {priyas}")
+    expect listed(hers) == [pair, terms, "Waiting for Wendell to agree", "End"]
+    his.click("Agree to {priyas}")
+    expect listed(his) == [pair, terms, "0 of 10 hours, due Mar 29, 2027", "Sign off", "End"]
+    expect his.is_disabled("Sign off {priyas}")
+
+    _ = report(office.priya.client, office.books, 10)
+    expect becomes_true(15s, () => not his.is_disabled("Sign off {priyas}"))
+    his.click("Sign off {priyas}")
+    his.click("Sign it off")
+    expect listed(his).is_empty() and office.trained().size == 1
+  })
+}
+
+test "case 5: one that's declined disappears, and can be proposed again" with test_tabs {
+  play(() => {
+    office = new_office()
+    _ = office.propose(terms_of(office.priya, office.wendell, goal: 500, weeks: 52))
+    theos = office.propose(terms_of(office.theo, office.priya))
+    expect office.priya.client.open_tab("/hours").count(css(".apprenticeship")) == 2
+
+    tab = office.wendell.client.open_tab("/hours")
+    tab.click("Decline {priyas}")
+    tab.click("Decline it")
+    expect listed(tab).is_empty() and office.open_ids() == [theos]
+    _ = office.propose(terms_of(office.priya, office.wendell))
+  })
+}
+
+test "a kind's screen lists its apprenticeships for everyone, and a planner can end one"
+    with test_tabs {
+  play(() => {
+    var office = new_office()
+    _ = office.case_2()
+    office.theo.agree(office.propose(terms_of(office.theo, office.priya, goal: 1, weeks: 1)))
+    office = office.days_later(28)
+    expect listed(office.kenji.client.open_tab("/work/{office.books}")) == [
+      "Priya learns Bookkeeping from Wendell",
+      "10 hours in 4 weeks",
+      "9.5 of 10 hours, due Mar 30, 2027 Overdue",
+      "Theo learns Bookkeeping from Priya",
+      "1 hour in 1 week",
+      "Waiting for Priya to agree",
+    ]
+    expect listed(office.kenji.client.open_tab("/work/{office.cooking}")).is_empty()
+
+    tab = office.marisol.client.open_tab("/work/{office.books}")
+    expect tab.texts(css(".apprenticeship button")) == ["End", "End"]
+    tab.click("End {priyas}")
+    tab.click("End it")
+    expect tab.texts(css(".pair")) == ["Theo learns Bookkeeping from Priya"]
   })
 }

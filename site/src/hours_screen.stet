@@ -10,6 +10,7 @@ import ../../src/coverage
 import ../../src/kinds { Kind }
 import ../../src/reports { OwnReport, Week }
 import ./layout { Shell }
+import ./my_apprenticeships { MyApprenticeships }
 import ./my_part { MyPart }
 import ./report_dialogs { EditReport, NewReport }
 import ./week_chart { WeekChart }
@@ -41,6 +42,7 @@ view HoursScreen(week: Date? = none) at "/hours" in Shell {
       "Report hours"
     </button>
   </header>
+  <MyApprenticeships chart={@chart} my_id={@my_id}/>
   <div class="sheet">
     <div class="card">
       <WeekHeading sheet={@sheet}/>

@@ -5,10 +5,12 @@ import icons { Icon }
 import ../../share/chart { are_all_named, Chart, Work }
 import ../../share/detail { Detail }
 import ../../share/hours { in_words }
+import ../../src/account
 import ../../src/coverage
 import ../../src/wishes
 import ./area_icon { AreaIcon }
 import ./bar_drawing { BarDrawing }
+import ./kind_apprenticeships { KindApprenticeships }
 import ./layout { Shell }
 import ./wish_box { WishBox }
 import ./words
@@ -17,6 +19,8 @@ import ./worker_table { WorkerTable }
 view WorkScreen(id: Text) at "/work/{id}" in Shell {
   live detail = await Server.coverage.detail(id)
   live wished = await Server.wishes.mine()
+  live my_id = await Server.account.my_id()
+  live is_planner = await Server.account.is_planner()
   live about = @detail.chart.work[0].details
 
   <title>{@about.name}</title>
@@ -34,6 +38,7 @@ view WorkScreen(id: Text) at "/work/{id}" in Shell {
     }
   </header>
   <Latest detail={@detail}/>
+  <KindApprenticeships detail={@detail} my_id={@my_id} is_planner={@is_planner}/>
   <Earlier detail={@detail}/>
 }
 
