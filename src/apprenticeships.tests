@@ -627,3 +627,54 @@ test "a kind's screen lists its apprenticeships for everyone, and a planner can 
     expect tab.texts(css(".pair")) == ["Theo learns Bookkeeping from Priya"]
   })
 }
+
+test "a planner proposes one on the kind's screen, and is told why if it's refused" with test_tabs {
+  play(() => {
+    office = new_office()
+    expect not office.theo.client.open_tab("/work/{office.books}").is_visible("Propose one")
+    tab = office.marisol.client.open_tab("/work/{office.books}")
+    tab.click("Propose one")
+    expect tab.texts(css("dialog option"))
+      == ["Choose…", "Priya", "Theo", "Choose…", "Priya", "Wendell"]
+
+    tab.type("Learner", "Priya")
+    for (teacher, goal, weeks, reason) in [
+      ("Wendell", "0", "4", "at most 500"),
+      ("Wendell", "500.01", "4", "at most 500"),
+      ("Wendell", "10", "0", "1 to 52"),
+      ("Wendell", "10", "53", "1 to 52"),
+      ("Priya", "10", "4", "Priya can't be their own teacher."),
+    ] {
+      tab.type("Teacher", teacher)
+      tab.type("Goal in hours", goal)
+      tab.type("Length in weeks", weeks)
+      tab.click("Propose")
+      expect tab.has_text(css("dialog[open]"), reason) and office.open_ids().is_empty()
+    }
+
+    tab.type("Teacher", "Wendell")
+    tab.type("Goal in hours", "12.25")
+    tab.click("Propose")
+    expect listed(tab)[..2] == ["Priya learns Bookkeeping from Wendell", "12.25 hours in 4 weeks"]
+  })
+}
+
+// Bookkeeping comes to rest on Priya, and Theo is trained but has no hours.
+test "the form offers just the learners and teachers that the server accepts" with test_tabs {
+  play(() => {
+    office = new_office()
+    Office { marisol, wendell, priya, theo, kenji, books, .. } = office
+    office.train(theo, wendell)
+    theo.client.send(Server.reports.delete(Seen.of(this_weeks(theo.client)[0])))
+    for day in ["2027-02-01", "2027-02-02"] { _ = report(priya.client, books, 20, day) }
+    for member in [marisol, kenji, wendell] { wish_for(member.client, books) }
+    _ = office.propose(terms_of(kenji, priya))
+    office.set_left(wendell, true)
+
+    tab = marisol.client.open_tab("/work/{books}")
+    tab.click("Propose one")
+    expect tab.texts(css("[aria-label=Learner] option")) == ["Choose…", "Marisol", "Priya"]
+    expect tab.texts(css("[aria-label=Teacher] option")) == ["Choose…", "Priya", "Theo"]
+    _ = (office.propose(terms_of(priya, theo)), office.propose(terms_of(marisol, priya)))
+  })
+}

@@ -1,16 +1,28 @@
 // Who is being taught one kind of work.
 must only panic explicitly
 
+import icons { Icon }
 import ../../share/detail { Detail }
 import ./apprenticeship_row { ApprenticeshipRow }
+import ./propose_dialog { ProposeDialog }
 
 pub view KindApprenticeships(detail: Detail, my_id: Text, is_planner: Bool) {
+  var is_proposing = false
+
   if detail.is_retired { return }
 
   (chart, work) = (detail.chart, detail.chart.work[0])
 
   <div class="card stack">
-    <h2>"Apprenticeships"</h2>
+    <div class="row">
+      <h2 style.margin="0">"Apprenticeships"</h2>
+      if is_planner {
+        <button class="end" on.click={@is_proposing = true}>
+          <Icon name={icons.plus}/>
+          "Propose one"
+        </button>
+      }
+    </div>
     if work.apprenticeships.is_empty() {
       <p class="muted">"Nobody is being taught this."</p>
     } else {
@@ -27,4 +39,7 @@ pub view KindApprenticeships(detail: Detail, my_id: Text, is_planner: Bool) {
       </ul>
     }
   </div>
+  if @is_proposing {
+    <ProposeDialog work={work} chart={chart} on.close={@is_proposing = false}/>
+  }
 }
