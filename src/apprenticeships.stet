@@ -108,6 +108,11 @@ export mutation sign_off(user: User, edit db: State, edit tx: Tx, id: Text) {
   db.trainings.put(key, Training { teacher_id: pairing.teacher_id, day: today })
 }
 
+// Gives the ids of the kinds that this member is trained in.
+export query my_marks(user: User, db: State) -> List<Text> {
+  db.kinds.all().keys().filter(kind_id => db.trainings.has((kind_id, user.id)))
+}
+
 export mutation remove_mark(user: User, edit db: State, kind_id: Text, seen: Seen<Trained>) {
   member_id = seen.value.member_id
   access.check_may_remove_mark(user, member_id)

@@ -678,3 +678,38 @@ test "the form offers just the learners and teachers that the server accepts" wi
     _ = (office.propose(terms_of(priya, theo)), office.propose(terms_of(marisol, priya)))
   })
 }
+
+test "a kind's screen says who is trained, by whom and when" with test_tabs {
+  play(() => {
+    office = new_office()
+    office.train(office.theo, office.wendell)
+    wait(24h)
+    office.train(office.priya, office.theo)
+    office.set_left(office.theo, true)
+    expect office.kenji.client.open_tab("/work/{office.books}")
+        .texts(css(".trained tbody :is(td, th)"))
+      == ["Priya", "Theo", "Mar 2, 2027", "", "Theo (has left)", "Wendell", "Mar 1, 2027", ""]
+
+    tab = office.marisol.client.open_tab("/work/{office.books}")
+    tab.click("Remove the trained mark of Theo (has left)")
+    tab.click("Remove it")
+    expect office.trained().map(it => copy it.member_id) == [office.priya.id]
+  })
+}
+
+test "a member can find and remove their own mark, even for work that's retired" with test_tabs {
+  play(() => {
+    office = new_office()
+    for learner in [office.priya, office.theo] { office.train(learner, office.wendell) }
+    office.priya.client.send(Server.wishes.set(office.books, false))
+    retire(office.marisol.client, office.books)
+    expect not office.kenji.client.open_tab("/work").is_visible("Bookkeeping")
+
+    tab = office.priya.client.open_tab("/work")
+    tab.click("Bookkeeping")
+    expect tab.count(css(".trained tbody button")) == 1
+    tab.click("Remove the trained mark of Priya")
+    tab.click("Remove it")
+    expect office.trained().map(it => copy it.member_id) == [office.theo.id]
+  })
+}

@@ -4,9 +4,11 @@ import test_tabs { css }
 import server/scenarios
 import ./account { joined }  // so that stet eval has it
 import ./alder_creek { alder_creek }
+import ./apprenticeships { new_office, terms_of }
 import ./kinds { add_kind }
 import ./people { invited }
 import ./reports { report }
+import ./wishes { wish_for }
 
 // Starts the server and runs a scene. Put any settings that the server needs here, as in "LIMIT=5".
 pub fn play(scene: fn()) {
@@ -40,6 +42,36 @@ test "every screen fits a phone" with scenarios, test_tabs {
       tab.visit(address)
       expect not tab.overflows_horizontally(css("html"))
     }
+  })
+}
+
+test "apprenticeships fit a phone" with scenarios, test_tabs {
+  set_time_limit(5m)
+  play(() => {
+    var office = new_office()
+    wish_for(office.marisol.client, office.books)
+    office.train(office.theo, office.wendell)
+    _ = office.case_2()
+    _ = office.propose(terms_of(office.marisol, office.priya, goal: 499.99, weeks: 52))
+    office = office.days_later(28)
+    for (name, member) in [
+      ("Marisol", office.marisol),
+      ("Wendell", office.wendell),
+      ("Priya", office.priya),
+      ("Theo", office.theo),
+    ] {
+      _ = member.client.send(Server.account.rename(Edit.of(name, "{name}{long_name}")))
+    }
+
+    tab = office.marisol.client.open_tab("/")
+    tab.resize(360, 740)
+    for address in ["/?away={office.wendell.id}", "/hours", "/work/{office.books}"] {
+      tab.visit(address)
+      expect not tab.overflows_horizontally(css("html"))
+    }
+
+    tab.click("Propose one")
+    expect not tab.overflows_horizontally(css("dialog[open]"))
   })
 }
 

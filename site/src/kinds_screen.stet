@@ -3,6 +3,7 @@ import icons { Icon }
 import ../../share/chart { Chart }
 import ../../share/work { Area }
 import ../../src/account
+import ../../src/apprenticeships
 import ../../src/coverage
 import ../../src/kinds { Kind }
 import ../../src/wishes
@@ -15,8 +16,11 @@ view KindsScreen() at "/work" in Shell {
   live all_kinds = await Server.kinds.list()
   live is_planner = await Server.account.is_planner()
   live wished = await Server.wishes.mine()
+  live trained_in = await Server.apprenticeships.my_marks()
   live chart = await Server.coverage.chart()
-  live shown = @all_kinds.filter(kind => not kind.is_retired or @is_planner or @wished.has(kind.id))
+  live shown = @all_kinds.filter(
+    kind => not kind.is_retired or @is_planner or @wished.has(kind.id) or @trained_in.has(kind.id)
+  )
   var is_adding = false
   var editing_id: Text? = none
 

@@ -14,3 +14,7 @@ pub fn by_name(take members: List<Member>) -> List<Member> {
   locale.sort_by(edit members, member => copy member.name)
   members
 }
+
+pub fn with_standing(member: Member) -> Text {
+  if member.has_left { "{member.name} (has left)" } else { member.name }
+}

@@ -12,6 +12,7 @@ import ./area_icon { AreaIcon }
 import ./bar_drawing { BarDrawing }
 import ./kind_apprenticeships { KindApprenticeships }
 import ./layout { Shell }
+import ./trained_table { TrainedTable }
 import ./wish_box { WishBox }
 import ./words
 import ./worker_table { WorkerTable }
@@ -39,6 +40,7 @@ view WorkScreen(id: Text) at "/work/{id}" in Shell {
   </header>
   <Latest detail={@detail}/>
   <KindApprenticeships detail={@detail} my_id={@my_id} is_planner={@is_planner}/>
+  <TrainedTable kind_id={id} detail={@detail} my_id={@my_id} is_planner={@is_planner}/>
   <Earlier detail={@detail}/>
 }
 

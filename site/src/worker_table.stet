@@ -7,6 +7,7 @@ import extra/data_table
 import ../../share/chart { Chart, Work }
 import ../../share/hours { figure, Hours }
 import ../../share/percent { percent }
+import ./words
 
 pub data Worker { id: Text, name: Text, hours: Hours, wished_since: Date? }
 pub Worker is fields.Fields
@@ -16,7 +17,7 @@ pub view WorkerTable(work: Work, chart: Chart, wished_since: Map<Text, Date>) {
     .filter(member => work.bar.hours.has(member.id) or wished_since.has(member.id))
   live workers = @involved.map(member => Worker {
     id: member.id,
-    name: if member.has_left { "{member.name} (has left)" } else { member.name },
+    name: words.with_standing(member),
     hours: work.bar.hours_of(member.id),
     wished_since: wished_since.get(member.id),
   })
