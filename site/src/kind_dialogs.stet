@@ -44,7 +44,7 @@ pub view EditKind(kind: Kind, on.close) {
     >
       <KindFields draft={edit @draft}/>
       <p class="muted">
-        "Retired work leaves the chart and takes no new hours. Its hours are kept, and you can bring it back."
+        "Retired work leaves the chart and takes no new hours, and its apprenticeships end for good. Its hours are kept, and you can bring it back."
       </p>
       <footer>
         <button

@@ -22,7 +22,7 @@ pub view PersonDialog(person: Person, is_admin: Bool, on.close) {
         </div>
       }
       <p class="muted">
-        "Someone who has left can't sign in. Their hours stay on the chart, drawn as uncovered."
+        "Someone who has left can't sign in, and their apprenticeships end for good. Their hours stay on the chart, drawn as uncovered."
       </p>
       <div class="row">
         if person.is_disabled {

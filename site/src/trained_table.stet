@@ -1,6 +1,7 @@
 // Who is trained in one kind of work, by whom and when.
 import calls
 import fields
+import icons { Icon }
 import locale
 import extra/data_table
 import widgets/dialog
@@ -51,7 +52,7 @@ view RemoveMark(kind_id: Text, line: Line) {
   live decision = calls.deciding_on(line.mark)
 
   <button
-    class="ghost small"
+    class="ghost icon small"
     aria-label="Remove the trained mark of {line.name}"
     on.click={
       if await dialog.confirm(
@@ -63,6 +64,6 @@ view RemoveMark(kind_id: Text, line: Line) {
       }
     }
   >
-    "Remove"
+    <Icon name={icons.trash}/>
   </button>
 }
