@@ -1,6 +1,7 @@
 #!/usr/bin/env python3
-"""Runs the built server for a large commune, whose members all report at once. It compares the
-chart with a count of its own, before and after the server is killed."""
+"""Runs the built server for a large commune, whose members all report at once, and then all learn
+every kind of work. It compares the chart with a count of its own, before and after the server is
+killed."""
 import collections
 import concurrent.futures
 import datetime
@@ -67,18 +68,33 @@ def invite_everyone(admin):
 
 
 def report_hours(number, kind_ids, today):
-    """Returns the hours that this member reported, by kind and member."""
-    member, dice, reported = signed_in(f"m{number}"), random.Random(number), collections.Counter()
+    """Returns the hours that this member reported, by kind and member, and those for today."""
+    member, dice = signed_in(f"m{number}"), random.Random(number)
+    reported, todays = collections.Counter(), collections.Counter()
     member_id = member.call("account/my_id")
     for days_ago in list(range(DAYS)) * REPORTS_A_DAY:
         kind_id, hours = dice.choice(kind_ids), dice.randint(1, 24) / 4
         day = str(today - datetime.timedelta(days_ago))
         member.call("reports/add", entry={"kind_id": kind_id, "day": day, "hours": hours})
         reported[kind_id, member_id] += hours
-    return reported
+        if days_ago == 0:
+            todays[kind_id, member_id] += hours
+    return reported, todays
 
 
-def check_chart(admin, expected):
+def learn_everything(number, kind_ids, admin):
+    """Has the admin teach this member every kind, for as long as the limits allow."""
+    member = signed_in(f"m{number}")
+    pair = {"learner_id": member.call("account/my_id"), "teacher_id": admin.call("account/my_id")}
+    for kind_id in kind_ids:
+        member.call("wishes/set", kind_id=kind_id, is_wished=True)
+        terms = pair | {"goal": 500, "weeks": 52}
+        proposed = admin.call("apprenticeships/propose", kind_id=kind_id, terms=terms)
+        for one_of_pair in (member, admin):
+            one_of_pair.call("apprenticeships/agree", id=proposed)
+
+
+def check_chart(admin, expected, todays, today):
     began = time.monotonic()
     chart = admin.call("coverage/chart")
     print(f"The chart took {(time.monotonic() - began) * 1000:.0f} ms.")
@@ -88,6 +104,16 @@ def check_chart(admin, expected):
         for member_id, hours in work["bar"]["hours"].items()
     }
     assert drawn == expected, "the chart doesn't match the reports"
+    progress = {
+        (work["id"], each["terms"]["learner_id"]): each["progress"]
+        for work in chart["work"]
+        for each in work["apprenticeships"]
+    }
+    assert len(progress) == MEMBERS * KINDS
+    for key, shown in progress.items():
+        # If midnight has passed, those that began after it have no hours yet.
+        began_today = shown["due"] == str(today + datetime.timedelta(weeks=52))
+        assert shown["hours"] == (todays[key] if began_today else 0), "progress doesn't match"
 
 
 def main():
@@ -97,16 +123,21 @@ def main():
         kind_ids = [admin.call("kinds/add", details={"name": f"Work {n}"}) for n in range(KINDS)]
         today = datetime.date.fromisoformat(admin.call("community/today"))
         invite_everyone(admin)
-        expected = {}
+        expected, todays = collections.Counter(), collections.Counter()
         with concurrent.futures.ThreadPoolExecutor(16) as pool:
-            for reported in pool.map(lambda n: report_hours(n, kind_ids, today), range(MEMBERS)):
-                expected.update(reported)
-        check_chart(admin, expected)
+            for hours in pool.map(lambda n: report_hours(n, kind_ids, today), range(MEMBERS)):
+                expected.update(hours[0])
+                todays.update(hours[1])
+            for kind_id in kind_ids:
+                admin.call("reports/add", entry={"kind_id": kind_id, "day": str(today), "hours": 0.5})
+                expected[kind_id, admin.call("account/my_id")] = 0.5
+            list(pool.map(lambda n: learn_everything(n, kind_ids, admin), range(MEMBERS)))
+        check_chart(admin, expected, todays, today)
 
         server.kill()
         server.wait()
         server = start_server()
-        check_chart(wait_for(lambda: signed_in("admin")), expected)
+        check_chart(wait_for(lambda: signed_in("admin")), expected, todays, today)
     finally:
         server.kill()
         server.wait()
