@@ -35,7 +35,7 @@ claim never uses private_rows.Private.read_for_index except [state.ReportIndexes
 // Nothing else can search the reports by their days.
 claim never uses state.State.reports_on except [access.own_hours_on, state.State.rules]
 claim never uses state.State.report_count_on except [access.own_report_count_on, state.State.rules]
-claim never uses state.State.reports_during except [access.own_reports, state.State.hours_at]
+claim never uses state.State.reports_during except [access.own_reports]
 claim never uses state.State.reports_in_weeks except [access.bar]
 
 // A bar for one day would tell who worked then. privacy.stet proves what these two queries tell.

@@ -44,10 +44,11 @@ pub data Report { kind_id: Text, day: Date, hours: ReportedHours, note: Remark }
 // filling the server. It's enough for a report every half hour, round the clock.
 pub const max_reports_a_day = 50
 
-// The fields are private, since a search of either would tell the days of others' reports.
+// The fields are private, since a search of one would tell of others' reports.
 pub type ReportIndexes {
   member_and_day: store.Index<(Text, Date)>,
   kind_and_week: store.Index<(Text, Int)>,
+  kind_and_member: store.Index<(Text, Text)>,
 }
 
 pub ReportIndexes is store.Indexes<Text, Private<Report>> {
@@ -55,6 +56,7 @@ pub ReportIndexes is store.Indexes<Text, Private<Report>> {
     report = stored.read_for_index(@member_and_day)
     @member_and_day.add((stored.owner, report.day))
     @kind_and_week.add((report.kind_id, week_number(report.day)))
+    @kind_and_member.add((report.kind_id, stored.owner))
   }
 }
 
@@ -420,10 +422,10 @@ fn State.hours_on(self, member_id: Str, day: Date) -> Hours {
 // A member's hours at one kind of work. This opens anyone's reports, so main.stet limits who calls
 // it.
 pub fn State.hours_at(self, kind_id: Str, member_id: Str, period: Period) -> Hours {
-  found = @reports_during(member_id, period)
+  found = @reports.all_with_key(it => it.kind_and_member, (kind_id, member_id)).to_list()
   Hours.units(found.sum(it => {
     report = opened(it.1)
-    if report.kind_id == kind_id { report.hours.units } else { 0 }
+    if period.has(report.day) { report.hours.units } else { 0 }
   }))
 }
 
