@@ -95,6 +95,8 @@ pub fn bar(db: State, kind_id: Str, period: Period) -> Bar {
 
 // Whether a member has hours on a kind's current bar, which any member can see.
 pub fn is_on_bar(db: State, kind_id: Str, member_id: Str, today: Date) -> Bool {
+  claim result == (tally.member_total(db, kind_id, three_months_to(today), member_id) > 0)
+
   db.hours_at(kind_id, member_id, three_months_to(today)) > 0
 }
 
@@ -128,6 +130,8 @@ pub fn check_may_end(user: User, key: PairingKey, pairing: Pairing) {
 // Any member may see this one total of a learner's, once they and their teacher have agreed. It's
 // none until then.
 pub fn progress(db: State, key: PairingKey, pairing: Pairing, today: Date) -> Progress? {
+  claim tally.is_true_progress(db, key, pairing, today, result)
+
   :running(started) = pairing.stage else return none
   hours = db.hours_at(key.0, key.1, Period { first: started, last: today })
   Progress.of(pairing.terms(key), started, today, hours)

@@ -10,7 +10,7 @@ import ../share/period { days_after, is_in_three_months_to, Period, three_months
 import ./access
 import ./account
 import ./kinds
-import ./state { Kind, Pairing, PairingKey, State }
+import ./state { Kind, Pairing, PairingKey, State, Training }
 import ./tally
 
 spec fn is_true_chart(db: State, now: Moment, chart: Chart) -> Bool {
@@ -30,6 +30,25 @@ spec fn is_true_work(db: State, period: Period, work: Work) -> Bool {
       work.learner_ids.has(member_id) == is_learner(db, work.id, member_id)
     }
     and work.learner_ids.all_distinct(id => id)
+    and are_true_trained_ids(db, work.id, work.trained_ids)
+    and tally.are_true_apprenticeships(db, work.id, period.last, work.apprenticeships)
+}
+
+spec fn are_true_trained_ids(db: State, kind_id: Text, ids: [Text]) -> Bool {
+  every id: Text {
+    ids.has(id) == (db.trainings.row((kind_id, id)) is not none and db.departures.row(id) is none)
+  }
+}
+
+spec fn are_true_marks(db: State, kind_id: Text, marks: [Trained]) -> Bool {
+  every it in marks {
+    db.trainings.row((kind_id, it.member_id)) == Training { teacher_id: it.teacher_id, day: it.day }
+  }
+    and every id: Text {
+      if db.trainings.row((kind_id, id)) is not none {
+        any it in marks { it.member_id == id }
+      }
+    }
 }
 
 // No day is in two bars, or between them.
@@ -88,6 +107,7 @@ export query detail(_: User, db: State, now: Now, id: Text) -> Detail {
   }
 
   claim if succeeds { db.kinds.row(id)?.is_retired == result.is_retired }
+  claim if succeeds { are_true_marks(db, id, result.trained) }
 
   detail_for(db, id, kinds.find(db, id), three_months_to(db.today(now)))
 }
@@ -139,6 +159,8 @@ fn work_for(db: State, id: Str, kind: Kind, period: Period) -> Work {
 }
 
 fn apprenticeships_for(db: State, kind_id: Str, today: Date) -> List<Apprenticeship> {
+  claim tally.are_true_apprenticeships(db, kind_id, today, result)
+
   db.pairings.all().under(kind_id).to_list().map(((key, pairing)) => shown(db, key, pairing, today))
 }
 
@@ -155,6 +177,8 @@ fn shown(db: State, key: PairingKey, pairing: Pairing, today: Date) -> Apprentic
 }
 
 fn trained_for(db: State, kind_id: Str) -> List<Trained> {
+  claim are_true_marks(db, kind_id, result)
+
   db.trainings.all().under(kind_id).to_list().map(((key, training)) => {
     Trained { member_id: key.1, teacher_id: training.teacher_id, day: training.day }
   })

@@ -38,6 +38,8 @@ export mutation update(
 
 // Retiring a kind ends its apprenticeships.
 export mutation set_retired(_: Staff, edit db: State, seen: Seen<Kind>, is_retired: Bool) {
+  claim identical(db, State { ..old db, kinds: db.kinds, pairings: db.pairings })
+
   id = seen.value.id
   kind = find(db, id)
   seen.check_unchanged(shown(id, kind))

@@ -106,11 +106,12 @@ export mutation set_disabled(
   is_disabled: Bool,
 ) {
   claim if succeeds { (db.departures.row(id) is not none) == is_disabled }
+  claim identical(db, State { ..old db, departures: db.departures, pairings: db.pairings })
 
   if is_disabled {
     members.disable(edit tx, id, members.as_staff(staff), database)
     db.departures.put(id, tx.now)
-    for key in db.pairings_of(id) { db.pairings.remove(key) }
+    db.end_pairings_of(id)
   } else {
     members.enable(edit tx, id, members.as_staff(staff), database)
     db.departures.remove(id)

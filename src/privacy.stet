@@ -1,12 +1,15 @@
-// Proves that the queries which read everyone's reports tell nothing of them but their totals. The
-// last two functions each run a query on two sets of reports. Nothing calls this code.
+// Proves that the queries which read everyone's reports tell nothing of them but their totals,
+// which are those of the bars and of running apprenticeships. The last two functions each run a
+// query on two sets of reports. Nothing calls this code.
+import time { Date }
 import server/backend { Now, User }
 import server/private_rows { Private }
+import ../share/apprenticeship { Apprenticeship }
 import ../share/bar { Bar }
 import ../share/period { Period }
 import ./coverage
-import ./state { inside, Report, State }
-import ./tally { is_true_bar, member_total }
+import ./state { inside, PairingKey, Report, State }
+import ./tally { are_true_apprenticeships, is_true_bar, learned, member_total }
 
 spec fn differ_only_in_reports(db: State, other: State) -> Bool {
   identical(other, State { ..db, reports: other.reports })
@@ -18,6 +21,15 @@ spec fn have_same_totals(db: State, other: State, period: Period) -> Bool {
     every member_id: Text {
       member_total(db, kind_id, period, member_id)
         == member_total(other, kind_id, period, member_id)
+    }
+  }
+}
+
+// Each learner whose apprenticeship is running has as many hours toward it in both.
+spec fn have_same_progress(db: State, other: State, today: Date) -> Bool {
+  every key: PairingKey {
+    if db.pairings.row(key)?.stage is some(:running(started)) {
+      learned(db, key, started, today) == learned(other, key, started, today)
     }
   }
 }
@@ -70,13 +82,41 @@ proof fn same_totals_give_one_bar(
   prove identical(bar.hours.entry_list(), other_bar.hours.entry_list())
 }
 
+proof fn same_progress_gives_one_list(
+  db: State,
+  other: State,
+  kind_id: Text,
+  today: Date,
+  listed: List<Apprenticeship>,
+  other_listed: List<Apprenticeship>,
+) {
+  require differ_only_in_reports(db, other) and have_same_progress(db, other, today)
+  require are_true_apprenticeships(db, kind_id, today, listed)
+  require are_true_apprenticeships(other, kind_id, today, other_listed)
+  claim identical(listed, other_listed)
+
+  (ids, other_ids) =
+    (listed.map(it => it.terms.learner_id), other_listed.map(it => it.terms.learner_id))
+  same_members_sorted(ids, other_ids, (a, b) => a < b)
+  prove listed.size == other_listed.size
+  prove every i, it in listed { identical(it, other_listed[i]) } by {
+    prove it.terms.learner_id == other_listed[i].terms.learner_id
+    prove tally.is_true_apprenticeship(db, kind_id, today, it)
+    prove tally.is_true_apprenticeship(other, kind_id, today, other_listed[i])
+    prove identical(it.progress, other_listed[i].progress)
+    prove identical(it.waiting_for, other_listed[i].waiting_for)
+  }
+}
+
 pub fn chart_tells_only_totals(user: User, db: State, other: State, now: Now) -> ProofOnly<Bool>
     fails nothing {
   claim result
 
   first = coverage.chart(user, db, now) catch _ { return proof_only(false) }
   second = coverage.chart(user, other, now) catch _ { return proof_only(false) }
-  spec is_alike = differ_only_in_reports(db, other) and have_same_totals(db, other, first.period)
+  spec is_alike = differ_only_in_reports(db, other)
+    and have_same_totals(db, other, first.period)
+    and have_same_progress(db, other, first.period.last)
   prove if is_alike { identical(first, second) } by {
     prove first.period == second.period
     prove first.work.size == second.work.size
@@ -86,6 +126,20 @@ pub fn chart_tells_only_totals(user: User, db: State, other: State, now: Now) ->
     }
 
     prove every i, work in first.work { identical(work.learner_ids, second.work[i].learner_ids) }
+    prove every i, work in first.work { identical(work.trained_ids, second.work[i].trained_ids) }
+    prove every i, work in first.work {
+      identical(work.apprenticeships, second.work[i].apprenticeships)
+    } by {
+      same_progress_gives_one_list(
+        db,
+        other,
+        work.id,
+        first.period.last,
+        work.apprenticeships,
+        second.work[i].apprenticeships,
+      )
+    }
+
     prove identical(first.work, second.work)
   }
 
@@ -115,6 +169,7 @@ pub fn detail_tells_only_totals(
 
   spec is_alike = differ_only_in_reports(db, other)
     and have_same_totals(db, other, a.chart.period)
+    and have_same_progress(db, other, a.chart.period.last)
     and every quarter in a.earlier { have_same_totals(db, other, quarter.period) }
   prove if is_alike { identical(a, b) } by {
     prove a.chart.period == b.chart.period
@@ -127,6 +182,15 @@ pub fn detail_tells_only_totals(
       b.chart.work[0].bar,
     )
     prove identical(a.chart.work[0].learner_ids, b.chart.work[0].learner_ids)
+    prove identical(a.chart.work[0].trained_ids, b.chart.work[0].trained_ids)
+    same_progress_gives_one_list(
+      db,
+      other,
+      id,
+      a.chart.period.last,
+      a.chart.work[0].apprenticeships,
+      b.chart.work[0].apprenticeships,
+    )
     prove identical(a.chart.work, b.chart.work)
     prove a.earlier[0].period == b.earlier[0].period
     prove a.earlier[1].period == b.earlier[1].period
@@ -136,6 +200,7 @@ pub fn detail_tells_only_totals(
     }
 
     prove identical(a.earlier, b.earlier)
+    prove identical(a.trained, b.trained)
     prove identical(a.chart.members, b.chart.members)
     prove identical(a.wished_since, b.wished_since)
   }

@@ -191,9 +191,38 @@ fn State.reports_in_week(self, kind_id: Str, week: Int) -> List<ReportRow> {
 }
 
 // The open apprenticeships in which this member learns or teaches.
-pub fn State.pairings_of(self, member_id: Str) -> List<PairingKey> {
+fn State.pairings_of(self, member_id: Str) -> List<PairingKey> {
+  claim every key: PairingKey {
+    result.has(key) == (@pairings.row(key) is some(pairing) and is_in_pair(member_id, key, pairing))
+  }
+
+  claim if result.first() is some(key) {
+    @pairings.row(key) is some(pairing) and is_in_pair(member_id, key, pairing)
+  }
+
   rows = @pairings.all().to_list().filter(((key, pairing)) => is_in_pair(member_id, key, pairing))
   rows.map(row => copy row.0)
+}
+
+pub fn State.end_pairings_of(edit self, member_id: Str) {
+  claim identical(self, State { ..old self, pairings: @pairings })
+  claim every key: PairingKey {
+    was = (old @pairings).row(key)
+    is_theirs = was is some(pairing) and is_in_pair(member_id, key, pairing)
+    identical(@pairings.row(key), if is_theirs { none } else { was })
+  }
+
+  theirs = @pairings_of(member_id)
+  for done, ended in theirs {
+    invariant every key: PairingKey {
+      identical(
+        @pairings.row(key),
+        if theirs[..done].has(key) { none } else { (old @pairings).row(key) },
+      )
+    }
+
+    @pairings.remove(ended)
+  }
 }
 
 pub const database = saved_state.Database<State>.new()
@@ -374,9 +403,10 @@ pub State is saved_state.Stored {
   fn invariants(before: State, after: State, edit checks: saved_state.Checks) {
     State { departures, kinds, wishes, pairings, .. } = after
 
-    are_pairings_sound = pairings.all_changes(before.pairings, (key, _, new_pairing) => {
+    // A row that was already there was sound, and the next rule covers what could change that.
+    are_pairings_sound = pairings.all_changes(before.pairings, (key, old_pairing, new_pairing) => {
       pairing = new_pairing else return true
-      after.may_be_open(key, pairing)
+      old_pairing?.teacher_id == pairing.teacher_id or after.may_be_open(key, pairing)
     })
 
     kept_sound = checks.keeps_rule("a saved apprenticeship may be open", are_pairings_sound)
@@ -390,8 +420,8 @@ pub State is saved_state.Stored {
       left_at is none or after.pairings_of(member_id).is_empty()
     })
 
-    are_retired_ended = kinds.all_changes(before.kinds, (id, _, kind) => {
-      kind?.is_retired == false or pairings.count_under(id) == 0
+    are_retired_ended = kinds.all_changes(before.kinds, (id, old_kind, kind) => {
+      kind?.is_retired == false or old_kind?.is_retired == true or pairings.count_under(id) == 0
     })
 
     kept_ended = checks.keeps_rule(
@@ -399,11 +429,41 @@ pub State is saved_state.Stored {
       are_unmarked_ended and are_leavers_ended and are_retired_ended,
     )
     proved require kept_ended
+
+    // At a start, every row is new.
+    prove every key: PairingKey {
+      if checks.have_passed()
+          and pairings.row(key) is some(pairing)
+          and before.pairings.row(key) is none {
+        after.is_sound(key, pairing)
+      }
+    }
+
+    proved require if before.is_valid() and checks.have_passed() { after.is_valid() }
   }
 }
 
+// The invariants look only at the rows that changed. This is what they add up to.
+spec fn State.is_valid(self) -> Bool {
+  every key: PairingKey {
+    if @pairings.row(key) is some(pairing) { @is_sound(key, pairing) }
+  }
+}
+
+spec fn State.is_sound(self, key: PairingKey, pairing: Pairing) -> Bool {
+  @wishes.row(key) is not none
+    and @kinds.row(key.0)?.is_retired == false
+    and key.1 != pairing.teacher_id
+    and @departures.row(key.1) is none
+    and @departures.row(pairing.teacher_id) is none
+}
+
+pub proof fn new_state_is_valid() { claim State {}.is_valid() }
+
 // What has to stay true for as long as an apprenticeship is open.
 fn State.may_be_open(self, key: PairingKey, pairing: Pairing) -> Bool {
+  claim result == @is_sound(key, pairing)
+
   (kind_id, learner_id) = key
   @wishes.has(key)
     and @kinds.get(kind_id)?.is_retired == false
@@ -422,7 +482,21 @@ fn State.hours_on(self, member_id: Str, day: Date) -> Hours {
 // A member's hours at one kind of work. This opens anyone's reports, so main.stet limits who calls
 // it.
 pub fn State.hours_at(self, kind_id: Str, member_id: Str, period: Period) -> Hours {
+  claim result.units == tally.member_total(self, kind_id, period, member_id)
+
   found = @reports.all_with_key(it => it.kind_and_member, (kind_id, member_id)).to_list()
+  proof tally.found_rows_add_up(
+    @reports.contents(),
+    found,
+    row => tally.by_member(row, kind_id, period, member_id),
+  )
+  prove found.sum(it => tally.by_member(it.1, kind_id, period, member_id))
+    == tally.member_total(self, kind_id, period, member_id)
+  prove every it in found {
+    tally.by_member(it.1, kind_id, period, member_id)
+      == if period.has(inside(it.1).day) { inside(it.1).hours.units } else { 0 }
+  }
+
   Hours.units(found.sum(it => {
     report = opened(it.1)
     if period.has(report.day) { report.hours.units } else { 0 }

@@ -2,9 +2,10 @@
 // to say what the code has to find. None of it is built.
 import time { Date }
 import server/private_rows { Private }
+import ../share/apprenticeship { Apprenticeship, Progress, Terms }
 import ../share/bar { Bar, is_in_order_of_ids, units_in }
 import ../share/period { Period }
-import ./state { inside, Report, ReportRow, State, week_number }
+import ./state { inside, Pairing, PairingKey, Report, ReportRow, State, week_number }
 
 // The hours in a report, as hundredths, if it's this member's and for this day.
 pub spec fn on_day(row: Private<Report>, member_id: Str, day: Date) -> Int {
@@ -45,6 +46,58 @@ pub spec fn is_true_bar(db: State, kind_id: Str, period: Period, bar: Bar) -> Bo
     }
     and every _, hours in bar.hours { hours > 0 }
     and is_in_order_of_ids(bar.hours)
+}
+
+// A learner's hours toward their goal.
+pub spec fn learned(db: State, key: PairingKey, started: Date, today: Date) -> Int {
+  member_total(db, key.0, Period { first: started, last: today }, key.1)
+}
+
+pub spec fn is_true_progress(
+  db: State,
+  key: PairingKey,
+  pairing: Pairing,
+  today: Date,
+  shown: Progress?,
+) -> Bool {
+  :running(started) = pairing.stage else return shown is none
+  (hours, due) = (learned(db, key, started, today), started.day_number() + 7 * pairing.weeks)
+  shown is some(progress)
+    and progress.hours.units == hours
+    and progress.due.day_number() == due
+    and progress.is_overdue == (today.day_number() > due and hours < pairing.goal.units)
+}
+
+// Whether these are just a kind's open apprenticeships, in the order of their learners' ids.
+pub spec fn are_true_apprenticeships(
+  db: State,
+  kind_id: Text,
+  today: Date,
+  listed: [Apprenticeship],
+) -> Bool {
+  learner_ids = listed.map(it => it.terms.learner_id)
+  every it in listed { is_true_apprenticeship(db, kind_id, today, it) }
+    and every id: Text {
+      learner_ids.has(id) == (db.pairings.row((kind_id, id)) is not none)
+    }
+    and learner_ids.strictly_sorted((a, b) => a < b)
+}
+
+pub spec fn is_true_apprenticeship(
+  db: State,
+  kind_id: Text,
+  today: Date,
+  it: Apprenticeship,
+) -> Bool {
+  Terms { learner_id, teacher_id, goal, weeks } = it.terms
+  saved = db.pairings.row((kind_id, learner_id)) else return false
+  awaits_learner = saved.stage is :proposed | :teacher_agreed
+  awaits_teacher = saved.stage is :proposed | :learner_agreed
+  saved == Pairing { id: it.id, teacher_id, goal, weeks, stage: saved.stage }
+    and it.waiting_for
+      == (if awaits_learner { [learner_id] } else { [] })
+        + (if awaits_teacher { [teacher_id] } else { [] })
+    and is_true_progress(db, (kind_id, learner_id), saved, today, it.progress)
 }
 
 // This is the brief's rule, in terms of what's saved.

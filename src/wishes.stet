@@ -23,6 +23,8 @@ export mutation set(_: User, edit db: State, edit tx: Tx, kind_id: Text, is_wish
     other == (kind_id, tx.user_id) or db.wishes.row(other) == (old db).wishes.row(other)
   }
 
+  claim identical(db, State { ..old db, wishes: db.wishes, pairings: db.pairings })
+
   kind = kinds.find(db, kind_id)
   key = (kind_id, tx.user_id)
   if not is_wished {
