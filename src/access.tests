@@ -1,6 +1,6 @@
 import calls { Edit, Seen }
 import server/access_test { Customer }
-import server/scenarios { TestClient, anonymous }
+import server/scenarios { TestClient, anonymous, wait }
 import server/two_worlds
 import ../share/apprenticeship { Terms }
 import ../share/hours { Hours }
@@ -26,6 +26,7 @@ test "each route keeps users apart" with scenarios {
     :shared("/_calls/reset/*"),
     :shared("/_calls/coverage/*"),
     :shared("/_calls/kinds/list"),
+    :shared("/_calls/apprenticeships/my_marks"),  // Any member can see who is trained.
     :shared_input("/_calls/reports/*", "kind_id"),
     :shared_input("/_calls/wishes/set", "kind_id"),
   ])
@@ -43,7 +44,9 @@ test "only planners can tell what a member's email address is" with scenarios {
       () => admin.post_call(Server.people.invite("Ann", "ann@example.com", :member)),
       () => admin.post_call(Server.people.invite("Ann", "amy@example.com", :member)),
     )
-    keep_hours(bo, add_kind(admin, "Cooking"), "soup")
+    cooking = add_kind(admin, "Cooking")
+    for member in [admin, bo] { keep_hours(member, cooking, "soup") }
+    keep_apprenticeships(admin, bo, admin, cooking)
   })
 }
 
@@ -61,6 +64,36 @@ test "nobody else can tell the day or the note of a report, even an admin" with 
     admin.send(Server.people.invite("Cy", "cy@example.com", :member))
     admin.send(Server.people.withdraw(id_of(admin, "cy")))
     for outsider in [admin, bo] { keep_hours(outsider, care, "a walk") }
+  })
+}
+
+test "an apprenticeship tells no day or note, beyond what its total does" with scenarios {
+  set_time_limit(5m)
+  is_running = each(true, false)
+  two_worlds.run(play, worlds => {
+    (admin, (ann, learner_id), (bo, teacher_id)) =
+      (signed_in("admin"), invited("ann"), invited("bo"))
+    care = add_kind(admin, "Elder care")
+    for member in [admin, ann, bo] { keep_hours(member, care, "a walk") }
+    keep_apprenticeships(admin, admin, bo, care)
+    terms = Terms { learner_id, teacher_id, goal: 10, weeks: 4 }
+    id = admin.send(Server.apprenticeships.propose(care, terms))
+    bo.send(Server.apprenticeships.agree(id))
+    if is_running { ann.send(Server.apprenticeships.agree(id)) }
+    wait(24h * 10)
+
+    // Until she agrees, nobody can tell whether a report would have counted.
+    other_day = if is_running { "2027-03-03" } else { "2027-02-20" }
+    clinic = Entry { ..entry_of(care, 2, "2027-03-06"), note: "clinic" }
+    _ = worlds.secretly_either(
+      owner: ann,
+      outsiders: [copy admin, copy bo, anonymous()],
+      () => ann.post_call(Server.reports.add(clinic)),
+      () => ann.post_call(Server.reports.add(entry_of(care, 2, other_day))),
+    )
+    expect bo.send(Server.apprenticeships.sign_off(id)) fails e and e.kind is :invalid
+    admin.send(Server.people.invite("Cy", "cy@example.com", :member))
+    admin.send(Server.people.withdraw(id_of(admin, "cy")))
   })
 }
 
