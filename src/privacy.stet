@@ -98,14 +98,6 @@ proof fn same_progress_gives_one_list(
   (ids, other_ids) =
     (listed.map(it => it.terms.learner_id), other_listed.map(it => it.terms.learner_id))
   same_members_sorted(ids, other_ids, (a, b) => a < b)
-  prove listed.size == other_listed.size
-  prove every i, it in listed { identical(it, other_listed[i]) } by {
-    prove it.terms.learner_id == other_listed[i].terms.learner_id
-    prove tally.is_true_apprenticeship(db, kind_id, today, it)
-    prove tally.is_true_apprenticeship(other, kind_id, today, other_listed[i])
-    prove identical(it.progress, other_listed[i].progress)
-    prove identical(it.waiting_for, other_listed[i].waiting_for)
-  }
 }
 
 pub fn chart_tells_only_totals(user: User, db: State, other: State, now: Now) -> ProofOnly<Bool>
