@@ -2,6 +2,8 @@
 
 A web app that shows an income-sharing community which of its work rests on one person. Members report their hours and mark what they'd like to learn. Each kind of work is drawn as a bar, divided among the people who did it in the last three months. Tick someone as away, and their part of every bar disappears, with willing learners listed beside it.
 
+On a kind's screen, a planner can pair a learner with a teacher. The two agree under My hours, and the learner's hours then count toward a goal. Once the teacher signs them off, the chart lists them under "Can cover".
+
 ## Starting it
     ADMIN_EMAIL=you@example.com ADMIN_PASSWORD='a long password' stet run --watch
 
@@ -19,7 +21,21 @@ These are proved for every mutation, including any that's added later, and are a
 
 A server that refused everything would keep those rules too. So it's also proved that a new report or a wish is accepted exactly when it's valid, and that a report, a correction, a deletion or a wish saves what was asked for, and leaves the rest of its table alone. That a valid correction or deletion is accepted is only tested.
 
-Those rules go by who is signed in. The compiler checks that the app never uses the calls with which staff could set a member's address or password, or see the code that's mailed to them. Whoever can read a member's mail can still sign in as them, as can whoever reads the log if SMTP is `log`.
+### Apprenticeships
+These are proved for every mutation too, and checked on each save.
+- Only planners and admins propose one, and its terms never change. It runs only once the learner and the teacher have each agreed themselves, and starts on that day.
+- One is open only while the learner has the work marked, neither of the pair has left, and the kind isn't retired. This is also checked on all the saved rows when a new release starts.
+- Nobody becomes trained except by their own teacher's sign-off, with the goal reached, and that closes the apprenticeship.
+- Only the pair, a planner or an admin can end one. Only the trained member, a planner or an admin can remove a mark.
+
+It's also proved of today's mutations that:
+- A proposal is accepted exactly when NOTES.md says, and saves the terms that were asked for. An agreement, a sign-off or an ending is accepted whenever the right person may make it, and takes effect.
+- Those, and removing a mark, change nothing but apprenticeships and marks. So they change no hours, wish, bar or fragile mark. Retiring a kind or marking a leaver changes nobody's hours or wishes.
+
+That a mark can be removed, that unmarking, leaving or retiring ends no other apprenticeship, and that a refusal gives the right reason are only tested.
+
+### Signing in
+All those rules go by who is signed in. The compiler checks that the app never uses the calls with which staff could set a member's address or password, or see the code that's mailed to them. Whoever can read a member's mail can still sign in as them, as can whoever reads the log if SMTP is `log`.
 
 ### What the chart shows
 | Proved | Only tested |
@@ -29,35 +45,40 @@ Those rules go by who is signed in. The compiler checks that the app never uses 
 | Work is fragile exactly when one person did over half of those hours | That each screen draws the mark |
 | Absences uncover just those people's hours, and one more never uncovers less. The people who are away are those who are ticked, and those who have left | Reading the ticks from the address, and the figures above the chart |
 | The order is by the share that would be lost, if anyone is ticked, then fragile work, then the largest share that one person did. Shares are compared to a millionth | That ties go by name |
-| The learners are those who marked the work, apart from anyone who has left and the person on whom it rests. Those who have done the most come first | The day on which each marked it |
-| Work needs a learner exactly when it's fragile or would lose over half, and no learner would be there | That the row says so |
+| The learners are those who marked the work, apart from anyone who is trained or has left, and the person on whom it rests. Those who have done the most come first | The day on which each marked it |
+| Those who can cover are those who are trained, apart from anyone who has left and the person on whom it rests. A kind's screen is sent every trained mark, with its teacher and day | Their order, and the drawing |
+| Work needs a learner exactly when it's fragile or would lose over half, and neither a learner nor anyone who can cover would be there | That the row says so, and the figure that counts those rows |
+| Each kind comes with just its open apprenticeships, their terms and who has yet to agree. Progress is exactly the learner's saved hours from the starting day through today. It's overdue exactly when the due day has passed and the goal isn't reached | Which of them each screen lists, its buttons, "teacher away", and that the learner is told what others will see |
 | A share reads 0%, 50% or 100% only when it's exactly that, and is otherwise within half a point | Which hours each screen passes in |
 | Whenever a screen asks the chart for someone's name, it gets the one that's saved, or a blank if there's none | That everyone who has hours still has a name |
 
 The compiler checks that the chart screen can't call any mutation, and nor can the frames around it, except to sign in or out. So trying out an absence never changes a saved record.
 
 ### What others can learn of your reports
-It's proved that the chart and a kind's own screen are sent nothing that depends on anyone's reports, apart from each member's total for each kind and period. That covers the order of a reply, and a refusal. So a note makes no difference, and nor does a day that stays within its bar's period. It's also proved that your weekly sheet is only given reports that are yours. That it gets all of them is only tested.
+It's proved that the chart and a kind's own screen are sent nothing that depends on anyone's reports, apart from each member's total for each kind and period, and the progress of each running apprenticeship. That covers the order of a reply, and a refusal. So a note makes no difference, and nor does a day that stays within its bar's period, and on the same side of an apprenticeship's start. It's also proved that your weekly sheet is only given reports that are yours. That it gets all of them is only tested.
 
-The compiler checks that only those two queries can get a bar, and that only src/access.stet and src/state.stet can open a report or search by its day. That the other routes tell nothing of a report is only tested, and so is what a visitor can see. Nothing covers how long a reply takes.
+The compiler checks that only those two queries can get a bar, that only they and a sign-off can get anyone's progress, that only a proposal can ask whether a member is on a bar, and that only src/access.stet and src/state.stet can open a report or search by its day. That the other routes tell nothing of a report is only tested, and so is what a visitor can see. Nothing covers how long a reply takes.
 
 **A report's day isn't safe from someone who compares totals,** though its note is.
 - Anyone can watch a total rise when hours are reported, and fall when they pass out of the three months. The fall tells their day.
+- Progress tells which hours were done since the starting day. On that day it's one day's hours, and later a rise in it can be watched too.
 - A planner needn't wait. Changing the time zone can move today by a day or two, and so move each end of each bar's period, by a few days near a month's end. Hours that then leave a bar or join it have told their day.
 
 The proofs rely on Stet's store and its sign-in, and on its experimental model of a page. Everything else is only tested, mostly by scenes that open the real page for several people.
 
 ## Reading the code
 - src/state.stet has the saved data and its rules, and src/access.stet says who may see a report. The other files in src/ export what the screens call.
+- src/apprenticeships.stet proposes, agrees, signs off and ends. An open apprenticeship is saved as a `Pairing`, and a trained mark as a `Training`.
 - src/naming.stet says when two names look the same, and when one can be read.
 - share/bar.stet has the arithmetic of a bar, and share/chart.stet has what a planner reads off it, each with its proofs. Both the server and the page use share/.
 - src/tally.stet says what the saved reports add up to, and src/privacy.stet proves that the chart tells no more. Only proofs use those two.
 - site/src/ has the screens, starting from app.stet and chart_screen.stet.
 - src/alder_creek.tests builds a sample community, which is handy for screenshots.
 
-The page uses Stet's look, data_table, dialog, toasts, tooltips, combobox, avatar and icons. It leaves out three parts that might fit:
+The page uses Stet's look, data_table, dialog, toasts, tooltips, combobox, avatar and icons. It leaves out these parts that might fit:
 - **combobox's MultiSelect,** for absences, since a planner needs to see everyone and what they carry before choosing.
-- **data_table,** for the week's sheet and the bars, which are a calendar and a drawing.
+- **data_table,** for the week's sheet and the bars, which are a calendar and a drawing, and for open apprenticeships, each of which is a few sentences and a decision.
+- **combobox's SelectField,** for a learner and a teacher, since a kind has few enough of each for a plain select.
 - **menus,** on the People screen. With mutations in its menu items, the compiler could no longer tell that the chart screen calls none, so People uses a dialog.
 
 ## Putting it online
@@ -67,5 +88,6 @@ For a hosting service, run `stet release --verify --target x86_64-linux-gnu` and
 - HOST=0.0.0.0 serves other machines, and PORT is 8080 by default. HOSTS lists the names that people call it by, separated by commas, such as notes.example.com or a router's nas.lan or nas.fritz.box. The server refuses any other, apart from an address or a local name such as localhost.
 - STET_BEHIND_PROXY=https says that a proxy in front of it handles TLS. With no proxy, as on a local network, set it to `none`. Passwords and cookies then travel unencrypted.
 - DATA is the folder that it saves in, which has to be on a disk that lasts. After the first start, set DATA_THERE=1, so that it won't start empty if that disk is missing. Back it up with `out/backup --from FOLDER --to NEW_FOLDER`, and never with cp.
+- Data from before apprenticeships opens as it is. An older release won't start on data that has one, or a trained mark (`stet doc STORE-MIGRATIONS.back`).
 - ADMIN_EMAIL and ADMIN_PASSWORD add an admin. Use an address that's yours, since its mail can reset the password. If no admin can sign in, a new address adds another.
 - SMTP is the mail relay's HOST:PORT, and SMTP_LOGIN is user:password@HOST if it needs a login. MAIL_FROM is the sender's address, and SITE_URL is where a mail's links lead.
