@@ -3,8 +3,7 @@
 ## Open questions
 Each says what the app does today.
 
-- **Should an apprentice stay beside the bar once the work rests on them?** They don't, since the person on whom work rests is never listed as its learner. It can happen when a teacher stands back and the learner does most of the hours. The apprenticeship goes on, and is still on the kind's screen and on My hours.
-- **Should an apprenticeship end if its teacher could no longer be proposed?** It doesn't. Their hours or their trained mark only matter when it's proposed, so a teacher who has since lost both can still agree and sign off.
+- **Should a copy that would break rule 6 stop the whole copying?** It doesn't. Just that report is left out, and I'm told why. So in the present week only the days through today are filled, and copying again later in the week fills the days that have come since. If a day has room for only one of two reports of a kind, one is copied, and the other then has to be reported by hand.
 
 ## Rules that always hold
 1. Only I can add, change or delete my hours. A planner or an admin can't.
@@ -18,6 +17,9 @@ Each says what the app does today.
 9. No apprenticeship runs unless its learner and its teacher each agreed themselves, the learner still has the work marked, neither has left, and the kind isn't retired.
 10. Nobody becomes trained except by their own teacher's sign-off, with the goal reached.
 11. Apprenticeships never change anyone's hours or wishes, a bar, or which work is fragile.
+12. Copying the week before never changes or removes a saved report.
+13. Each copy has the kind and hours of one of my own reports from seven days earlier.
+14. Copying the same week twice, even from two tabs at once, adds no more than copying it once.
 
 | Who | May |
 |-|-|
@@ -42,6 +44,13 @@ Each says what the app does today.
 - A member's or a kind's name needs something visible, and can't have a control character or one that reverses text. A saved name that breaks either rule on names stays. Such a kind can be retired, but any other edit has to rename it.
 - Nobody joins without an invitation.
 
+### Copying the week before
+- On My hours, "Copy the week before" asks me to confirm, and copies my reports from that week to the same weekdays of the one that's shown. It's disabled if I have none there.
+- A copy is an ordinary report of mine, with no note.
+- A report is left out if its work is retired, its new day had one of that kind before this copying began, that day hasn't come or is a year or more ago, or the day would go over 50 reports or 24 hours. The first of those that applies is the reason given.
+- Reports are tried in the sheet's order, so a short one can still be copied after a longer one didn't fit.
+- I'm then told how many reports and hours were copied, and how many were left out for each reason. If any were, the notice stays until I dismiss it.
+
 ### Apprenticeships
 - A proposal has a learner, a teacher, a goal of over 0 and at most 500 hours, and a length of 1 to 52 whole weeks. These can't be edited.
 - The kind isn't retired, and neither person has left. The learner has it marked, isn't trained in it, and has no open (proposed or running) apprenticeship for it. The teacher is someone else, who has hours on its current bar or is trained in it. A refusal says why.
@@ -50,8 +59,9 @@ Each says what the app does today.
 - While it runs, every member sees that total, and the learner is told so before agreeing.
 - The teacher can sign it off while progress is at or over the goal. That closes it, and the learner stays trained until the mark is removed, whatever happens to hours, wishes or the teacher.
 - It ends when it's declined or ended, the learner unmarks the work, either of them leaves, or the kind is retired. An ended one disappears and never resumes. A late answer to it does nothing to a new one, even with the same terms.
+- While I'm the learner in an open one, unticking "I'd like to learn this" first says that it will end, and lets me cancel.
 - A kind's screen lists its open apprenticeships, and who is trained, by whom and when, including those who have left. My hours lists my open ones.
-- Beside a bar, a learner whose apprenticeship is running has their teacher, their progress, any "Overdue", and "teacher away" while the teacher is ticked.
+- Beside a bar, a learner whose apprenticeship is running has their teacher, their progress, any "Overdue", and "teacher away" while the teacher is ticked. Their progress takes the place of the "h so far" that other learners have.
 - The teachers of open apprenticeships and trained members can be ticked even with no hours.
 
 ### Decided by the owner
@@ -62,3 +72,5 @@ Each says what the app does today.
 - **The hours of someone who has left still count,** until they're over three months old. They're always drawn as away. Nobody can correct those hours unless the member is welcomed back.
 - **A day takes 50 reports at most,** so that one member can't fill the server's memory. A day that already has more can be corrected, but gains none.
 - **Letters of two alphabets that look alike don't count as the same.** So a member can copy the name Ann with a Cyrillic A. A planner can tell the two apart by their addresses under People.
+- **An apprentice drops off the list beside the bar once the work rests on them,** as any such learner does. The apprenticeship goes on, and is still on the kind's screen and on My hours.
+- **A teacher's hours or trained mark only matter at the proposal.** So a teacher who has since lost both can still agree and sign off.
