@@ -5,7 +5,7 @@ import server/scenarios { TestClient, anonymous, becomes_true, kill, start, wait
 import ../share/hours { Hours }
 import ../share/period { date, days_after }
 import ./account { joined, signed_in }
-import ./apprenticeships { new_office, terms_of }
+import ./apprenticeships { new_office, Office, terms_of }
 import ./community { move_to }
 import ./kinds { add_kind, retire }
 import ./main { play }
@@ -334,20 +334,38 @@ test "a learner's teacher and progress are beside the bar, once it's running" wi
     office.theo.agree(office.propose(terms_of(office.theo, office.priya)))
     _ = office.case_2()
     tab = office.kenji.client.open_tab("/")
-    expect beside_books(tab) == [
-      "Would like to learn",
-      "Priya",
-      "11.5 h so far",
-      "with Wendell",
-      "9.5 of 10 hours",
-      "Theo",
-    ]
+    expect beside_books(tab)
+      == ["Would like to learn", "Priya", "with Wendell", "9.5 of 10 hours", "Theo"]
     expect tab.texts(within("Bookkeeping", ".verdict")) == ["Rests on Wendell, who did 72% of it."]
     expect tab.texts(css(".work:has(.fragile) .total")) == ["5 hours", "41.5 hours"]
 
     tab.click("Priya is away")
     expect beside_books(tab)
       == ["Would like to learn", "Priya", "away", "with Wendell", "9.5 of 10 hours", "Theo"]
+  })
+}
+
+test "progress takes the place of a learner's hours so far, just while it's running"
+    with test_tabs {
+  play(() => {
+    office = new_office()
+    Office { priya, theo, wendell, books, .. } = office
+    _ = report(theo.client, books, 1)
+    id = office.propose(terms_of(priya, wendell))
+    priya.agree(id)
+    _ = report(priya.client, books, 6.5)
+    tab = office.kenji.client.open_tab("/")
+    waiting: List<Text> = ["Would like to learn", "Priya", "8.5 h so far", "Theo", "1 h so far"]
+    expect beside_books(tab) == waiting
+
+    wendell.agree(id)
+    tab.reload()
+    expect beside_books(tab)
+      == ["Would like to learn", "Priya", "with Wendell", "6.5 of 10 hours", "Theo", "1 h so far"]
+
+    wendell.client.send(Server.apprenticeships.end(id))
+    tab.reload()
+    expect beside_books(tab) == waiting
   })
 }
 

@@ -84,14 +84,15 @@ view Learners(work: Work, chart: Chart, absent: Set<Text>) {
       <ul>
         for id in learner_ids key id {
           so_far = work.bar.hours_of(id)
+          apprenticeship = work.apprenticeships.first_where(it => it.terms.learner_id == id)
           <li class="learner" class.away={absent.has(id)}>
             <span class="name">{chart.name_of(id)}</span>
             if absent.has(id) {
               <small>"away"</small>
-            } else if so_far > 0 {
+            } else if so_far > 0 and apprenticeship?.progress is none {
               <small>"{figure(so_far)} h so far"</small>
             }
-            if work.apprenticeships.first_where(it => it.terms.learner_id == id) is some(theirs) {
+            if apprenticeship is some(theirs) {
               <Teaching apprenticeship={theirs} chart={chart} absent={absent}/>
             }
           </li>
