@@ -66,6 +66,11 @@ pub fn Work.can_cover(self) -> List<Text> {
   @trained_ids.filter(id => mainstay != id)
 }
 
+// Whether this member is the learner in an open apprenticeship.
+pub fn Work.has_apprentice(self, member_id: Str) -> Bool {
+  @apprenticeships.any(it => it.terms.learner_id == member_id)
+}
+
 pub fn Work.needs_a_learner(self, absent: Set<Text>) -> Bool {
   spec would_lose_most = 2 * held_by(@bar.hours, absent) > units_in(@bar)
   spec has_cover = any id: Text {

@@ -603,6 +603,58 @@ test "case 5: one that's declined disappears, and can be proposed again" with te
   })
 }
 
+const books_box = "I'd like to learn Bookkeeping"
+
+fn Resident.wishes(self) -> List<Text> { @client.send(Server.wishes.mine()) }
+
+test "a learner is asked before unticking ends their apprenticeship, and can cancel"
+    with test_tabs {
+  set_time_limit(2m)
+  (is_running, is_on_list) = (each(true, false), each(true, false))
+  play(() => {
+    office = new_office()
+    Office { priya, wendell, books, .. } = office
+    id = office.propose(terms_of(priya, wendell))
+    if is_running {
+      for member in [priya, wendell] { member.agree(id) }
+    }
+
+    tab = priya.client.open_tab(if is_on_list { "/work" } else { "/work/{books}" })
+    tab.click(books_box)
+    expect tab.is_visible("Your apprenticeship in it will end, and can't be resumed.")
+    tab.click("Cancel")
+    expect tab.is_checked(books_box) and priya.wishes() == [books] and office.open_ids() == [id]
+
+    tab.click(books_box)
+    tab.click("Untick and end it")
+    expect not tab.is_checked(books_box)
+    expect priya.wishes().is_empty() and office.open_ids().is_empty()
+  })
+}
+
+test "nobody is asked about an untick that ends nothing" with test_tabs {
+  set_time_limit(2m)
+  is_on_list = each(true, false)
+  play(() => {
+    office = new_office()
+    Office { priya, theo, wendell, books, cooking, .. } = office
+    wish_for(wendell.client, books)
+    wish_for(priya.client, cooking)
+    id = office.case_1()
+    for (member, kind_id, name) in [
+      (theo, books, "Bookkeeping"),
+      (wendell, books, "Bookkeeping"),
+      (priya, cooking, "Cooking"),
+    ] {
+      tab = member.client.open_tab(if is_on_list { "/work" } else { "/work/{kind_id}" })
+      tab.click("I'd like to learn {name}")
+      expect tab.count(css("dialog")) == 0 and not member.wishes().has(kind_id)
+    }
+
+    expect office.open_ids() == [id]
+  })
+}
+
 test "a kind's screen lists its apprenticeships for everyone, and a planner can end one"
     with test_tabs {
   play(() => {

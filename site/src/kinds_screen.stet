@@ -18,6 +18,7 @@ view KindsScreen() at "/work" in Shell {
   live wished = await Server.wishes.mine()
   live trained_in = await Server.apprenticeships.my_marks()
   live chart = await Server.coverage.chart()
+  live my_id = await Server.account.my_id()
   live shown = @all_kinds.filter(
     kind => not kind.is_retired or @is_planner or @wished.has(kind.id) or @trained_in.has(kind.id)
   )
@@ -60,6 +61,7 @@ view KindsScreen() at "/work" in Shell {
           <KindCard
             kind={kind}
             chart={@chart}
+            my_id={@my_id}
             is_wished={@wished.has(kind.id)}
             may_edit={@is_planner}
             on.edit={@editing_id = kind.id}
@@ -84,8 +86,9 @@ fn shelves(all_kinds: [Kind]) -> List<(Area?, List<Kind>)> {
   groups.filter(group => not group.1.is_empty())
 }
 
-view KindCard(kind: Kind, chart: Chart, is_wished: Bool, may_edit: Bool, on.edit) {
+view KindCard(kind: Kind, chart: Chart, my_id: Text, is_wished: Bool, may_edit: Bool, on.edit) {
   live name = kind.details.name
+  live is_apprentice = chart.work.any(work => work.id == kind.id and work.has_apprentice(my_id))
 
   <li class="card">
     <div class="title">
@@ -102,7 +105,7 @@ view KindCard(kind: Kind, chart: Chart, is_wished: Bool, may_edit: Bool, on.edit
     </div>
     <p class="about muted">{kind.details.about}</p>
     if not kind.is_retired or is_wished {
-      <WishBox kind_id={kind.id} name={@name} is_wished={is_wished}/>
+      <WishBox kind_id={kind.id} name={@name} is_wished={is_wished} is_apprentice={@is_apprentice}/>
     }
   </li>
 }
