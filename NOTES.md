@@ -59,7 +59,7 @@ Each says what the app does today.
 - While it runs, every member sees that total, and the learner is told so before agreeing.
 - The teacher can sign it off while progress is at or over the goal. That closes it, and the learner stays trained until the mark is removed, whatever happens to hours, wishes or the teacher.
 - It ends when it's declined or ended, the learner unmarks the work, either of them leaves, or the kind is retired. An ended one disappears and never resumes. A late answer to it does nothing to a new one, even with the same terms.
-- While I'm the learner in an open one, unticking "I'd like to learn this" first says that it will end, and lets me cancel.
+- While I'm the learner in an open one, unticking "I'd like to learn this" first says that it will end, and lets me cancel. If my screen hadn't heard of it yet, the untick is refused, and I'm told why.
 - A kind's screen lists its open apprenticeships, and who is trained, by whom and when, including those who have left. My hours lists my open ones.
 - Beside a bar, a learner whose apprenticeship is running has their teacher, their progress, any "Overdue", and "teacher away" while the teacher is ticked. Their progress takes the place of the "h so far" that other learners have.
 - The teachers of open apprenticeships and trained members can be ticked even with no hours.

@@ -632,6 +632,25 @@ test "a learner is asked before unticking ends their apprenticeship, and can can
   })
 }
 
+test "an untick doesn't end an apprenticeship that its screen hadn't heard of" with test_tabs {
+  play(() => {
+    office = new_office()
+    tab = office.priya.client.open_tab("/work")
+    tab.set_network(:offline)
+    id = office.propose(terms_of(office.priya, office.wendell))
+    tab.click(books_box)
+    expect not tab.is_checked(books_box)
+    tab.set_network(:ok)
+    expect becomes_true(30s, () => tab.is_checked(books_box))
+    expect tab.has_text(css("body"), "You now have an apprenticeship in Bookkeeping")
+    expect office.open_ids() == [id]
+
+    tab.click(books_box)
+    tab.click("Untick and end it")
+    expect office.open_ids().is_empty()
+  })
+}
+
 test "nobody is asked about an untick that ends nothing" with test_tabs {
   set_time_limit(2m)
   is_on_list = each(true, false)

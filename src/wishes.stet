@@ -3,7 +3,7 @@
 import calls
 import server/backend { Tx, User }
 import ./kinds
-import ./state { State, Wish }
+import ./state { PairingKey, State, Wish }
 
 // Gives the ids of those kinds.
 export query mine(user: User, db: State) -> List<Text> {
@@ -11,10 +11,25 @@ export query mine(user: User, db: State) -> List<Text> {
 }
 
 // This takes the new value and isn't a toggle, so a screen that's behind can't do the opposite of
-// what was meant. Unmarking the work ends their apprenticeship for it.
-export mutation set(_: User, edit db: State, edit tx: Tx, kind_id: Text, is_wished: Bool) {
+// what was meant. Unmarking the work ends their apprenticeship for it. A screen that hasn't warned
+// of that sets `keeps_apprenticeship`, in case there's one that it hasn't heard of yet.
+export mutation set(
+  _: User,
+  edit db: State,
+  edit tx: Tx,
+  kind_id: Text,
+  is_wished: Bool,
+  keeps_apprenticeship: Bool = false,
+) {
+  spec would_end = not is_wished and (old db).pairings.row((kind_id, old tx.user_id)) is not none
   claim succeeds
-    == ((old db).kinds.row(kind_id) is some(saved) and not (is_wished and saved.is_retired))
+    == ((old db).kinds.row(kind_id) is some(saved)
+      and not (is_wished and saved.is_retired)
+      and not (would_end and keeps_apprenticeship))
+  claim if keeps_apprenticeship {
+    every it: PairingKey { db.pairings.row(it) == (old db).pairings.row(it) }
+  }
+
   claim if succeeds {
     (db.wishes.row((kind_id, tx.user_id)) is not none) == is_wished
   }
@@ -28,6 +43,12 @@ export mutation set(_: User, edit db: State, edit tx: Tx, kind_id: Text, is_wish
   kind = kinds.find(db, kind_id)
   key = (kind_id, tx.user_id)
   if not is_wished {
+    if keeps_apprenticeship and db.pairings.has(key) {
+      fail calls.invalid(
+        "You now have an apprenticeship in {kind.details.name}, so it's still ticked."
+      )
+    }
+
     db.wishes.remove(key)
     db.pairings.remove(key)
   } else if kind.is_retired {

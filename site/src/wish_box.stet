@@ -12,7 +12,7 @@ pub view WishBox(kind_id: Text, name: Str, is_wished: Bool, is_apprentice: Bool)
       checked={Server.wishes.set.pending_for(kind_id)?.is_wished else is_wished}
       on.change={
         if checked or not is_apprentice {
-          Server.wishes.set(kind_id, checked)
+          Server.wishes.set(kind_id, checked, keeps_apprenticeship: true)
         } else if await dialog.confirm(
           "Untick {name}?",
           detail: "Your apprenticeship in it will end, and can't be resumed.",
