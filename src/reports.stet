@@ -42,6 +42,12 @@ export query week(user: User, db: State, now: Now, day: Date?) -> Week {
   Week { today, days, reports, recent_weeks: recent_weeks(db, user, today) }
 }
 
+// The user's reports for the seven days before this week, with their ids.
+pub fn reports_of_week_before(db: State, user: User, days: Period) -> List<(Text, Report)> {
+  first = days.first.plus_days(-7) else return []  // The calendar begins in the year 0.
+  access.own_reports(db, user, Period { first, last: days_after(days.first, -1) })
+}
+
 fn recent_weeks(db: State, user: User, today: Date) -> List<WeekTotal> {
   var totals = List<WeekTotal>()
   for weeks_ago in reverse 0..weeks_in_three_months {
@@ -146,11 +152,13 @@ fn check_day(day: Date, today: Date) {
     )
   }
 
-  // A mistyped year would otherwise put the hours where nobody would look for them.
-  if day.months_until(today) >= 12 {
+  if is_too_old(day, today) {
     fail calls.invalid("That's a year or more ago. Check the date.", field: "day")
   }
 }
+
+// A mistyped year would otherwise put the hours where nobody would look for them.
+pub fn is_too_old(day: Date, today: Date) -> Bool { day.months_until(today) >= 12 }
 
 fn check_day_takes_another(db: State, user: User, day: Date) {
   count = access.own_report_count_on(db, user, day)

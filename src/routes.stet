@@ -5,6 +5,7 @@ import ./account
 import ./account_mail
 import ./apprenticeships
 import ./community
+import ./copying
 import ./coverage
 import ./kinds
 import ./people
@@ -25,6 +26,7 @@ pub fn add(edit router: backend.Router) {
   account.add_routes(edit router)
   apprenticeships.add_routes(edit router)
   community.add_routes(edit router)
+  copying.add_routes(edit router)
   coverage.add_routes(edit router)
   kinds.add_routes(edit router)
   people.add_routes(edit router)
