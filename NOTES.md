@@ -49,7 +49,7 @@ Each says what the app does today.
 - A copy is an ordinary report of mine, with no note.
 - A report is left out if its work is retired, its new day had one of that kind before this copying began, that day hasn't come or is a year or more ago, or the day would go over 50 reports or 24 hours. The first of those that applies is the reason given.
 - Reports are tried in the sheet's order, so a short one can still be copied after a longer one didn't fit.
-- I'm then told how many reports and hours were copied, and how many were left out for each reason. If any were, the notice stays until I dismiss it.
+- I'm then told how many reports and hours were copied, and how many were left out for each reason. The notice stays for 20 seconds if any were.
 
 ### Apprenticeships
 - A proposal has a learner, a teacher, a goal of over 0 and at most 500 hours, and a length of 1 to 52 whole weeks. These can't be edited.

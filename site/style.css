@@ -23,6 +23,9 @@ h3 a:hover { text-decoration: underline }
 .me { display: flex; gap: .5rem; align-items: center; color: inherit; text-decoration: none }
 .me .wide-only { max-width: 9rem; overflow: hidden; text-overflow: ellipsis; white-space: nowrap }
 
+/* A phone has the nav along the bottom, and a notice mustn't cover that. */
+@media (max-width: 52rem) { .toasts { --toasts-inset: auto 1rem 4.25rem auto } }
+
 .sign-in { width: 100%; max-width: 24rem; margin-inline: auto }
 .signed-out { visibility: hidden }
 .sign-in-again { width: 26rem; border: 0; background: none; box-shadow: none }

@@ -2,13 +2,16 @@
 // asked for copying.
 import calls { Seen }
 import tasks
-import server/scenarios { TestClient, anonymous, kill, start, wait }
+import test_tabs { BrowserTab, css }
+import server/scenarios { TestClient, anonymous, becomes_true, kill, start, wait }
+import ../share/bar { Bar }
 import ../share/period { date }
 import ./account { joined, signed_in }
 import ./community { move_to }
 import ./kinds { add_kind, retire }
 import ./main { play }
 import ./reports { correct, Entry, entry_of, OwnReport, report }
+import ./coverage
 
 with scenarios
 
@@ -144,6 +147,155 @@ test "a week is copied whole or not at all, even if the server crashes or its di
     kill()
     start([])
     expect copy_onto(kitchen.ann).copied is 0 | 4
+    expect entries(kitchen.ann) == kitchen.all_four_copies()
+  })
+}
+
+// ## Through the page
+
+const button = "Copy the week before"
+
+// Returns what she's then told.
+fn copy_in(tab: BrowserTab) -> Text {
+  tab.click(button)
+  tab.click("Copy them")
+  latest_notice(tab)
+}
+
+fn latest_notice(tab: BrowserTab) -> Text {
+  tab.texts(css(".toast > :not(button)")).first() else ""
+}
+
+fn Kitchen.open_sheet(self) -> BrowserTab { @ann.open_tab("/hours?week=2027-02-22") }
+
+// Cooking comes first.
+fn Kitchen.bars(self) -> List<Bar> {
+  @admin.send(Server.coverage.chart()).work.map(it => copy it.bar)
+}
+
+test "case 1: it asks first, and then copies each report without its note" with test_tabs {
+  play(() => {
+    kitchen = new_kitchen()
+    (tab, before) = (kitchen.open_sheet(), sheet(kitchen.ann, "2027-02-15"))
+    tab.click(button)
+    expect tab.has_text(css("dialog"), "the same weekdays of Feb 22 – Feb 28, 2027")
+    tab.click("Cancel")
+    expect entries(kitchen.ann).is_empty()
+
+    expect copy_in(tab) == "Copied 4 reports (10.5 hours)."
+    expect tab.texts(css(".amount")) == ["3 h", "2 h", "1.5 h", "4 h"]
+      and not tab.is_visible("Soup")
+    expect entries(kitchen.ann) == kitchen.all_four_copies()
+    expect sheet(kitchen.ann, "2027-02-15") == before
+    expect kitchen.bars().map(bar => bar.total()) == [13, 8]
+  })
+}
+
+test "case 2: copying again adds only what's missing, and each copy stands alone" with test_tabs {
+  play(() => {
+    kitchen = new_kitchen()
+    (tab, before) = (kitchen.open_sheet(), sheet(kitchen.ann, "2027-02-15"))
+    _ = copy_in(tab)
+    once = sheet(kitchen.ann)
+    expect copy_in(tab)
+      == "Nothing was copied. 4 were left out because their days already had that work."
+    expect sheet(kitchen.ann) == once
+
+    tab.click("Edit Cooking on Monday")
+    tab.type("Hours", "5")
+    tab.click("Save")
+    tab.click("Edit Garden on Sunday")
+    tab.click("Delete")
+    tab.click("Delete it")
+    expect copy_in(tab)
+      == "Copied 1 report (4 hours). 3 were left out because their days already had that work."
+    expect tab.texts(css(".amount")) == ["5 h", "2 h", "1.5 h", "4 h"]
+    expect sheet(kitchen.ann, "2027-02-15") == before
+  })
+}
+
+test "case 3: a report is left out just if its day already had that kind" with test_tabs {
+  play(() => {
+    kitchen = new_kitchen()
+    Kitchen { ann, cooking, garden, .. } = kitchen
+    (_, _) = (report(ann, garden, 2, "2027-02-22"), report(ann, cooking, 1, "2027-02-24"))
+    tab = kitchen.open_sheet()
+    expect copy_in(tab)
+      == "Copied 2 reports (7 hours). 2 were left out because their days already had that work."
+    expect tab.texts(css(".week-total")) == ["10 hours"]
+    expect entries(ann) == [
+      entry_of(garden, 2, "2027-02-22"),
+      entry_of(cooking, 3, "2027-02-22"),
+      entry_of(cooking, 1, "2027-02-24"),
+      entry_of(garden, 4, "2027-02-28"),
+    ]
+  })
+}
+
+test "case 4: retired work is left out, and each reason is counted apart" with test_tabs {
+  play(() => {
+    kitchen = new_kitchen()
+    retire(kitchen.admin, kitchen.garden)
+    tab = kitchen.open_sheet()
+    expect copy_in(tab)
+      == "Copied 3 reports (6.5 hours). 1 was left out because its work is retired."
+    expect entries(kitchen.ann) == kitchen.all_four_copies()[..3]
+    expect copy_in(tab)
+      == "Nothing was copied. 4 were left out: 1 because its work is retired and 3 because their days already had that work."
+
+    tab.click("Next week")
+    expect copy_in(tab)
+      == "Copied 1 report (3 hours). 2 were left out because their days haven't come yet."
+  })
+}
+
+test "case 5: two tabs that copy at once gain four reports in all" with test_tabs {
+  play(() => {
+    (kitchen, bo) = (new_kitchen(), joined("bo"))
+    bos = report(bo, kitchen.cooking, 10, "2027-02-16")
+    chart = bo.open_tab("/")
+    expect chart.is_visible("Rests on bo, who did 61% of it.")
+
+    tabs = [kitchen.open_sheet(), kitchen.ann.open_tab("/hours?week=2027-02-22", browser: "phone")]
+    for tab in tabs {
+      tab.click(button)
+      tab.set_network(:late_request(5s))
+    }
+
+    for tab in tabs { tab.click("Copy them") }
+    expect entries(kitchen.ann).is_empty()
+    wait(20s)
+    expect entries(kitchen.ann) == kitchen.all_four_copies()
+    expect chart.is_visible("Rests on ann, who did 57% of it.")
+    expect sheet(bo, "2027-02-15") == [bos] and sheet(bo).is_empty()
+    expect kitchen.ann.open_tab("/hours?week=2027-02-15").is_disabled(button)
+  })
+}
+
+test "the button is disabled unless I have a report in just the week before" with test_tabs {
+  play(() => {
+    Kitchen { admin, cooking, .. } = new_kitchen()
+    for day in ["2027-02-14", "2027-02-22"] { _ = report(admin, cooking, 1, day) }
+    tab = admin.open_tab("/hours")
+    for (week, is_disabled) in [
+      ("2027-03-01", false), ("2027-02-22", true), ("2027-02-15", false), ("2027-02-08", true),
+      ("0000-01-01", true),
+    ] {
+      tab.visit("/hours?week={week}")
+      expect tab.is_disabled(button) == is_disabled
+    }
+  })
+}
+
+test "she's told what was copied, whatever the network does" with test_tabs {
+  play(() => {
+    kitchen = new_kitchen()
+    tab = kitchen.open_sheet()
+    tab.click(button)
+    tab.set_network(each(:lost_request(1), :lost_reply(1), :repeat(5s)))
+    tab.click("Copy them")
+    expect becomes_true(45s, () => latest_notice(tab) == "Copied 4 reports (10.5 hours).")
+    wait(45s)
     expect entries(kitchen.ann) == kitchen.all_four_copies()
   })
 }

@@ -5,7 +5,8 @@ import server/scenarios
 import ./account { joined }  // so that stet eval has it
 import ./alder_creek { alder_creek }
 import ./apprenticeships { new_office, terms_of }
-import ./kinds { add_kind }
+import ./copying { new_kitchen }
+import ./kinds { add_kind, retire }
 import ./people { invited }
 import ./reports { report }
 import ./wishes { wish_for }
@@ -72,6 +73,32 @@ test "apprenticeships fit a phone" with scenarios, test_tabs {
 
     tab.click("Propose one")
     expect not tab.overflows_horizontally(css("dialog[open]"))
+
+    tab.click("Cancel")
+    tab.click("I'd like to learn Bookkeeping")
+    expect not tab.overflows_horizontally(css("dialog[open]"))
+    tab.click("Cancel")
+    expect tab.is_checked("I'd like to learn Bookkeeping")
+  })
+}
+
+test "copying a week fits a phone" with scenarios, test_tabs {
+  set_time_limit(5m)
+  play(() => {
+    kitchen = new_kitchen()
+    retire(kitchen.admin, kitchen.garden)
+    _ = report(kitchen.ann, add_kind(kitchen.admin, long_name), 23, "2027-02-24")
+    tab = kitchen.ann.open_tab("/hours?week=2027-02-22")
+    tab.resize(360, 740)
+    tab.click("Copy the week before")
+    expect not tab.overflows_horizontally(css("dialog[open]"))
+    tab.click("Copy them")
+    expect tab.is_visible(
+      "Copied 1 report (3 hours). 3 were left out: 1 because its work is retired and 2 because a day has only 24 hours."
+    )
+    for part in ["html", ".week-heading", ".toast"] {
+      expect not tab.overflows_horizontally(css(part))
+    }
   })
 }
 

@@ -29,7 +29,13 @@ fn Entry.to_row(self, member_id: Str) -> Private<Report> {
 pub data WeekTotal { monday: Date, hours: Hours }
 
 // `recent_weeks` always ends with the present week, whichever one `days` is.
-pub data Week { today: Date, days: Period, reports: List<OwnReport>, recent_weeks: List<WeekTotal> }
+pub data Week {
+  today: Date,
+  days: Period,
+  reports: List<OwnReport>,
+  has_reports_the_week_before: Bool,
+  recent_weeks: List<WeekTotal>,
+}
 
 const weeks_in_three_months = 13
 
@@ -39,7 +45,14 @@ export query week(user: User, db: State, now: Now, day: Date?) -> Week {
   days = week_of(min(day else today, today))
   own = access.own_reports(db, user, days)
   reports = own.map(((id, report)) => OwnReport { id, entry: Entry(report) })
-  Week { today, days, reports, recent_weeks: recent_weeks(db, user, today) }
+  has_reports_the_week_before = not reports_of_week_before(db, user, days).is_empty()
+  Week {
+    today,
+    days,
+    reports,
+    has_reports_the_week_before,
+    recent_weeks: recent_weeks(db, user, today),
+  }
 }
 
 // The user's reports for the seven days before this week, with their ids.

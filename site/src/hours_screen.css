@@ -1,6 +1,7 @@
 .sheet { display: grid; grid-template-columns: minmax(0, 3fr) minmax(0, 2fr); gap: 1.5rem; align-items: start }
-.week-heading { display: flex; gap: .5rem; align-items: center; padding-bottom: 1rem }
+.week-heading { display: flex; flex-wrap: wrap; gap: .5rem; align-items: center; padding-bottom: 1rem }
 .week-heading hgroup { flex: 1 }
+.copying { width: 100% }
 
 .day { display: grid; grid-template-columns: 4rem minmax(0, 1fr) 2.25rem; gap: .5rem; align-items: start; min-height: 3.25rem; padding-block: .5rem; border-top: 1px solid var(--border) }
 .day:last-child { padding-bottom: 0 }

@@ -9,6 +9,7 @@ import ../../src/account
 import ../../src/coverage
 import ../../src/kinds { Kind }
 import ../../src/reports { OwnReport, Week }
+import ./copy_week { CopyWeekButton }
 import ./layout { Shell }
 import ./my_apprenticeships { MyApprenticeships }
 import ./my_part { MyPart }
@@ -103,6 +104,7 @@ view WeekHeading(sheet: Week) {
         <Icon name={icons.chevron_right}/>
       </button>
     }
+    <div class="copying"><CopyWeekButton sheet={sheet}/></div>
   </div>
 }
 

@@ -84,7 +84,8 @@ view Learners(work: Work, chart: Chart, absent: Set<Text>) {
       <ul>
         for id in learner_ids key id {
           so_far = work.bar.hours_of(id)
-          apprenticeship = work.apprenticeships.first_where(it => it.terms.learner_id == id)
+          apprenticeship: read Apprenticeship? =
+            work.apprenticeships.first_where(it => it.terms.learner_id == id)
           <li class="learner" class.away={absent.has(id)}>
             <span class="name">{chart.name_of(id)}</span>
             if absent.has(id) {

@@ -34,7 +34,12 @@ view WorkScreen(id: Text) at "/work/{id}" in Shell {
     if @detail.is_retired { <span class="badge">"Retired"</span> }
     if not @detail.is_retired or @wished.has(id) {
       <div class="card wishing">
-        <WishBox kind_id={id} name={@about.name} is_wished={@wished.has(id)} is_apprentice={@detail.chart.work[0].has_apprentice(@my_id)}/>
+        <WishBox
+          kind_id={id}
+          name={@about.name}
+          is_wished={@wished.has(id)}
+          is_apprentice={@detail.chart.work[0].has_apprentice(@my_id)}
+        />
       </div>
     }
   </header>
