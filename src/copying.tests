@@ -5,7 +5,8 @@ import tasks
 import test_tabs { BrowserTab, css }
 import server/scenarios { TestClient, anonymous, becomes_true, kill, start, wait }
 import ../share/bar { Bar }
-import ../share/period { date }
+import ../share/hours { ReportedHours }
+import ../share/period { date, days_after }
 import ./account { joined, signed_in }
 import ./community { move_to }
 import ./kinds { add_kind, retire }
@@ -126,6 +127,80 @@ test "a day is filled up to 50 reports and no further" {
     for _ in 0..49 { _ = report(ann, garden, 0.25, "2027-02-24") }
     expect copy_onto(ann) == Outcome { copied: 3, hours: 9, left_out: [:too_many_reports] }
     expect entries(ann).count(it => it.day == date("2027-02-24")) == 50
+  })
+}
+
+// A few days and long shifts, so that reports often meet and days often fill.
+table Weekday | offset: Int {
+  monday      | 0
+  tuesday     | 1
+  sunday      | 6
+}
+
+table Length | hours: ReportedHours {
+  short      | 0.5
+  middling   | 8
+  long       | 16
+}
+
+type Job = cooking | garden | tofu
+data Shift { is_week_before: Bool, weekday: Weekday, job: Job, length: Length }
+
+fn hours_on(saved: [Entry], day: Date) -> Hours {
+  saved.filter(it => it.day == day).sum(it => Hours(it.hours))
+}
+
+test "copying agrees with a plain model, and copying again adds nothing" (
+  shifts: [Shift; 16],
+  is_present_week: Bool,
+) {
+  set_time_limit(2m)
+  play(() => {
+    (admin, ann) = (signed_in("admin"), joined("ann"))
+    kind_ids = Job.all.map(job => add_kind(admin, job.name))
+    monday = date(if is_present_week { "2027-03-01" } else { "2027-02-22" })
+    var reported = List<Entry>()
+    for shift in shifts {
+      day = days_after(monday, shift.weekday.offset - if shift.is_week_before { 7 } else { 0 })
+      entry = Entry {
+        kind_id: kind_ids[Int(shift.job)],
+        day,
+        hours: shift.length.hours,
+        note: "Soup",
+      }
+
+      if day <= date("2027-03-01") and hours_on(reported, day) + entry.hours <= 24 {
+        _ = ann.send(Server.reports.add(entry))
+        reported.push(entry)
+      }
+    }
+
+    tofu = kind_ids[Int(Job.tofu)]
+    retire(admin, tofu)
+    (earlier, had) = (sheet(ann, "{days_after(monday, -7)}"), entries(ann, "{monday}"))
+    var expected = copy had, told = Outcome {}
+    for original in earlier {
+      Entry { kind_id, hours, .. } = original.entry
+      day = days_after(original.entry.day, 7)
+      if kind_id == tofu {
+        told.left_out.push(:retired)
+      } else if had.any(it => it.kind_id == kind_id and it.day == day) {
+        told.left_out.push(:already_there)
+      } else if day > date("2027-03-01") {
+        told.left_out.push(:not_yet)
+      } else if hours_on(expected, day) + hours > 24 {
+        told.left_out.push(:too_many_hours)
+      } else {
+        expected.push(Entry { kind_id, day, hours })
+        told.copied += 1
+        told.hours += hours
+      }
+    }
+
+    expect copy_onto(ann, "{monday}") == told
+    expect copy_onto(ann, "{monday}").left_out.size == earlier.size
+    expect entries(ann, "{monday}") == expected.sorted_by(it => it.day)
+    expect sheet(ann, "{days_after(monday, -7)}") == earlier
   })
 }
 

@@ -1,7 +1,7 @@
 #!/usr/bin/env python3
 """Runs the built server for a large commune, whose members all report at once, and then all learn
-every kind of work. It compares the chart with a count of its own, before and after the server is
-killed."""
+every kind of work. One copies the fullest week that there can be. It compares the chart with a count
+of its own, before and after the server is killed."""
 import collections
 import concurrent.futures
 import datetime
@@ -94,6 +94,24 @@ def learn_everything(number, kind_ids, admin):
             one_of_pair.call("apprenticeships/agree", id=proposed)
 
 
+def copy_fullest_week(admin, kind_ids, today):
+    """Fills a week with 50 reports and 24 hours a day, and copies it four times at once. Both weeks
+    are too old to be on the chart."""
+    monday = today - datetime.timedelta(days=today.weekday(), weeks=20)
+    for days_back in range(1, 8):
+        day = str(monday - datetime.timedelta(days_back))
+        for number in range(50):
+            entry = {"kind_id": kind_ids[number % KINDS], "day": day, "hours": 0.48, "note": "n" * 300}
+            admin.call("reports/add", entry=entry)
+    began = time.monotonic()
+    with concurrent.futures.ThreadPoolExecutor(4) as pool:
+        told = list(pool.map(lambda _: admin.call("copying/copy_week_before", day=str(monday)), range(4)))
+    print(f"Copying took {(time.monotonic() - began) * 1000:.0f} ms.")
+    counts = sorted((each["copied"], each["hours"], len(each["left_out"])) for each in told)
+    assert counts == [(0, 0, 350)] * 3 + [(350, 168, 0)], counts
+    assert len(admin.call("reports/week", day=str(monday))["reports"]) == 350
+
+
 def check_chart(admin, expected, todays, today):
     began = time.monotonic()
     chart = admin.call("coverage/chart")
@@ -132,6 +150,7 @@ def main():
                 admin.call("reports/add", entry={"kind_id": kind_id, "day": str(today), "hours": 0.5})
                 expected[kind_id, admin.call("account/my_id")] = 0.5
             list(pool.map(lambda n: learn_everything(n, kind_ids, admin), range(MEMBERS)))
+        copy_fullest_week(admin, kind_ids, today)
         check_chart(admin, expected, todays, today)
 
         server.kill()
