@@ -34,6 +34,7 @@ pub fn days_after(day: Date, count: Int) -> Date {
 // From Monday to Sunday.
 pub fn week_of(day: Date) -> Period {
   claim result.has(day) and result.last.day_number() == result.first.day_number() + 6
+  claim result.first == day.monday()
 
   Period { first: day.monday(), last: days_after(day.monday(), 6) }
 }

@@ -34,8 +34,18 @@ pub fn own_report(db: State, user: User, id: Str) -> Report {
 
 // The user's reports with their ids, in the order of their days.
 pub fn own_reports(db: State, user: User, period: Period) -> List<(Text, Report)> {
+  require period.first <= period.last
   claim every (id, report) in result {
     db.reports.row(id) is some(stored) and stored.owner == user.id and report == inside(stored)
+  }
+
+  claim every (_, report) in result { period.has(report.day) }
+  claim every id: Text {
+    if db.reports.row(id) is some(stored)
+        and stored.owner == user.id
+        and period.has(inside(stored).day) {
+      any it in result { it.0 == id }
+    }
   }
 
   rows = db.reports_during(user.id, period)

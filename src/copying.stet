@@ -5,10 +5,15 @@ import time { Date }
 import server/backend { Tx, User }
 import server/private_rows { Private }
 import ../share/hours { Hours, hours_in_a_day }
-import ../share/period { days_after, week_of }
+import ../share/period { days_after, Period, week_of }
 import ./access
+import ./copy_rules {
+  adds_only_copies, can_be_copied, frees_no_room, has_nothing_to_copy, has_work, is_original,
+  is_valid, keeps_every_report, more_reports_allow_no_more, overfills_no_day,
+}
 import ./reports { is_too_old, reports_of_week_before }
-import ./state { max_reports_a_day, Report, State }
+import ./state { inside, max_reports_a_day, Report, State }
+import ./tally
 
 // Why a report isn't copied. The last four would be refused if they were reported by hand too.
 pub type Reason = retired | already_there | not_yet | too_old | too_many_reports | too_many_hours
@@ -16,27 +21,119 @@ pub type Reason = retired | already_there | not_yet | too_old | too_many_reports
 // `left_out` has a reason for each report that wasn't copied.
 pub data Outcome { copied: Int = 0, hours: Hours = 0, left_out: List<Reason> = [] }
 
+spec fn is_true_count(before: State, after: State, outcome: Outcome) -> Bool {
+  outcome.copied == after.reports.sum_change(before.reports, _ => 1)
+    and outcome.hours.units
+      == after.reports.sum_change(before.reports, row => inside(row).hours.units)
+}
+
 // Copies onto the week that has this day, from the one before it.
 export mutation copy_week_before(user: User, edit db: State, edit tx: Tx, day: Date) -> Outcome {
+  spec now = (old db).today(old tx.now)
+  claim succeeds == (day.monday() <= now)
+  claim keeps_every_report(old db, db)
+  claim adds_only_copies(old db, db, user.id, day.monday(), now)
+  claim overfills_no_day(old db, db, user.id, now)
+  claim if succeeds { is_true_count(old db, db, result) }
+
+  // Changes are saved one at a time, so these two say that a second copying adds nothing.
+  claim if succeeds { has_nothing_to_copy(db, user.id, day.monday(), now) }
+  claim if has_nothing_to_copy(old db, user.id, day.monday(), now) {
+    every id: Text { identical(db.reports.row(id), (old db).reports.row(id)) }
+  }
+
   today = db.today(tx.now)
   if day.monday() > today { fail calls.invalid("That week hasn't come yet.") }
 
   // This is read before any copy is saved, so one copy never keeps out another of its kind.
   days = week_of(day)
-  taken = Set.of(access.own_reports(db, user, days).map(row => (copy row.1.kind_id, row.1.day)))
+  taken = work_during(db, user, days)
+  originals = reports_of_week_before(db, user, days)
+  prove every (id, original) in originals {
+    db.reports.row(id) is some(row)
+      and is_original(row, user.id, days.first)
+      and inside(row) == original
+  }
+
+  prove every id: Text {
+    if db.reports.row(id) is some(row) and is_original(row, user.id, days.first) {
+      any it in originals { it.0 == id }
+    }
+  }
+
   var outcome = Outcome {}
-  for (_, original) in reports_of_week_before(db, user, days) {
+  for done, (original_id, original) in originals {
+    invariant keeps_every_report(old db, db)
+    invariant frees_no_room(old db, db, user.id)
+    invariant overfills_no_day(old db, db, user.id, today)
+    invariant adds_only_copies(old db, db, user.id, day.monday(), today)
+    invariant is_true_count(old db, db, outcome)
+    invariant every (_, tried) in originals[..done] { not can_be_copied(db, user.id, tried, today) }
+
     report = Report { ..original, day: days_after(original.day, 7), note: "" }
+    prove days.has(report.day) and original.day.plus_days(7) == report.day
+    spec before = db
     if reason_to_leave_out(db, user, report, taken, today) is some(reason) {
+      prove if has_work(old db, user.id, report.kind_id, report.day) {
+        has_work(db, user.id, report.kind_id, report.day)
+      }
+
+      prove not can_be_copied(db, user.id, original, today)
       outcome.left_out.push(reason)
     } else {
-      db.reports.insert(tx.new_id(), Private(tx.user_id, report))
+      prove can_be_copied(old db, user.id, original, today)
+      prove (old db).reports.row(original_id) is some(row)
+        and is_original(row, user.id, day.monday())
+        and inside(row) == original
+      save(edit db, tx.new_id(), user.id, report)
+      prove has_work(db, user.id, report.kind_id, report.day)
+      prove not can_be_copied(db, user.id, original, today)
+      prove every (_, tried) in originals[..done] {
+        not can_be_copied(db, user.id, tried, today)
+      } by {
+        more_reports_allow_no_more(before, db, user.id, tried, today)
+      }
+
       outcome.copied += 1
       outcome.hours += report.hours
     }
   }
 
   outcome
+}
+
+// This stands apart from the loop so that the proof can take one copy at a time.
+fn save(edit db: State, id: Text, member_id: Text, report: Report) {
+  claim keeps_every_report(old db, db) and db.reports.differs_only_at(old db.reports, id)
+  claim (old db).reports.row(id) is none
+    and db.reports.row(id) is some(row)
+    and row.owner == member_id
+    and inside(row) == report
+  claim every day: Date {
+    added = if day == report.day { report.hours.units } else { 0 }
+    tally.day_total(db, member_id, day) == tally.day_total(old db, member_id, day) + added
+  }
+
+  claim every day: Date {
+    0
+      <= db.day_count(member_id, day) - (old db).day_count(member_id, day)
+      <= if day == report.day { 1 } else { 0 }
+  }
+
+  claim is_true_count(old db, db, Outcome { copied: 1, hours: report.hours })
+
+  db.reports.insert(id, Private(member_id, report))
+}
+
+// The kind and day of each of the user's reports.
+fn work_during(db: State, user: User, days: Period) -> Set<(Text, Date)> {
+  claim every kind_id: Text {
+    every day: Date {
+      result.has((kind_id, day)) == (days.has(day) and has_work(db, user.id, kind_id, day))
+    }
+  }
+
+  Set.of(access.own_reports(db, user, days).map(row => (copy row.1.kind_id, row.1.day)))
 }
 
 // `taken` has the kind and day of each report that was in the week before this copying began.
@@ -47,6 +144,10 @@ fn reason_to_leave_out(
   taken: Set<(Text, Date)>,
   today: Date,
 ) -> Reason? {
+  claim (result is none)
+    == (is_valid(db, user.id, report.kind_id, report.hours, report.day, today)
+      and not taken.has((report.kind_id, report.day)))
+
   Report { kind_id, day, hours, .. } = report
   if db.kinds.get(kind_id)?.is_retired != false { return :retired }
   if taken.has((kind_id, day)) { return :already_there }

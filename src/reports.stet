@@ -57,8 +57,8 @@ export query week(user: User, db: State, now: Now, day: Date?) -> Week {
 
 // The user's reports for the seven days before this week, with their ids.
 pub fn reports_of_week_before(db: State, user: User, days: Period) -> List<(Text, Report)> {
-  first = days.first.plus_days(-7) else return []  // The calendar begins in the year 0.
-  access.own_reports(db, user, Period { first, last: days_after(days.first, -1) })
+  last = days.first.plus_days(-1) else return []  // The calendar begins in the year 0.
+  access.own_reports(db, user, Period { first: last.monday(), last })
 }
 
 fn recent_weeks(db: State, user: User, today: Date) -> List<WeekTotal> {
@@ -76,7 +76,7 @@ spec fn is_saved(db: State, id: Str, member_id: Str, entry: Entry) -> Bool {
   db.reports.row(id) is some(row) and row.owner == member_id and Entry(inside(row)) == entry
 }
 
-spec fn is_within_a_year(day: Date, today: Date) -> Bool {
+pub spec fn is_within_a_year(day: Date, today: Date) -> Bool {
   (day.year + 1, day.month, day.day) > (today.year, today.month, today.day)
 }
 

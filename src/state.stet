@@ -153,14 +153,47 @@ pub fn State.reports_on(self, member_id: Str, day: Date) -> List<ReportRow> {
   found
 }
 
+pub spec fn State.day_count(self, member_id: Text, day: Date) -> Int {
+  @reports.rows_with(it => it.member_and_day, (member_id, day)).size()
+}
+
 pub fn State.report_count_on(self, member_id: Str, day: Date) -> Int {
+  claim result == min(@day_count(member_id, day), 1 << 50)
+
   @reports.count_by(it => it.member_and_day, (member_id, day))
 }
 
-// A member's reports for a period, in the order of their days.
+// A member's reports for a period, in the order of their days. Like `reports_in_weeks`, this looks
+// up exact keys so that a proof can follow it.
 pub fn State.reports_during(self, member_id: Str, period: Period) -> List<ReportRow> {
-  by_day = @reports.all_by(it => it.member_and_day)
-  by_day.from((member_id, period.first)).through((member_id, period.last)).to_list()
+  require period.first <= period.last
+  claim tally.are_just_theirs(
+    self,
+    result,
+    member_id,
+    period.first.day_number(),
+    period.last.day_number() + 1,
+  )
+
+  var found = List<ReportRow>()
+  for number in period.first.day_number()..=period.last.day_number() {
+    found.append(@reports_of_day(member_id, Date.from_day_number(number)))
+  }
+
+  found
+}
+
+fn State.reports_of_day(self, member_id: Str, day: Date) -> List<ReportRow> {
+  claim tally.are_just_theirs(self, result, member_id, day.day_number(), day.day_number() + 1)
+
+  found = @reports.all_with_key(it => it.member_and_day, (member_id, day)).to_list()
+  prove every id: Text {
+    if @reports.row(id) is some(row) and row.owner == member_id and inside(row).day == day {
+      any it in found { it.0 == id }
+    }
+  }
+
+  found
 }
 
 // A kind's reports for a run of weeks, with their ids. This looks up one week at a time, since a

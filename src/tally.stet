@@ -166,3 +166,25 @@ pub spec fn are_just_those(
 pub spec fn is_among(row: Private<Report>, kind_id: Str, from: Int, until: Int) -> Bool {
   inside(row).kind_id == kind_id and from <= week_number(inside(row).day) < until
 }
+
+// Whether these are just a member's reports from one day until before another, by day number.
+pub spec fn are_just_theirs(
+  db: State,
+  found: [ReportRow],
+  member_id: Str,
+  from: Int,
+  until: Int,
+) -> Bool {
+  every (id, row) in found {
+    identical(db.reports.row(id), some(row)) and is_theirs(row, member_id, from, until)
+  }
+    and every id: Text {
+      if db.reports.row(id) is some(row) and is_theirs(row, member_id, from, until) {
+        any it in found { it.0 == id }
+      }
+    }
+}
+
+pub spec fn is_theirs(row: Private<Report>, member_id: Str, from: Int, until: Int) -> Bool {
+  row.owner == member_id and from <= inside(row).day.day_number() < until
+}
