@@ -12,8 +12,26 @@ spec fn is_a_week_later(day: Date, earlier: Date) -> Bool {
 }
 
 // Whether this is the member's, and for one of the seven days before this Monday.
-pub spec fn is_original(row: Private<Report>, member_id: Text, monday: Date) -> Bool {
+spec fn is_original(row: Private<Report>, member_id: Text, monday: Date) -> Bool {
   row.owner == member_id and 1 <= monday.day_number() - inside(row).day.day_number() <= 7
+}
+
+pub spec fn are_the_originals(
+  db: State,
+  found: [(Text, Report)],
+  member_id: Text,
+  monday: Date,
+) -> Bool {
+  every (id, report) in found {
+    db.reports.row(id) is some(row)
+      and is_original(row, member_id, monday)
+      and inside(row) == report
+  }
+    and every id: Text {
+      if db.reports.row(id) is some(row) and is_original(row, member_id, monday) {
+        any it in found { it.0 == id }
+      }
+    }
 }
 
 spec fn is_copy_of(row: Private<Report>, original: Private<Report>) -> Bool {

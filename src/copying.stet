@@ -8,7 +8,7 @@ import ../share/hours { Hours, hours_in_a_day }
 import ../share/period { days_after, Period, week_of }
 import ./access
 import ./copy_rules {
-  adds_only_copies, can_be_copied, frees_no_room, has_nothing_to_copy, has_work, is_original,
+  adds_only_copies, are_the_originals, can_be_copied, frees_no_room, has_nothing_to_copy, has_work,
   is_valid, keeps_every_report, more_reports_allow_no_more, overfills_no_day,
 }
 import ./reports { is_too_old, reports_of_week_before }
@@ -49,20 +49,10 @@ export mutation copy_week_before(user: User, edit db: State, edit tx: Tx, day: D
   days = week_of(day)
   taken = work_during(db, user, days)
   originals = reports_of_week_before(db, user, days)
-  prove every (id, original) in originals {
-    db.reports.row(id) is some(row)
-      and is_original(row, user.id, days.first)
-      and inside(row) == original
-  }
-
-  prove every id: Text {
-    if db.reports.row(id) is some(row) and is_original(row, user.id, days.first) {
-      any it in originals { it.0 == id }
-    }
-  }
+  prove are_the_originals(db, originals, user.id, day.monday())
 
   var outcome = Outcome {}
-  for done, (original_id, original) in originals {
+  for done, (_, original) in originals {
     invariant keeps_every_report(old db, db)
     invariant frees_no_room(old db, db, user.id)
     invariant overfills_no_day(old db, db, user.id, today)
@@ -70,32 +60,24 @@ export mutation copy_week_before(user: User, edit db: State, edit tx: Tx, day: D
     invariant is_true_count(old db, db, outcome)
     invariant every (_, tried) in originals[..done] { not can_be_copied(db, user.id, tried, today) }
 
-    report = Report { ..original, day: days_after(original.day, 7), note: "" }
-    prove days.has(report.day) and original.day.plus_days(7) == report.day
     spec before = db
+    report = Report { ..original, day: days_after(original.day, 7), note: "" }
     if reason_to_leave_out(db, user, report, taken, today) is some(reason) {
-      prove if has_work(old db, user.id, report.kind_id, report.day) {
-        has_work(db, user.id, report.kind_id, report.day)
-      }
-
-      prove not can_be_copied(db, user.id, original, today)
       outcome.left_out.push(reason)
     } else {
-      prove can_be_copied(old db, user.id, original, today)
-      prove (old db).reports.row(original_id) is some(row)
-        and is_original(row, user.id, day.monday())
-        and inside(row) == original
       save(edit db, tx.new_id(), user.id, report)
-      prove has_work(db, user.id, report.kind_id, report.day)
-      prove not can_be_copied(db, user.id, original, today)
-      prove every (_, tried) in originals[..done] {
-        not can_be_copied(db, user.id, tried, today)
-      } by {
-        more_reports_allow_no_more(before, db, user.id, tried, today)
-      }
-
       outcome.copied += 1
       outcome.hours += report.hours
+    }
+
+    prove not can_be_copied(db, user.id, original, today) by {
+      more_reports_allow_no_more(old db, db, user.id, original, today)
+    }
+
+    prove every (_, tried) in originals[..done] {
+      not can_be_copied(db, user.id, tried, today)
+    } by {
+      more_reports_allow_no_more(before, db, user.id, tried, today)
     }
   }
 
