@@ -46,7 +46,7 @@ Each says what the app does today.
 
 ### Copying the week before
 - On My hours, "Copy the week before" asks me to confirm, and copies my reports from that week to the same weekdays of the one that's shown. It's disabled if I have none there.
-- A copy is an ordinary report of mine, with no note.
+- A copy is an ordinary report of mine, with no note. Nothing records that a week was copied, so copying again brings back a deleted copy, unless its day still has that kind.
 - A report is left out if its work is retired, its new day had one of that kind before this copying began, that day hasn't come or is a year or more ago, or the day would go over 50 reports or 24 hours. The first of those that applies is the reason given.
 - Reports are tried in the sheet's order, so a short one can still be copied after a longer one didn't fit.
 - I'm then told how many reports and hours were copied, and how many were left out for each reason. The notice stays for 20 seconds if any were.

@@ -2,6 +2,8 @@
 
 A web app that shows an income-sharing community which of its work rests on one person. Members report their hours and mark what they'd like to learn. Each kind of work is drawn as a bar, divided among the people who did it in the last three months. Tick someone as away, and their part of every bar disappears, with willing learners listed beside it.
 
+Under My hours, "Copy the week before" fills in a week's sheet from the last one.
+
 On a kind's screen, a planner can pair a learner with a teacher. The two agree under My hours, and the learner's hours then count toward a goal. Once the teacher signs them off, the chart lists them under "Can cover".
 
 ## Starting it
@@ -21,6 +23,15 @@ These are proved for every mutation, including any that's added later, and are a
 
 A server that refused everything would keep those rules too. So it's also proved that a new report or a wish is accepted exactly when it's valid, and that a report, a correction, a deletion or a wish saves what was asked for, and leaves the rest of its table alone. That a valid correction or deletion is accepted is only tested.
 
+### Copying the week before
+The rules above cover copies too. It's also proved that:
+- Copying never changes or removes a saved report, and changes nothing else that the app saves.
+- Each copy is yours, in the week that was asked for, with no note, and has the kind and hours of one of your own reports from seven days earlier. Its work isn't retired, its day is within the past year, and that day had none of that kind before.
+- Afterwards nothing is left that could be copied, and while that's so, copying adds nothing. So a second copying adds nothing, unless something has changed in between, such as a deleted report or a new day. For two tabs at once, this relies on the store making one change at a time.
+- Only a week that hasn't come is refused, and the reply has the number and the hours of the reports that were added.
+
+That two reports of one kind on one day are each copied just once is only tested. So are how many were left out and why, the button, and its notice.
+
 ### Apprenticeships
 These are proved for every mutation too, and checked on each save.
 - Only planners and admins propose one, and its terms never change. It runs only once the learner and the teacher have each agreed themselves, and starts on that day.
@@ -31,6 +42,7 @@ These are proved for every mutation too, and checked on each save.
 It's also proved of today's mutations that:
 - A proposal is accepted exactly when NOTES.md says, and saves the terms that were asked for. An agreement, a sign-off or an ending is accepted whenever the right person may make it, and takes effect.
 - Those, and removing a mark, change nothing but apprenticeships and marks. So they change no hours, wish, bar or fragile mark. Retiring a kind or marking a leaver changes nobody's hours or wishes.
+- An untick that says it gave no warning never ends an apprenticeship, and is refused if it would. That each screen warns the learner, or else says that it didn't, is only tested.
 
 That a mark can be removed, that unmarking, leaving or retiring ends no other apprenticeship, and that a refusal gives the right reason are only tested.
 
@@ -48,7 +60,7 @@ All those rules go by who is signed in. The compiler checks that the app never u
 | The learners are those who marked the work, apart from anyone who is trained or has left, and the person on whom it rests. Those who have done the most come first | The day on which each marked it |
 | Those who can cover are those who are trained, apart from anyone who has left and the person on whom it rests. A kind's screen is sent every trained mark, with its teacher and day | Their order, and the drawing |
 | Work needs a learner exactly when it's fragile or would lose over half, and neither a learner nor anyone who can cover would be there | That the row says so, and the figure that counts those rows |
-| Each kind comes with just its open apprenticeships, their terms and who has yet to agree. Progress is exactly the learner's saved hours from the starting day through today. It's overdue exactly when the due day has passed and the goal isn't reached | Which of them each screen lists, its buttons, "teacher away", and that the learner is told what others will see |
+| Each kind comes with just its open apprenticeships, their terms and who has yet to agree. Progress is exactly the learner's saved hours from the starting day through today. It's overdue exactly when the due day has passed and the goal isn't reached | Which of them each screen lists, its buttons, "teacher away", that progress takes the place of "h so far", and that the learner is told what others will see |
 | A share reads 0%, 50% or 100% only when it's exactly that, and is otherwise within half a point | Which hours each screen passes in |
 | Whenever a screen asks the chart for someone's name, it gets the one that's saved, or a blank if there's none | That everyone who has hours still has a name |
 
@@ -69,6 +81,7 @@ The proofs rely on Stet's store and its sign-in, and on its experimental model o
 ## Reading the code
 - src/state.stet has the saved data and its rules, and src/access.stet says who may see a report. The other files in src/ export what the screens call.
 - src/apprenticeships.stet proposes, agrees, signs off and ends. An open apprenticeship is saved as a `Pairing`, and a trained mark as a `Training`.
+- src/copying.stet copies a week, and src/copy_rules.stet says what its claims mean.
 - src/naming.stet says when two names look the same, and when one can be read.
 - share/bar.stet has the arithmetic of a bar, and share/chart.stet has what a planner reads off it, each with its proofs. Both the server and the page use share/.
 - src/tally.stet says what the saved reports add up to, and src/privacy.stet proves that the chart tells no more. Only proofs use those two.
