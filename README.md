@@ -14,69 +14,80 @@ Open http://127.0.0.1:8081 and sign in with those. Set the time zone under Setti
 `stet test` runs the tests, which need Node 22.15 or later and Chromium. `stet test --scripts` also runs the built server, and needs Python 3. NOTES.md has the rules and who may do what.
 
 ## What's proved, and what's only tested
-### What's saved
-These are proved for every mutation, including any that's added later, and are also checked on each save. They're about changes, so they say nothing of rows that an older release saved.
-- Only members themselves can add, change or delete their hours, or change their wish to learn, whatever the caller's role.
-- Only planners and admins can change the kinds of work or the settings, say who has left, or set someone else's name. No kind is ever deleted.
-- No member gets another's name, and nor does a kind of work. Which spellings count as the same name is only tested. That a new name can be read is checked on each save, and isn't proved.
-- Nobody reports a day that hasn't come, or over 24 hours for one day, or saves over 50 reports for one. Working out today's date from the time zone is only tested, and so is counting a day's reports.
+The proofs rely on Stet's store and its sign-in, and on its experimental model of a page. Whatever isn't called proved or checked below is only tested, mostly by scenes that open the real page for several people. That includes three things on which many of the rules depend:
+- **The screens:** that each draws what was worked out, offers the right buttons, warnings and notices, and sends what you chose.
+- **Today's date,** as it's worked out from the time zone.
+- **Accounts:** that only an admin gives out roles, that joining takes an invitation, and that someone who has left can't sign in.
 
-A server that refused everything would keep those rules too. So it's also proved that a new report or a wish is accepted exactly when it's valid, and that a report, a correction, a deletion or a wish saves what was asked for, and leaves the rest of its table alone. That a valid correction or deletion is accepted is only tested.
+### What's saved
+These are proved for every action that saves, including any that's added later, and are also checked on each save. They say nothing of what an older release saved.
+- Only members themselves can add, change or delete their hours, or change their wish to learn. Not even an admin can do it for them.
+- Only planners and admins can change the kinds of work or the settings, say who has left, or set someone else's name. No kind is ever deleted.
+- No member gets another's name, and nor does a kind of work. Which spellings count as the same name is only tested, so two names may still look alike.
+- Nobody reports a day that hasn't come, or over 24 hours for one day, or saves over 50 reports for one. Counting a day's reports is only tested.
+
+That a new name can be read isn't proved. It's checked on each save, by looking for certain invisible characters.
+
+A server that refused everything would keep those rules too. So it's also proved that:
+- A new report or a wish is accepted exactly when it's valid. That a valid correction or deletion is accepted is only tested.
+- A report, a correction or a deletion saves what was asked for, and changes no other report. The same goes for a wish, and other wishes.
 
 ### Copying the week before
 The rules above cover copies too. It's also proved that:
-- Copying never changes or removes a saved report, and changes nothing else that the app saves.
+- Copying never changes or removes a saved report, and saves nothing but copies.
 - Each copy is yours, in the week that was asked for, with no note, and has the kind and hours of one of your own reports from seven days earlier. Its work isn't retired, its day is within the past year, and that day had none of that kind before.
-- Afterwards nothing is left that could be copied, and while that's so, copying adds nothing. So a second copying adds nothing, unless something has changed in between, such as a deleted report or a new day. For two tabs at once, this relies on the store making one change at a time.
-- Only a week that hasn't come is refused, and the reply has the number and the hours of the reports that were added.
+- Copying a week again adds nothing, unless something has changed in between, such as a deleted report or a new day. For two tabs at once, this relies on the store making one change at a time.
+- Only a week that hasn't come is refused. Otherwise each day ends up with every kind of work that it had a week earlier, unless a report of that work would now be refused by hand too.
+- The server gives the true number and hours of the copies.
 
-That two reports of one kind on one day are each copied just once is only tested. So are how many were left out and why, the button, and its notice.
+**That each report gets just one copy is only tested.** The proofs wouldn't notice if one press copied a report twice, or copied only one of a day's two reports of a kind. How many were left out, and why, is only tested too.
 
 ### Apprenticeships
-These are proved for every mutation too, and checked on each save.
+These too are proved for every action that saves, and checked on each save.
 - Only planners and admins propose one, and its terms never change. It runs only once the learner and the teacher have each agreed themselves, and starts on that day.
-- One is open only while the learner has the work marked, neither of the pair has left, and the kind isn't retired. This is also checked on all the saved rows when a new release starts.
+- One is open only while the learner has the work marked, neither of the pair has left, and the kind isn't retired. This is also checked on all that's saved when a new release starts.
 - Nobody becomes trained except by their own teacher's sign-off, with the goal reached, and that closes the apprenticeship.
-- Only the pair, a planner or an admin can end one. Only the trained member, a planner or an admin can remove a mark.
+- Only the pair, a planner or an admin can end one. Only the trained member, a planner or an admin can remove a trained mark.
 
-It's also proved of today's mutations that:
-- A proposal is accepted exactly when NOTES.md says, and saves the terms that were asked for. An agreement, a sign-off or an ending is accepted whenever the right person may make it, and takes effect.
-- Those, and removing a mark, change nothing but apprenticeships and marks. So they change no hours, wish, bar or fragile mark. Retiring a kind or marking a leaver changes nobody's hours or wishes.
-- An untick that says it gave no warning never ends an apprenticeship, and is refused if it would. That each screen warns the learner, or else says that it didn't, is only tested.
+It's also proved, of the actions that the app has today, that:
+- A proposal is accepted exactly when NOTES.md says, and saves the terms that were asked for. An agreement, a sign-off or an ending takes effect whenever the right person may make it.
+- Those, and removing a trained mark, change nothing but apprenticeships and trained marks. So they change no hours, wish or bar, nor which work is fragile.
+- Retiring a kind, or marking someone as having left, changes nobody's hours, wishes or trained marks.
+- Unticking "I'd like to learn this" can't end an apprenticeship if the screen tells the server that it gave no warning. That each screen either warns you or tells the server so is only tested.
 
-That a mark can be removed, that unmarking, leaving or retiring ends no other apprenticeship, and that a refusal gives the right reason are only tested.
+It's only tested that a trained mark can be removed, that a refusal gives the right reason, and that an untick, a sign-off, leaving or retiring ends no apprenticeship that it shouldn't.
 
 ### Signing in
-All those rules go by who is signed in. The compiler checks that the app never uses the calls with which staff could set a member's address or password, or see the code that's mailed to them. Whoever can read a member's mail can still sign in as them, as can whoever reads the log if SMTP is `log`.
+All those rules go by who is signed in. The compiler checks that the app never uses the calls with which a planner or an admin could set a member's address or password, or see the code that's mailed to them. Whoever can read a member's mail can still sign in as them, as can whoever reads the log if SMTP is `log`.
 
 ### What the chart shows
 | Proved | Only tested |
 |-|-|
-| The last three months begin on the day after the same date three months ago, or on the 1st if that month was too short. A kind's earlier bars follow on, with no gap or overlap | Today's date |
-| The chart has just the kinds that aren't retired. Each bar has exactly each member's saved hours for that kind and period | That no kind comes twice, and the drawing |
-| Work is fragile exactly when one person did over half of those hours | That each screen draws the mark |
-| Absences uncover just those people's hours, and one more never uncovers less. The people who are away are those who are ticked, and those who have left | Reading the ticks from the address, and the figures above the chart |
-| The order is by the share that would be lost, if anyone is ticked, then fragile work, then the largest share that one person did. Shares are compared to a millionth | That ties go by name |
+| The last three months begin on the day after the same date three months ago, or on the 1st if that month was too short. A kind's earlier bars follow on, with no gap or overlap | |
+| The chart has just the kinds that aren't retired. Each bar has exactly each member's saved hours for that kind and period | That no kind comes twice |
+| Work is fragile exactly when one person did over half of those hours | |
+| The people who are away are those who are ticked, and those who have left. Just their hours are uncovered, and one more absence never uncovers less | Reading the ticks from the address, and the figures above the chart |
+| While anyone is ticked, the work that would lose the largest share comes first. Next comes fragile work, and then the work of which one person did the largest share. Shares are compared to a millionth | That ties go by name |
 | The learners are those who marked the work, apart from anyone who is trained or has left, and the person on whom it rests. Those who have done the most come first | The day on which each marked it |
-| Those who can cover are those who are trained, apart from anyone who has left and the person on whom it rests. A kind's screen is sent every trained mark, with its teacher and day | Their order, and the drawing |
-| Work needs a learner exactly when it's fragile or would lose over half, and neither a learner nor anyone who can cover would be there | That the row says so, and the figure that counts those rows |
-| Each kind comes with just its open apprenticeships, their terms and who has yet to agree. Progress is exactly the learner's saved hours from the starting day through today. It's overdue exactly when the due day has passed and the goal isn't reached | Which of them each screen lists, its buttons, "teacher away", that progress takes the place of "h so far", and that the learner is told what others will see |
-| A share reads 0%, 50% or 100% only when it's exactly that, and is otherwise within half a point | Which hours each screen passes in |
-| Whenever a screen asks the chart for someone's name, it gets the one that's saved, or a blank if there's none | That everyone who has hours still has a name |
+| Those who can cover are those who are trained, apart from anyone who has left and the person on whom it rests. A kind's screen is sent every trained mark, with its teacher and day | Their order |
+| Work needs a learner exactly when it's fragile or would lose over half, and neither a learner nor anyone who can cover would be there | |
+| Each kind comes with just its open apprenticeships, their terms and who has yet to agree. Progress is exactly the learner's saved hours from the starting day through today. It's overdue exactly when the due day has passed and the goal isn't reached | Which of them each screen lists, and "teacher away" |
+| A share reads 0%, 50% or 100% only when it's exactly that, and is otherwise within half a point | That it's a share of the right hours |
+| Everyone on the chart has the name that's saved for them, or a blank if there's none | That everyone who has hours still has a name |
 
-The compiler checks that the chart screen can't call any mutation, and nor can the frames around it, except to sign in or out. So trying out an absence never changes a saved record.
+Trying out an absence never changes a saved record. The compiler checks that the chart screen can call nothing that saves, and nor can the frame around it, apart from "Sign out" and the dialog for signing in again.
 
 ### What others can learn of your reports
-It's proved that the chart and a kind's own screen are sent nothing that depends on anyone's reports, apart from each member's total for each kind and period, and the progress of each running apprenticeship. That covers the order of a reply, and a refusal. So a note makes no difference, and nor does a day that stays within its bar's period, and on the same side of an apprenticeship's start. It's also proved that your weekly sheet is only given reports that are yours. That it gets all of them is only tested.
+It's proved that the chart and a kind's own screen learn just two things from anyone's reports: each member's total for each kind and period, and the progress of each running apprenticeship. Not even the order of a reply, or a refusal, tells more. So a note makes no difference to them, and nor does a day that stays within its bar's period, and on the same side of an apprenticeship's start.
 
-The compiler checks that only those two queries can get a bar, that only they and a sign-off can get anyone's progress, that only a proposal can ask whether a member is on a bar, and that only src/access.stet and src/state.stet can open a report or search by its day. That the other routes tell nothing of a report is only tested, and so is what a visitor can see. Nothing covers how long a reply takes.
+It's also proved that your weekly sheet is only given reports that are yours. That it gets all of them is only tested.
+
+The compiler checks that only src/access.stet and src/state.stet can open a report or search by its day, and src/main.stet limits who may ask them for a total. That the server's other replies tell nothing of a report is only tested, and so is what a visitor can see. Nothing covers how long a reply takes.
 
 **A report's day isn't safe from someone who compares totals,** though its note is.
-- Anyone can watch a total rise when hours are reported, and fall when they pass out of the three months. The fall tells their day.
+- Any member can watch a total rise when hours are reported, and fall when they pass out of the three months. The fall tells their day.
 - Progress tells which hours were done since the starting day. On that day it's one day's hours, and later a rise in it can be watched too.
 - A planner needn't wait. Changing the time zone can move today by a day or two, and so move each end of each bar's period, by a few days near a month's end. Hours that then leave a bar or join it have told their day.
-
-The proofs rely on Stet's store and its sign-in, and on its experimental model of a page. Everything else is only tested, mostly by scenes that open the real page for several people.
 
 ## Reading the code
 - src/state.stet has the saved data and its rules, and src/access.stet says who may see a report. The other files in src/ export what the screens call.
