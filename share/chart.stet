@@ -100,6 +100,17 @@ pub fn Chart.new(period: Period, take members: Map<Text, Member>, take work: Lis
   Chart { period, members, work }
 }
 
+// One kind of work, with a chart that can name everyone who has a part in it. A view takes this in
+// place of a `require`, since a release can't use a claim to prove one of those in the page.
+pub type NamedWork { pub readonly work: read Work, pub readonly chart: read Chart }
+  claim are_all_named(@work, @chart.members)
+
+pub fn NamedWork.new(work: Work, chart: Chart) -> NamedWork {
+  proved require are_all_named(work, chart.members)
+
+  NamedWork { work, chart }
+}
+
 pub fn are_workers_named(bar: Bar, members: Map<Text, Member>) -> Bool {
   bar.hours.all((member_id, _) => members.has(member_id))
 }

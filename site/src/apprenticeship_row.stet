@@ -4,21 +4,19 @@ must only panic explicitly
 import locale
 import widgets/dialog
 import ../../share/apprenticeship { Apprenticeship }
-import ../../share/chart { Chart, is_pair_named, Work }
+import ../../share/chart { Work }
 import ../../share/hours { in_words }
 import ../../src/apprenticeships
 
 pub view ApprenticeshipRow(
   apprenticeship: Apprenticeship,
   work: Work,
-  chart: Chart,
+  learner: Text,
+  teacher: Text,
   my_id: Text,
   is_planner: Bool = false,
 ) {
-  require is_pair_named(apprenticeship, chart.members)
-
   (terms, waiting_for) = (apprenticeship.terms, apprenticeship.waiting_for)
-  (learner, teacher) = (chart.name_of(terms.learner_id), chart.name_of(terms.teacher_id))
 
   <li class="apprenticeship">
     <div class="about">

@@ -10,15 +10,29 @@ var pointed_at: Text? = none
 pub fn point_at(take member_id: Text?) { @pointed_at = member_id }
 
 // One member's piece of a bar. `start` is the hours that are drawn before it.
-data Piece { key member_id: Text, name: Text, hours: Hours, is_away: Bool, start: Hours = 0 }
+pub data Piece {
+  key member_id: Text,
+  name: Text,
+  hours: Hours,
+  is_away: Bool,
+  is_mainstay: Bool,
+  start: Hours = 0,
+}
 
 // The largest comes first, so it crosses the halfway mark just when the work is fragile. Those who
 // are away go last, so that the bar is seen to shrink.
-fn pieces_of(bar: Bar, chart: Chart, absent: Set<Text>) -> List<Piece> {
+pub fn pieces_of(bar: Bar, chart: Chart, absent: Set<Text>) -> List<Piece> {
   proved require are_workers_named(bar, chart.members)
 
+  mainstay = bar.rests_on()
   var pieces = bar.hours.map((member_id, hours) => {
-    Piece { member_id, name: chart.name_of(member_id), hours, is_away: absent.has(member_id) }
+    Piece {
+      member_id,
+      name: chart.name_of(member_id),
+      hours,
+      is_away: absent.has(member_id),
+      is_mainstay: mainstay == member_id,
+    }
   })
 
   pieces.sort_by(piece => (piece.is_away, -piece.hours.units, piece.name[..]))
@@ -32,30 +46,21 @@ fn pieces_of(bar: Bar, chart: Chart, absent: Set<Text>) -> List<Piece> {
 }
 
 // With `has_tab_stops`, the keyboard can show each piece's tooltip. That's for a bar with no table.
-pub view BarDrawing(
-  bar: Bar,
-  chart: Chart,
-  absent: Set<Text>,
-  label: Str,
-  has_tab_stops: Bool = false,
-) {
-  require are_workers_named(bar, chart.members)
+pub view BarDrawing(pieces: [Piece], label: Str, has_tab_stops: Bool = false) {
+  live total = pieces.sum(piece => piece.hours)
 
-  live total = bar.total()
-  live mainstay = bar.rests_on()
-
-  if bar.hours.is_empty() {
+  if pieces.is_empty() {
     <p class="bar no-hours">"No hours reported"</p>
     return
   }
 
   <ul class="bar" aria-label={label}>
-    for piece in pieces_of(bar, chart, absent) {
+    for piece in pieces {
       who = if piece.is_away { "{piece.name} (away)" } else { copy piece.name }
       description = "{who}: {in_words(piece.hours)}, {percent(piece.hours, @total)}"
       <li
         class="piece"
-        class.mainstay={@mainstay == piece.member_id}
+        class.mainstay={piece.is_mainstay}
         class.away={piece.is_away}
         class.pointed-at={@pointed_at == piece.member_id}
         style.inset-inline-start="{length(piece.start, @total)}%"

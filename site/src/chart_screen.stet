@@ -2,7 +2,7 @@
 // were away.
 must only panic explicitly
 
-import ../../share/chart { Chart }
+import ../../share/chart { Chart, NamedWork }
 import ../../share/hours { figure }
 import ../../share/percent { percent }
 import ../../src/coverage
@@ -45,7 +45,7 @@ view ChartScreen(edit away: Text = "") at "/" in Shell {
 view Rows(chart: Chart, ticked: Set<Text>, absent: Set<Text>) {
   <ul class="card chart">
     for work in chart.by_concern(ticked) {
-      <WorkRow work={work} chart={chart} absent={absent}/>
+      <WorkRow named={NamedWork(work, chart)} absent={absent}/>
     }
   </ul>
 }

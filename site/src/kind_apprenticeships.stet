@@ -31,7 +31,8 @@ pub view KindApprenticeships(detail: Detail, my_id: Text, is_planner: Bool) {
           <ApprenticeshipRow
             apprenticeship={each_one}
             work={work}
-            chart={chart}
+            learner={chart.name_of(each_one.terms.learner_id)}
+            teacher={chart.name_of(each_one.terms.teacher_id)}
             my_id={my_id}
             is_planner={is_planner}
           />

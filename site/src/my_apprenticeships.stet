@@ -9,7 +9,13 @@ pub view MyApprenticeships(chart: Chart, my_id: Text) {
     <ul class="list">
       for work in chart.work {
         for mine in work.apprenticeships if mine.terms.involves(my_id) {
-          <ApprenticeshipRow apprenticeship={mine} work={work} chart={chart} my_id={my_id}/>
+          <ApprenticeshipRow
+            apprenticeship={mine}
+            work={work}
+            learner={chart.name_of(mine.terms.learner_id)}
+            teacher={chart.name_of(mine.terms.teacher_id)}
+            my_id={my_id}
+          />
         }
       }
     </ul>

@@ -4,19 +4,18 @@ must only panic explicitly
 
 import icons { Icon }
 import ../../share/apprenticeship { Apprenticeship }
-import ../../share/bar { Bar }
-import ../../share/chart { are_all_named, are_workers_named, Chart, is_pair_named, Work }
+import ../../share/chart { Chart, NamedWork, Work }
 import ../../share/hours { figure, in_words }
 import ../../share/percent { percent }
 import ./area_icon { AreaIcon }
-import ./bar_drawing { BarDrawing }
+import ./bar_drawing { BarDrawing, pieces_of }
 import ./words { by_name }
 
-pub view WorkRow(work: Work, chart: Chart, absent: Set<Text>) {
-  require are_all_named(work, chart.members)
+pub view WorkRow(named: NamedWork, absent: Set<Text>) {
+  live name = named.work.details.name
+  live uncovered = named.work.bar.uncovered(absent)
 
-  live name = work.details.name
-  live uncovered = work.bar.uncovered(absent)
+  (work, chart) = (named.work, named.chart)
 
   <li class="work" data-work="{@name}">
     <div class="main">
@@ -29,20 +28,20 @@ pub view WorkRow(work: Work, chart: Chart, absent: Set<Text>) {
           <strong class="uncovered">"{percent(@uncovered, work.bar.total())} uncovered"</strong>
         }
       </div>
-      <BarDrawing bar={work.bar} chart={chart} absent={absent} label="Who did {@name}"/>
+      <BarDrawing pieces={pieces_of(work.bar, chart, absent)} label="Who did {@name}"/>
       <p class="muted">
-        <Verdict work={work} chart={chart}/>
+        <Verdict named={named}/>
         if @uncovered > 0 {
-          " " <Outlook bar={work.bar} chart={chart} absent={absent}/>
+          " " <Outlook named={named} absent={absent}/>
         }
       </p>
     </div>
-    <Learners work={work} chart={chart} absent={absent}/>
+    <Learners named={named} absent={absent}/>
   </li>
 }
 
-view Verdict(work: Work, chart: Chart) {
-  require are_all_named(work, chart.members)
+view Verdict(named: NamedWork) {
+  (work, chart) = (named.work, named.chart)
 
   <span class="verdict">
     if work.bar.rests_on() is some(member_id) {
@@ -55,9 +54,8 @@ view Verdict(work: Work, chart: Chart) {
 
 // Says what the absences would mean. It doesn't use the word "fragile", which is kept for what has
 // really happened.
-view Outlook(bar: Bar, chart: Chart, absent: Set<Text>) {
-  require are_workers_named(bar, chart.members)
-
+view Outlook(named: NamedWork, absent: Set<Text>) {
+  (bar, chart) = (named.work.bar, named.chart)
   left = bar.without(absent)
 
   <span class="outlook">
@@ -72,9 +70,8 @@ view Outlook(bar: Bar, chart: Chart, absent: Set<Text>) {
   </span>
 }
 
-view Learners(work: Work, chart: Chart, absent: Set<Text>) {
-  require are_all_named(work, chart.members)
-
+view Learners(named: NamedWork, absent: Set<Text>) {
+  (work, chart) = (named.work, named.chart)
   learner_ids = work.learners()
 
   <div class="learners">
@@ -94,7 +91,11 @@ view Learners(work: Work, chart: Chart, absent: Set<Text>) {
               <small>"{figure(so_far)} h so far"</small>
             }
             if apprenticeship is some(theirs) {
-              <Teaching apprenticeship={theirs} chart={chart} absent={absent}/>
+              <Teaching
+                apprenticeship={theirs}
+                teacher={chart.name_of(theirs.terms.teacher_id)}
+                absent={absent}
+              />
             }
           </li>
         }
@@ -124,14 +125,12 @@ view CanCover(work: Work, chart: Chart, absent: Set<Text>) {
 }
 
 // Draws nothing until the apprenticeship is running.
-view Teaching(apprenticeship: Apprenticeship, chart: Chart, absent: Set<Text>) {
-  require is_pair_named(apprenticeship, chart.members)
-
+view Teaching(apprenticeship: Apprenticeship, teacher: Str, absent: Set<Text>) {
   terms = apprenticeship.terms
   progress = apprenticeship.progress else return
 
   <div class="teaching">
-    <small>"with {chart.name_of(terms.teacher_id)}"</small>
+    <small>"with {teacher}"</small>
     if absent.has(terms.teacher_id) { <small class="setback">"teacher away"</small> }
     <small>{progress.toward(terms.goal)}</small>
     if progress.is_overdue { <small class="setback">"Overdue"</small> }

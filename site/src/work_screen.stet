@@ -2,14 +2,14 @@
 must only panic explicitly
 
 import icons { Icon }
-import ../../share/chart { are_all_named, Chart, Work }
+import ../../share/chart { NamedWork }
 import ../../share/detail { Detail }
 import ../../share/hours { in_words }
 import ../../src/account
 import ../../src/coverage
 import ../../src/wishes
 import ./area_icon { AreaIcon }
-import ./bar_drawing { BarDrawing }
+import ./bar_drawing { BarDrawing, pieces_of }
 import ./kind_apprenticeships { KindApprenticeships }
 import ./layout { Shell }
 import ./trained_table { TrainedTable }
@@ -58,16 +58,15 @@ view Latest(detail: Detail) {
       if work.bar.is_fragile() { <span class="badge fragile">"Fragile"</span> }
       <span class="total end muted">{in_words(work.bar.total())}</span>
     </div>
-    <BarDrawing bar={work.bar} chart={chart} absent={chart.absent(Set())} label="Who did it"/>
-    <Handover work={work} chart={chart}/>
+    <BarDrawing pieces={pieces_of(work.bar, chart, chart.absent(Set()))} label="Who did it"/>
+    <Handover named={NamedWork(work, chart)}/>
     <WorkerTable work={work} chart={chart} wished_since={detail.wished_since}/>
   </div>
 }
 
 // Says what it would take for fragile work to be shared.
-view Handover(work: Work, chart: Chart) {
-  require are_all_named(work, chart.members)
-
+view Handover(named: NamedWork) {
+  (work, chart) = (named.work, named.chart)
   member_id = work.bar.rests_on() else return
   name = chart.name_of(member_id)
 
@@ -91,9 +90,7 @@ view Earlier(detail: Detail) {
       <div class="quarter">
         <p><span>{span}</span> <span class="muted">{in_words(quarter.bar.total())}</span></p>
         <BarDrawing
-          bar={quarter.bar}
-          chart={detail.chart}
-          absent={Set()}
+          pieces={pieces_of(quarter.bar, detail.chart, Set())}
           label="Who did it, {span}"
           has_tab_stops
         />
