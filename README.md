@@ -96,6 +96,7 @@ The compiler checks that only src/access.stet and src/state.stet can open a repo
 - src/naming.stet says when two names look the same, and when one can be read.
 - share/bar.stet has the arithmetic of a bar, and share/chart.stet has what a planner reads off it, each with its proofs. Both the server and the page use share/.
 - src/tally.stet says what the saved reports add up to, and src/privacy.stet proves that the chart tells no more. Only proofs use those two.
+- src/copy_data/ is a second program, which takes and restores backups.
 - site/src/ has the screens, starting from app.stet and chart_screen.stet.
 - src/alder_creek.tests builds a sample community, which is handy for screenshots.
 
@@ -111,7 +112,24 @@ Stet's pages are experimental, and `stet doc KNOWN.pages` lists their known bugs
 For a hosting service, run `stet release --verify --target x86_64-linux-gnu` and then `stet deploy docker`, which adds a Dockerfile and out/backup. Ship everything in out/, and give it these settings. `stet doc DEPLOY BACKUPS` has the rest.
 - HOST=0.0.0.0 serves other machines, and PORT is 8080 by default. HOSTS lists the names that people call it by, separated by commas, such as notes.example.com or a router's nas.lan or nas.fritz.box. The server refuses any other, apart from an address or a local name such as localhost.
 - STET_BEHIND_PROXY=https says that a proxy in front of it handles TLS. With no proxy, as on a local network, set it to `none`. Passwords and cookies then travel unencrypted.
-- DATA is the folder that it saves in, which has to be on a disk that lasts. After the first start, set DATA_THERE=1, so that it won't start empty if that disk is missing. Back it up with `out/backup --from FOLDER --to NEW_FOLDER`, and never with cp.
+- DATA is the folder that it saves in, which has to be on a disk that lasts. After the first start, set DATA_THERE=1, so that it won't start empty if that disk is missing.
 - Data from before apprenticeships opens as it is. An older release won't start on data that has one, or a trained mark (`stet doc STORE-MIGRATIONS.back`).
 - ADMIN_EMAIL and ADMIN_PASSWORD add an admin. Use an address that's yours, since its mail can reset the password. If no admin can sign in, a new address adds another.
 - SMTP is the mail relay's HOST:PORT, and SMTP_LOGIN is user:password@HOST if it needs a login. MAIL_FROM is the sender's address, and SITE_URL is where a mail's links lead.
+
+### Backing up
+Leave the server running. Don't use cp, which can catch a save halfway.
+
+    out/copy_data --from FOLDER --to BACKUP
+
+FOLDER is the server's DATA, and BACKUP is a folder that isn't there yet. It has worked only if it ends with "The copy is complete." The backup then has everything that was saved before it began, including everyone's private notes. Keep it somewhere private, on another machine.
+
+### Restoring a backup
+1. Copy the backup into a folder that isn't there yet. One that's unfinished or damaged is refused. If this step fails, delete NEW_FOLDER.
+
+       out/copy_data --from BACKUP --to NEW_FOLDER
+
+2. Stop the server, and start it with DATA=NEW_FOLDER and DATA_THERE=1. Use the release that saved the data, or a later one.
+3. Whatever happened after the backup is undone. That includes sign-outs, new passwords, changes of role, departures and withdrawn invitations. So look through People, and ask members to repeat what they did.
+
+Backing up and restoring are only tested, with kills, power cuts and a failing disk, and on the built server.

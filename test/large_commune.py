@@ -1,7 +1,7 @@
 #!/usr/bin/env python3
 """Runs the built server for a large commune, whose members all report at once, and then all learn
 every kind of work. One copies the fullest week that there can be. It compares the chart with a count
-of its own, before and after the server is killed."""
+of its own, before and after the server is killed, and in a backup that's taken while it's busy."""
 import collections
 import concurrent.futures
 import datetime
@@ -42,8 +42,9 @@ def wait_for(attempt):
     raise TimeoutError("the server didn't get there in a minute")
 
 
-def start_server():
+def start_server(data="data"):
     settings = {"ADMIN_EMAIL": "admin@example.com", "ADMIN_PASSWORD": PASSWORD, "SMTP": "log"}
+    settings["DATA"] = data
     with open("server.log", "a") as log:
         return subprocess.Popen([os.environ["PROGRAM"]], env=os.environ | settings, stdout=log, stderr=log)
 
@@ -112,6 +113,26 @@ def copy_fullest_week(admin, kind_ids, today):
     assert len(admin.call("reports/week", day=str(monday))["reports"]) == 350
 
 
+def copy_data(source, target):
+    program = os.path.join(os.environ["BIN"], "copy_data")
+    subprocess.run([program, "--from", source, "--to", target], check=True)
+
+
+def back_up_while_busy(admin, kind_id, today):
+    """Meanwhile, the admin reports hours that are too old to be on the chart."""
+
+    def report(days_ago):
+        day = str(today - datetime.timedelta(days_ago))
+        admin.call("reports/add", entry={"kind_id": kind_id, "day": day, "hours": 0.5})
+
+    with concurrent.futures.ThreadPoolExecutor(4) as pool:
+        reporting = pool.map(report, list(range(200, 300)) * 10)
+        began = time.monotonic()
+        copy_data("data", "backup")
+        print(f"The backup took {(time.monotonic() - began) * 1000:.0f} ms.")
+        list(reporting)
+
+
 def check_chart(admin, expected, todays, today):
     began = time.monotonic()
     chart = admin.call("coverage/chart")
@@ -152,11 +173,14 @@ def main():
             list(pool.map(lambda n: learn_everything(n, kind_ids, admin), range(MEMBERS)))
         copy_fullest_week(admin, kind_ids, today)
         check_chart(admin, expected, todays, today)
+        back_up_while_busy(admin, kind_ids[0], today)
+        copy_data("backup", "restored")
 
-        server.kill()
-        server.wait()
-        server = start_server()
-        check_chart(wait_for(lambda: signed_in("admin")), expected, todays, today)
+        for data in ("data", "restored"):
+            server.kill()
+            server.wait()
+            server = start_server(data)
+            check_chart(wait_for(lambda: signed_in("admin")), expected, todays, today)
     finally:
         server.kill()
         server.wait()
