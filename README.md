@@ -11,7 +11,7 @@ On a kind's screen, a planner can pair a learner with a teacher. The two agree u
 
 Open http://127.0.0.1:8081 and sign in with those. Set the time zone under Settings, list the kinds under Work, and invite everyone under People. Until a mail relay is set, `stet run` prints each invitation's link. Any admin can demote or shut out another.
 
-`stet test` runs the tests, which need Node 22.15 or later and Chromium. `stet test --scripts` also runs the built server, and needs Python 3. NOTES.md has the rules and who may do what.
+`stet test` runs the tests, which need Node 22.15 or later and Chromium. `stet test --scripts` also builds a release and runs the built server, and needs Python 3. slow/put_online.py follows the steps under "Putting it online" in a fresh clone. NOTES.md has the rules and who may do what.
 
 ## What's proved, and what's only tested
 The proofs rely on Stet's store and its sign-in, and on its experimental model of a page. Whatever isn't called proved or checked below is only tested, mostly by scenes that open the real page for several people. That includes three things on which many of the rules depend:
@@ -107,9 +107,15 @@ The page uses Stet's look, data_table, dialog, toasts, tooltips, combobox, avata
 - **menus,** on the People screen. With mutations in its menu items, the compiler could no longer tell that the chart screen calls none, so People uses a dialog.
 
 ## Putting it online
-Stet's pages are experimental, and `stet doc KNOWN.pages` lists their known bugs.
+Stet's pages are experimental. This proves and tests the app, and then builds the server, out/main, and the backup program, out/copy_data:
 
-For a hosting service, run `stet release --verify --target x86_64-linux-gnu` and then `stet deploy docker`, which adds a Dockerfile and out/backup. Ship everything in out/, and give it these settings. `stet doc DEPLOY BACKUPS` has the rest.
+    stet release --verify --target x86_64-linux-gnu
+
+If it ends with "passed, but not verified", the release is built, but your copy of Stet lacks the extra tool that verifies one. Such a copy can't run `stet deploy` either, so these steps don't use that, though the server's log suggests it.
+
+Ship everything in out/, and run out/main. Or for a hosting service, make an image with `docker build -f Dockerfile -t many-hands out`, and give it a lasting disk at /data. The image sets HOST, PORT and DATA, which is /data/store. No test builds the image, so try it before you rely on it.
+
+Give the server these settings.
 - HOST=0.0.0.0 serves other machines, and PORT is 8080 by default. HOSTS lists the names that people call it by, separated by commas, such as notes.example.com or a router's nas.lan or nas.fritz.box. The server refuses any other, apart from an address or a local name such as localhost.
 - STET_BEHIND_PROXY=https says that a proxy in front of it handles TLS. With no proxy, as on a local network, set it to `none`. Passwords and cookies then travel unencrypted.
 - DATA is the folder that it saves in, which has to be on a disk that lasts. After the first start, set DATA_THERE=1, so that it won't start empty if that disk is missing.
