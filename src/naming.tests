@@ -61,3 +61,35 @@ test "no route gives out a name that reads as another does" (ways: [Retyping; 7]
     expect admin.send(renaming) fails e and e.message.contains("called Egg run")
   })
 }
+
+// Writes each _ as U+2800, the blank braille pattern.
+fn blanked(name: Str) -> Text { name.replace("_", "\u{2800}") }
+
+test "a blank braille pattern counts as a space, and one with dots doesn't" with scenarios {
+  play(() => {
+    (admin, _, bo) = (signed_in("admin"), joined("Ann"), joined("Bo"))
+    rename_to(joined("lee"), "Ann Lee")
+    (taken, unseen_name) = ("already has that name", "can't be seen")
+    for (name, why) in [
+      ("Ann_", taken),
+      ("_Ann", taken),
+      ("Ann_Lee", taken),
+      ("_", unseen_name),
+      ("_ _", unseen_name),
+    ] {
+      inviting = Server.people.invite(blanked(name), "cy@example.com", :member)
+      expect rename_to(bo, blanked(name)) fails e and e.message.contains(why)
+      expect admin.send(inviting) fails e and e.message.contains(why)
+    }
+
+    (_, tofu) = (add_kind(admin, "Cooking"), add_kind(admin, "Tofu"))
+    for (name, why) in [("Cooking_", "called Cooking"), ("_", unseen_name)] {
+      change = Edit.of(KindDetails { name: "Tofu" }, KindDetails { name: blanked(name) })
+      expect add_kind(admin, blanked(name)) fails e and e.message.contains(why)
+      expect admin.send(Server.kinds.update(tofu, change)) fails e and e.message.contains(why)
+    }
+
+    rename_to(bo, "⠃⠕")
+    expect bo.send(Server.account.my_name()) == "⠃⠕"
+  })
+}
