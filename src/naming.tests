@@ -5,6 +5,7 @@ import ./account { joined, rename_to, signed_in }
 import ./kinds { add_kind }
 import ./main { play }
 import ./people
+import ./state { Kind, State }
 
 test "real names are legible, and keep their differences" {
   real: List<Text> = [
@@ -92,4 +93,45 @@ test "a blank braille pattern counts as a space, and one with dots doesn't" with
     rename_to(bo, "⠃⠕")
     expect bo.send(Server.account.my_name()) == "⠃⠕"
   })
+}
+
+// These came from drawing each character in Chromium and keeping those that left no ink, and from
+// Unicode's names for blanks and fillers. The first always leave a gap, and the rest may not.
+const gaps = " \t\n\u{a0}\u{3000}\u{2800}\u{1d159}\u{13441}\u{13442}"
+  + "\u{fb37}\u{fb3d}\u{fb3f}\u{fb42}\u{fb45}"
+
+const gaps_or_nothing =
+  "\u{115f}\u{1160}\u{3164}\u{ffa0}\u{180e}\u{16fe4}" + "\u{fff9}\u{fffa}\u{fffb}\u{fffc}"
+
+fn picked(characters: Str, picks: [u8]) -> Text {
+  choices = characters.chars.list()
+  picks.map(pick => "{choices[pick % choices.size]}").join("")
+}
+
+// Whether one name is refused, both to a member and to a kind, while another has the other.
+fn clashes(saved: Str, typed: Str) -> Bool {
+  var db = State {}
+  db.names.insert("old", saved)
+  db.kinds.insert("old", Kind { details: KindDetails { name: saved } })
+  is_taken = db.is_name_taken("new", typed)
+  expect is_taken == (db.other_kind_called("new", typed) is not none)
+  is_taken
+}
+
+test "blanks never free a name that's taken" (around: [u8; 2], between: [u8; 2], inside: u8) {
+  blanks = gaps + gaps_or_nothing
+  (edge, gap) = (picked(blanks, around), picked(blanks, between[..each(1, 2)]))
+  in_a_word = each("", picked(gaps_or_nothing, [inside]))
+  disguised = "{edge}Rene{in_a_word}\u{301}{in_a_word}e{gap}Lee{edge}"
+  expect clashes("Renée Lee", disguised) and clashes(disguised, "Renée Lee")
+  expect is_legible(disguised) and not clashes("Renée Lea", disguised)
+}
+
+test "blanks never make a name out of nothing" (picks: List<u8>) {
+  expect not is_legible(picked(gaps + gaps_or_nothing + unseen.join(""), picks))
+}
+
+test "a gap parts two words, just as a space does" (pick: u8) {
+  parted = "Ann{picked(gaps, [pick])}Lee"
+  expect clashes("Ann Lee", parted) and not clashes("Annlee", parted)
 }
