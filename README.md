@@ -28,6 +28,8 @@ These are proved for every action that saves, including any that's added later, 
 
 That a new name can be read isn't proved. It's checked on each save, by looking for certain invisible characters.
 
+**Fonts differ, so no list of blank characters is complete.** The app knows Unicode's spaces and invisible characters, and the other blanks that src/naming.stet lists, such as U+2800, the blank braille pattern. If your font draws any other character as a blank, it can still make a name look like another, or look empty. People shows each member's address, which tells two apart.
+
 A server that refused everything would keep those rules too. So it's also proved that:
 - A new report or a wish is accepted exactly when it's valid. That a valid correction or deletion is accepted is only tested.
 - A report, a correction or a deletion saves what was asked for, and changes no other report. The same goes for a wish, and other wishes.

@@ -17,10 +17,11 @@ test "real names are legible, and keep their differences" {
     "李朋",
     "שרה",
     "علی\u{200c}رضا",
+    "⠃⠕",
     "Garden ☀\u{fe0f}",
   ]
   expect real.all(name => is_legible(name))
-  expect Set.of(real.map(name => look_of(name))).size == real.size
+  expect real.all(name => real.count(other => clashes(other, name)) == 1)
 }
 
 test "a name with nothing to see, or with a control character, isn't legible" {

@@ -117,21 +117,22 @@ pub fn State.today(self, now: Moment) -> Date {
 
 // Whether someone else has a name that looks like this one.
 pub fn State.is_name_taken(self, member_id: Str, name: Str) -> Bool {
-  claim result
-    == any (id, other) in @names.entries() { id != member_id and look_of(other) == look_of(name) }
+  claim result == any (id, other) in @names.entries() {
+    id != member_id and look_of(other).is_like(look_of(name))
+  }
 
   look = look_of(name)
-  @names.all().to_list().any(((id, other)) => id != member_id and look_of(other) == look)
+  @names.all().to_list().any(((id, other)) => id != member_id and look_of(other).is_like(look))
 }
 
 // Another kind of work whose name looks like this one.
 pub fn State.other_kind_called(self, kind_id: Str, name: Str) -> Kind? {
   claim (result is not none) == any (id, other) in @kinds.entries() {
-    id != kind_id and look_of(other.details.name) == look_of(name)
+    id != kind_id and look_of(other.details.name).is_like(look_of(name))
   }
 
   (rows, look) = (@kinds.all().to_list(), look_of(name))
-  rows.first_where(((id, other)) => id != kind_id and look_of(other.details.name) == look)?.1
+  rows.first_where(((id, other)) => id != kind_id and look_of(other.details.name).is_like(look))?.1
 }
 
 // A member's reports for one day, with their ids.
