@@ -14,7 +14,10 @@ import ./reports { report, this_weeks }
 import ./wishes { wish_for }
 
 // Starts the server and runs a scene. Put any settings that the server needs here, as in "LIMIT=5".
-pub fn play(scene: fn()) {
+pub fn play(scene: fn()) { play_from([], scene) }
+
+// The same, on a disk that starts with these files.
+pub fn play_from(files: [(Str, [u8])], scene: fn()) {
   settings: [Str] = [
     "ADMIN_EMAIL=admin@example.com",
     "ADMIN_PASSWORD=a-password",
@@ -23,7 +26,7 @@ pub fn play(scene: fn()) {
     "SITE_URL=https://app.example",
   ]
 
-  scenarios.run(main, settings: settings, other_programs: _ => copy_data.main(), scene)
+  scenarios.run(main, settings: settings, files: files, other_programs: _ => copy_data.main(), scene)
 }
 
 fn addresses_of_screens(kind_id: Str) -> List<Text> {

@@ -1,10 +1,15 @@
 import calls { Edit }
-import server/scenarios
+import test_tabs { css }
+import server/scenarios { TestClient, anonymous, checkpoint }
+import ../share/hours { figure }
 import ../share/work { KindDetails }
-import ./account { joined, rename_to, signed_in }
+import ./account { joined, mailed_code, rename_to, signed_in }
 import ./kinds { add_kind }
-import ./main { play }
+import ./main { play, play_from }
 import ./people
+import ./reports { report }
+import ./reset
+import ./coverage
 import ./state { Kind, State }
 
 test "real names are legible, and keep their differences" {
@@ -93,6 +98,48 @@ test "a blank braille pattern counts as a space, and one with dots doesn't" with
 
     rename_to(bo, "⠃⠕")
     expect bo.send(Server.account.my_name()) == "⠃⠕"
+  })
+}
+
+// A server that didn't know U+2800 saved this. Ann has 1, 2 and 3 hours of Cooking, Cooking_ and _,
+// and Ann_, whose address is other@example.com, has 4, 5 and 6.
+const old_log_0: [u8] = embed "../test/old_names/state.0"
+const old_log_1: [u8] = embed "../test/old_names/state.1"
+
+// A scene can't check a password that a real server saved.
+fn with_new_password(login: Str) -> TestClient {
+  since = checkpoint()
+  anonymous().send(Server.reset.send_link("{login}@example.com"))
+  anonymous().send(Server.reset.set_password(mailed_code(login, since), "a-password"))
+  signed_in(login)
+}
+
+// Gives a line for each bar, as in "Cooking: Ann 1, Ann_ 4".
+fn bars_seen_by(member: TestClient) -> List<Text> {
+  chart = member.send(Server.coverage.chart())
+  chart.work.map(work => {
+    pieces = work.bar.hours.map((id, hours) => "{chart.members[id].name} {figure(hours)}")
+    "{work.details.name}: {pieces.sorted().join(", ")}".replace("\u{2800}", "_")
+  })
+}
+
+test "names that were saved with blanks stay, and can be put right" with scenarios, test_tabs {
+  play_from([("data/state.0", old_log_0), ("data/state.1", old_log_1)], () => {
+    (ann, other) = (with_new_password("ann"), with_new_password("other"))
+    expect bars_seen_by(ann)
+      == ["Cooking: Ann 1, Ann_ 4", "Cooking_: Ann 2, Ann_ 5", "_: Ann 3, Ann_ 6"]
+
+    cooking = copy ann.send(Server.coverage.chart()).work[0].id
+    for member in [ann, other] { _ = report(member, cooking, 10) }
+    rename_to(other, "Bo")
+    tab = signed_in("admin").open_tab("/work")
+    tab.click(blanked("Edit Cooking_"))
+    tab.click("Retire")
+    tab.click(blanked("Edit _"))
+    tab.type("Name", "Garden")
+    tab.click("Save")
+    expect tab.texts(css(".retired h3")) == [blanked("Cooking_")]
+    expect bars_seen_by(ann) == ["Cooking: Ann 11, Bo 14", "Garden: Ann 3, Bo 6"]
   })
 }
 
