@@ -2,7 +2,10 @@ import test_tabs { css }
 import server/scenarios { TestClient, anonymous }
 import ../share/work { Area }
 import ./account { joined, signed_in }
+import ./apprenticeships { new_office }
 import ./main { play }
+import ./reports { report }
+import ./coverage
 
 with scenarios
 
@@ -99,5 +102,43 @@ test "a kind can't take another's name, or be changed from a screen that's behin
     expect admin.send(Server.kinds.update(id, to_miso)) fails e and e.code == "changed_elsewhere"
     expect admin.send(Server.kinds.set_retired(Seen.of(seen), true)) fails e
       and e.code == "changed_elsewhere"
+  })
+}
+
+// ## Retiring with an edit
+
+test "bringing a kind back saves the edit, and so does retiring it" with test_tabs {
+  play(() => {
+    admin = signed_in("admin")
+    id = add_kind(admin, "Cooking")
+    _ = report(admin, id, 3)
+    retire(admin, id)
+    tab = admin.open_tab("/work")
+    tab.click("Edit Cooking")
+    tab.type("Name", "Cooking dinner")
+    tab.click("Bring back")
+    expect tab.texts(css("h2")) == ["Household"] and tab.texts(css("h3")) == ["Cooking dinner"]
+    expect admin.send(Server.coverage.chart()).work.map(work => work.bar.total()) == [3]
+
+    tab.click("Edit Cooking dinner")
+    tab.type("What it involves", "Supper for forty")
+    tab.click("Retire")
+    expect tab.texts(css("h2")) == ["Retired"] and tab.texts(css(".about")) == ["Supper for forty"]
+  })
+}
+
+test "if the edit is refused, the kind isn't retired and its apprenticeship runs" with test_tabs {
+  play(() => {
+    office = new_office()
+    _ = office.case_1()
+    before = kind_with_id(office.marisol.client, office.books)
+    tab = office.marisol.client.open_tab("/work")
+    tab.click("Edit Bookkeeping")
+    tab.type("Name", "cooking")
+    tab.click("Retire")
+    expect tab.is_visible("There's already a kind of work called Cooking.")
+    expect tab.value("Name") == "cooking"
+    expect kind_with_id(office.marisol.client, office.books) == before
+    expect office.work().apprenticeships.count(it => it.progress is not none) == 1
   })
 }
