@@ -1,5 +1,5 @@
-import test_tabs { css }
-import server/scenarios { TestClient, anonymous }
+import test_tabs { BrowserTab, css }
+import server/scenarios { TestClient, anonymous, wait }
 import ../share/work { Area }
 import ./account { joined, signed_in }
 import ./apprenticeships { new_office }
@@ -140,5 +140,86 @@ test "if the edit is refused, the kind isn't retired and its apprenticeship runs
     expect tab.value("Name") == "cooking"
     expect kind_with_id(office.marisol.client, office.books) == before
     expect office.work().apprenticeships.count(it => it.progress is not none) == 1
+  })
+}
+
+// Presses Save, Enter, or whichever of "Retire" and "Bring back" is offered.
+type Press = save | enter | switch
+
+fn press(tab: BrowserTab, which: Press, is_retired: Bool) {
+  match which {
+    :save => tab.click("Save")
+    :enter => tab.press_in("Name", "enter")
+    :switch => tab.click(if is_retired { "Bring back" } else { "Retire" })
+  }
+}
+
+// A field, what's typed in it, and what Tofu then becomes, unless that has to be refused.
+fn edits_of_tofu() -> List<(Str, Text, KindDetails?)> {
+  [
+    ("Name", "Tofu", KindDetails { name: "Tofu" }),
+    ("Name", "Tempeh", KindDetails { name: "Tempeh" }),
+    ("Area", "land", KindDetails { name: "Tofu", area: :land }),
+    ("What it involves", "Soy", KindDetails { name: "Tofu", about: "Soy" }),
+    ("Name", "cooking", none),
+    ("Name", "", none),
+    ("Name", "\u{2800}", none),
+    ("What it involves", "s".repeat(301), none),
+  ]
+}
+
+test "a press does all that was asked, or else nothing, and says why" with test_tabs {
+  set_time_limit(5m)
+  (field, typed, edited) = copy edits_of_tofu()[each(0..edits_of_tofu().size)]
+  (which, is_retired) = (each(Press.save, Press.enter, Press.switch), each(false, true))
+  play(() => {
+    admin = signed_in("admin")
+    (id, _) = (add_kind(admin, "Tofu"), add_kind(admin, "Cooking"))
+    if is_retired { retire(admin, id) }
+    (before, tab) = (kind_with_id(admin, id), admin.open_tab("/work"))
+    tab.click("Edit Tofu")
+    tab.type(field, typed)
+    press(tab, which, is_retired)
+    if edited is some(details) {
+      asked = Kind { id, details, is_retired: is_retired != (which is :switch) }
+      expect kind_with_id(admin, id) == asked and not tab.is_visible("Save")
+    } else {
+      expect kind_with_id(admin, id) == before and tab.value(field) == typed
+      expect tab.count(css("dialog .field-error")) == 1
+    }
+  })
+}
+
+test "retiring keeps my edit and another planner's, once I've been told of theirs" with test_tabs {
+  play(() => {
+    admin = signed_in("admin")
+    id = add_kind(admin, "Tofu")
+    tab = admin.open_tab("/work")
+    tab.click("Edit Tofu")
+    tab.type("Name", "Tempeh")
+    theirs = KindDetails { name: "Tofu", about: "Soy" }
+    _ = admin.send(Server.kinds.update(id, Edit.of(KindDetails { name: "Tofu" }, theirs)))
+    wait(each(0s, 15s))
+    tab.click("Retire")
+    expect kind_with_id(admin, id) == Kind { id, details: theirs, is_retired: false }
+    expect tab.value("Name") == "Tempeh" and tab.value("What it involves") == "Soy"
+
+    tab.click("Retire")
+    expect kind_with_id(admin, id)
+      == Kind { id, details: KindDetails { name: "Tempeh", about: "Soy" }, is_retired: true }
+  })
+}
+
+test "what's typed while a kind is being retired isn't dropped unsaid" with test_tabs {
+  play(() => {
+    admin = signed_in("admin")
+    _ = add_kind(admin, "Tofu")
+    tab = admin.open_tab("/work")
+    tab.click("Edit Tofu")
+    tab.set_network(:late_request(5s))
+    tab.click("Retire")
+    tab.type("What it involves", "Soy")
+    wait(10s)
+    expect tab.screen().contains("Soy")
   })
 }
