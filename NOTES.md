@@ -21,6 +21,7 @@ Each says what the app does today.
 13. Each copy has the kind and hours of one of my own reports from seven days earlier.
 14. Copying the same week twice, even from two tabs at once, adds no more than copying it once.
 15. Blanks never turn a name that's taken into a free one, or make a name out of nothing.
+16. "Retire" and "Bring back" never drop what I typed without telling me.
 
 | Who | May |
 |-|-|
@@ -41,6 +42,7 @@ Each says what the app does today.
 - Work "needs a learner" when it's fragile or would lose over half its hours, and nobody in either list would be there. "Fragile, with no learner" counts just the fragile rows that say so, and so follows the ticks.
 - A kind's earlier bars show who did it then, so nobody is drawn as away in those, even if they've left.
 - A retired kind leaves the chart and takes no new reports or wishes. It keeps its hours, wishes and trained marks, and can be brought back. It's listed for planners, and for anyone who has it marked or is trained in it, so that they can take that back.
+- "Retire" and "Bring back" also save any edit in their dialog. If the edit is refused, nothing changes, and the dialog stays open with the typing and the reason. Enter only saves.
 - Two kinds of work can't have the same name, and a member can't be given or take another's name. Capitals, extra spaces and invisible characters make no difference. A character that's drawn as a blank counts as a space. If a name has one that some fonts draw as nothing, such as a Hangul filler, it's compared with no spaces at all. An admin who is added at a start is called Admin, or Admin 2 and so on if that's taken.
 - A member's or a kind's name needs something visible, and can't have a control character or one that reverses text. A saved name that breaks either rule on names stays. Such a kind can be retired, but any other edit has to rename it.
 - Nobody joins without an invitation.

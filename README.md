@@ -32,6 +32,7 @@ That a new name can be read isn't proved. It's checked on each save, by looking 
 
 A server that refused everything would keep those rules too. So it's also proved that:
 - A new report or a wish is accepted exactly when it's valid. That a valid correction or deletion is accepted is only tested.
+- Retiring a kind or bringing it back, if it's accepted, also saves the edit that was sent with it. That the dialog sends your typing, and keeps it after a refusal, is only tested.
 - A report, a correction or a deletion saves what was asked for, and changes no other report. The same goes for a wish, and other wishes.
 
 ### Copying the week before

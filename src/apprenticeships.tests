@@ -10,7 +10,7 @@ import ../share/hours { Hours }
 import ../share/period { date, days_after }
 import ./account { signed_in }
 import ./community { move_to }
-import ./kinds { add_kind, kind_with_id, retire }
+import ./kinds { add_kind, kind_with_id, retire, switch }
 import ./main { play }
 import ./people { invited }
 import ./reports { correct, entry_of, OwnReport, report, this_weeks }
@@ -508,10 +508,7 @@ fn Office.set_upset(self, upset: Upset, is_so: Bool) {
     :unmarked => @priya.client.send(Server.wishes.set(@books, not is_so))
     :learner_left => @set_left(@priya, is_so)
     :teacher_left => @set_left(@wendell, is_so)
-    :retired => {
-      seen = Seen.of(kind_with_id(@marisol.client, @books))
-      @marisol.client.send(Server.kinds.set_retired(seen, is_so))
-    }
+    :retired => switch(@marisol.client, kind_with_id(@marisol.client, @books), is_so)
   }
 }
 

@@ -36,15 +36,33 @@ export mutation update(
   kind.details
 }
 
-// Retiring a kind ends its apprenticeships.
-export mutation set_retired(_: Staff, edit db: State, seen: Seen<Kind>, is_retired: Bool) {
+// Retiring a kind ends its apprenticeships. This takes the edit too, so both happen or neither.
+export mutation set_retired(
+  _: Staff,
+  edit db: State,
+  seen: Seen<Kind>,
+  is_retired: Bool,
+  change: Edit<KindDetails>,
+) -> KindDetails {
   claim identical(db, State { ..old db, kinds: db.kinds, pairings: db.pairings })
+  claim if succeeds {
+    db.kinds.row(seen.value.id) == state.Kind { details: result, is_retired }
+  }
+
+  claim if succeeds {
+    change.over(seen.value.details) returns typed and result == typed
+  }
 
   id = seen.value.id
   kind = find(db, id)
   seen.check_unchanged(shown(id, kind))
-  db.kinds.put(id, state.Kind { ..kind, is_retired })
+  details = change.over(kind.details)
+
+  // With no edit, a name that an older release let in may stay.
+  if details != kind.details { check_name(db, id, details.name) }
+  db.kinds.put(id, state.Kind { details, is_retired })
   if is_retired { _ = db.pairings.remove_range(:under(id)) }
+  details
 }
 
 pub fn find(db: State, id: Str) -> state.Kind {

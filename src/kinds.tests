@@ -48,8 +48,12 @@ pub fn kind_with_id(member: TestClient, id: Str) -> Kind {
   member.send(Server.kinds.list()).first_where(kind => kind.id == id) else panic("not listed")
 }
 
-pub fn retire(planner: TestClient, id: Str) {
-  planner.send(Server.kinds.set_retired(Seen.of(kind_with_id(planner, id)), true))
+pub fn retire(planner: TestClient, id: Str) { switch(planner, kind_with_id(planner, id), true) }
+
+// Retires a kind or brings it back, with nothing edited.
+pub fn switch(planner: TestClient, seen: Kind, is_retired: Bool) {
+  unedited = Edit.of(seen.details, seen.details)
+  _ = planner.send(Server.kinds.set_retired(Seen.of(seen), is_retired, unedited))
 }
 
 test "a planner adds, edits, retires and brings back a kind of work" with test_tabs {
@@ -100,8 +104,7 @@ test "a kind can't take another's name, or be changed from a screen that's behin
     _ = admin.send(Server.kinds.update(id, Edit.of(seen.details, KindDetails { name: "Tempeh" })))
     to_miso = Edit.of(seen.details, KindDetails { name: "Miso" })
     expect admin.send(Server.kinds.update(id, to_miso)) fails e and e.code == "changed_elsewhere"
-    expect admin.send(Server.kinds.set_retired(Seen.of(seen), true)) fails e
-      and e.code == "changed_elsewhere"
+    expect switch(admin, seen, true) fails e and e.code == "changed_elsewhere"
   })
 }
 
@@ -199,10 +202,16 @@ test "retiring keeps my edit and another planner's, once I've been told of their
     tab.type("Name", "Tempeh")
     theirs = KindDetails { name: "Tofu", about: "Soy" }
     _ = admin.send(Server.kinds.update(id, Edit.of(KindDetails { name: "Tofu" }, theirs)))
-    wait(each(0s, 15s))
-    tab.click("Retire")
-    expect kind_with_id(admin, id) == Kind { id, details: theirs, is_retired: false }
-    expect tab.value("Name") == "Tempeh" and tab.value("What it involves") == "Soy"
+
+    // Once the page has heard of their edit, the form stops one press and the decision another.
+    (delay, stops) = each((0s, 1), (15s, 2))
+    wait(delay)
+    for _ in 0..stops {
+      tab.click("Retire")
+      expect tab.has_text(css("dialog .form-error"), "changed")
+      expect kind_with_id(admin, id) == Kind { id, details: theirs, is_retired: false }
+      expect tab.value("Name") == "Tempeh" and tab.value("What it involves") == "Soy"
+    }
 
     tab.click("Retire")
     expect kind_with_id(admin, id)
@@ -221,5 +230,17 @@ test "what's typed while a kind is being retired isn't dropped unsaid" with test
     tab.type("What it involves", "Soy")
     wait(10s)
     expect tab.screen().contains("Soy")
+  })
+}
+
+// A field for one line would drop the break, if the name were read back from it.
+test "with nothing edited, retiring leaves the name as it is" with test_tabs {
+  play(() => {
+    admin = signed_in("admin")
+    details = KindDetails { name: "Egg\nrun", about: "Early\r\nand late " }
+    (id, tab) = (admin.send(Server.kinds.add(details)), admin.open_tab("/work"))
+    tab.click(css(".title button"))
+    tab.click("Retire")
+    expect kind_with_id(admin, id) == Kind { id, details, is_retired: true }
   })
 }

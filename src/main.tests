@@ -26,7 +26,13 @@ pub fn play_from(files: [(Str, [u8])], scene: fn()) {
     "SITE_URL=https://app.example",
   ]
 
-  scenarios.run(main, settings: settings, files: files, other_programs: _ => copy_data.main(), scene)
+  scenarios.run(
+    main,
+    settings: settings,
+    files: files,
+    other_programs: _ => copy_data.main(),
+    scene,
+  )
 }
 
 fn addresses_of_screens(kind_id: Str) -> List<Text> {

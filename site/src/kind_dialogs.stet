@@ -1,5 +1,5 @@
 // The dialogs in which a planner adds, edits or retires a kind of work.
-import calls
+import calls { Edit }
 import editing { Draft }
 import widgets/dialog { Dialog }
 import ../../share/work { Area, KindDetails }
@@ -32,13 +32,22 @@ pub view EditKind(kind: Kind, on.close) {
   var draft = Draft.of(kind.details)
   live decision = calls.deciding_on(kind)
 
+  // Only "Retire" and "Bring back" give `is_retired`.
+  fn save(change: Edit<KindDetails>, is_retired: Bool?) {
+    if is_retired is some(wanted) {
+      await Server.kinds.set_retired(@decision.seen, wanted, change)
+    } else {
+      await Server.kinds.update(kind.id, change)
+    }
+  }
+
   <Dialog aria-label="Edit a kind of work" on.close={on.close()}>
     <h2>"Edit a kind of work"</h2>
     <form
       edits={edit @draft}
       key={kind.id}
       on.submit={
-        await Server.kinds.update(kind.id, form)
+        await save(form)
         on.close()
       }
     >
@@ -46,19 +55,13 @@ pub view EditKind(kind: Kind, on.close) {
       <p class="muted">
         "Retired work leaves the chart and takes no new hours, and its apprenticeships end for good. Its hours are kept, and you can bring it back."
       </p>
-      <footer>
-        <button
-          type="button"
-          style.margin-inline-end="auto"
-          on.click={
-            await Server.kinds.set_retired(@decision.seen, not kind.is_retired)
-            on.close()
-          }
-        >
+      // Enter presses the first button, so that has to be Save, though it's drawn last.
+      <footer style.flex-direction="row-reverse">
+        <button class="primary">"Save"</button>
+        <button type="button" on.click={on.close()}>"Cancel"</button>
+        <button name="is_retired" value="{not kind.is_retired}" style.margin-inline-end="auto">
           if kind.is_retired { "Bring back" } else { "Retire" }
         </button>
-        <button type="button" on.click={on.close()}>"Cancel"</button>
-        <button class="primary">"Save"</button>
       </footer>
     </form>
   </Dialog>
