@@ -31,3 +31,23 @@ test "a member can't change the settings, and a time zone has to exist" {
       and e.message == "Choose a time zone from the list."
   })
 }
+
+test "a time zone is found by its standard name, and can be saved" with test_tabs {
+  (typed, label, zone) = each(
+    ("America/New_York", "America/New York", "America/New_York"),
+    ("new_york", "America/New York", "America/New_York"),
+    ("new york", "America/New York", "America/New_York"),
+    ("America/Port_of_Spain", "America/Port of Spain", "America/Port_of_Spain"),
+  )
+  play(() => {
+    admin = signed_in("admin")
+    tab = admin.open_tab("/community")
+    tab.type("Time zone", "Mars/Olympus_Mons")
+    expect tab.is_visible("No matches")
+    tab.type("Time zone", typed)
+    expect tab.texts(css("[role=option]")) == [label]
+    tab.click(role(:option, label))
+    tab.click("Save")
+    expect admin.send(Server.community.settings()).time_zone == zone
+  })
+}
