@@ -51,3 +51,18 @@ test "a time zone is found by its standard name, and can be saved" with test_tab
     expect admin.send(Server.community.settings()).time_zone == zone
   })
 }
+
+test "every zone that the server lists is offered, with underscores or spaces" with test_tabs {
+  set_time_limit(5m)
+  play(() => {
+    admin = signed_in("admin")
+    tab = admin.open_tab("/community")
+    for zone in admin.send(Server.community.time_zones()) {
+      spaced = zone.replace("_", " ")
+      for typed in Set.of([zone, spaced]) {
+        tab.type("Time zone", typed)
+        expect tab.texts(css("[role=option]")).has(spaced)
+      }
+    }
+  })
+}
