@@ -34,6 +34,7 @@ Each says what the app does today.
 ## Other rules
 - The last three months end today, and begin on the day after the same date three months ago. On March 15 they're December 16 to March 15. If that month has no such date, they begin on the 1st of the next, so on May 31 they begin on March 1.
 - Today is the date in the community's time zone, which is UTC until a planner sets it. If a change of zone puts today back, hours that were reported for the later day stay saved, and are off the chart until it comes.
+- Under Settings, a time zone is found by any part of its name, with underscores or spaces. It's listed with spaces.
 - Hours have up to two decimal places. A report can't be given a day that's a year or more ago, but an old one can still be corrected or deleted.
 - A share is rounded to a whole percentage, but never onto 0, 50 or 100. It reads "over 50%" or "under 1%" instead.
 - The chart has fragile work first. While anyone is ticked, the work that would lose the largest share comes first. Next comes the work of which one person did the largest share, and ties go by name.

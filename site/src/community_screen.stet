@@ -46,11 +46,13 @@ view CommunityScreen() at "/community" in Shell {
   </form>
 }
 
-fn option_for(zone: Str) -> Option { Option { value: zone, label: zone.replace("_", " ") } }
+fn spaced(zone: Str) -> Text { zone.replace("_", " ") }
+
+fn option_for(zone: Str) -> Option { Option { value: zone, label: spaced(zone) } }
 
 fn matching(zones: [Text], search: Str) -> List<Option> {
   var options = zones.map(zone => option_for(zone))
-  options.retain(option => text_search.contains(option.label, search))
+  options.retain(option => text_search.contains(option.label, spaced(search)))
   options.truncate(50)
   options
 }
