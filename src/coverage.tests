@@ -320,6 +320,26 @@ test "a long list of people can be searched, and keeps the ticks that it hides" 
   })
 }
 
+test "the search stays when the list gets short, until it's emptied" with test_tabs {
+  play(() => {
+    admin = signed_in("admin")
+    (tofu, learner) = (add_kind(admin, "Tofu"), joined("m15"))
+    for number in 0..15 { _ = report(joined("m{number}"), tofu, 1) }
+    wish_for(learner, tofu)
+    tab = admin.open_tab("/")
+    tab.click("m1 is away")
+    tab.type("Find someone", "m3")
+    learner.send(Server.wishes.set(tofu, false))
+    expect becomes_true(15s, () => tab.count(css(".learner")) == 0)
+    expect tab.count(css("input[type=search]")) == 1 and tab.value("Find someone") == "m3"
+    expect tab.texts(css(".person .name")) == ["m3"]
+
+    tab.type("Find someone", "")
+    expect Set.of(tab.texts(css(".person .name"))) == Set.of(List.filled_by(15, n => "m{n}"))
+    expect tab.is_checked("m1 is away") and tab.count(css("input[type=search]")) == 0
+  })
+}
+
 // ## Apprentices, and who can cover
 
 fn beside_books(tab: BrowserTab) -> List<Text> {
