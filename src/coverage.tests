@@ -340,6 +340,42 @@ test "the search stays when the list gets short, until it's emptied" with test_t
   })
 }
 
+// The planner types a search if there's a box, and then learners bring the list to 14 to 17 people.
+data Turn { search: SearchPick, learners: LearnerCount }
+type SearchPick = Int where 0 <= it <= 4
+type LearnerCount = Int where 0 <= it <= 3
+const searches: [Str] = ["", "m1", "learner", "nobody", " "]
+
+test "whoever comes and goes, only a search that can be seen hides anyone" (turns: [Turn; 5])
+    with test_tabs {
+  set_time_limit(5m)
+  play(() => {
+    admin = signed_in("admin")
+    tofu = add_kind(admin, "Tofu")
+    workers = List.filled_by(14, n => "m{n}")
+    for name in workers { _ = report(joined(name), tofu, 1) }
+    learners = List.filled_by(3, n => joined("learner{n}"))
+    for learner in learners { wish_for(learner, tofu) }
+    tab = admin.open_tab("/")
+    var typed = ""
+    for turn in turns {
+      if tab.count(css("input[type=search]")) == 1 {
+        typed = searches[turn.search]
+        tab.type("Find someone", typed)
+      }
+
+      for n, learner in learners { learner.send(Server.wishes.set(tofu, n < turn.learners)) }
+      expect becomes_true(15s, () => tab.count(css(".learner")) == turn.learners)
+      everyone = workers + List.filled_by(turn.learners, n => "learner{n}")
+      has_box = tab.count(css("input[type=search]")) == 1
+      expect has_box == (everyone.size > 15 or not typed.is_empty())
+      expect not has_box or tab.value("Find someone") == typed
+      expect Set.of(tab.texts(css(".person .name")))
+        == Set.of(everyone.filter(name => name.contains(typed)))
+    }
+  })
+}
+
 // ## Apprentices, and who can cover
 
 fn beside_books(tab: BrowserTab) -> List<Text> {
