@@ -39,6 +39,7 @@ Each says what the app does today.
 - A share is rounded to a whole percentage, but never onto 0, 50 or 100. It reads "over 50%" or "under 1%" instead.
 - The chart has fragile work first. While anyone is ticked, the work that would lose the largest share comes first. Next comes the work of which one person did the largest share, and ties go by name.
 - Ticked absences are kept only in the page's address, so a link shows someone else the same plan.
+- "Who might be away?" has a search box while it has over 15 people, or while anything is typed in the box.
 - Beside a bar, trained members are under "Can cover" in the order of their names, and aren't listed as learners. Neither list has the person on whom the work rests, or anyone who has left. Whoever is ticked as away is struck through.
 - Work "needs a learner" when it's fragile or would lose over half its hours, and nobody in either list would be there. "Fragile, with no learner" counts just the fragile rows that say so, and so follows the ticks.
 - A kind's earlier bars show who did it then, so nobody is drawn as away in those, even if they've left.

@@ -5,7 +5,7 @@ import ../../share/chart { Chart, Member }
 import ./bar_drawing
 import ./words { by_name }
 
-// With more people than this, the list gets a search field.
+// With more people than this, the list gets a search field. That stays while it has any text.
 const long_list = 15
 
 // The ticks are kept as one text for the address, which has the members' ids with dots between
@@ -37,7 +37,7 @@ pub view AbsencePicker(chart: Chart, edit away: Text) {
     if @members.is_empty() {
       <p class="muted">"People appear here once they report hours."</p>
     }
-    if @members.size > long_list {
+    if @members.size > long_list or not @search.is_empty() {
       <input
         type="search"
         aria-label="Find someone"
