@@ -3,7 +3,7 @@
 ## Open questions
 Each says what the app does today.
 
-- **Should a copy that would break rule 6 stop the whole copying?** It doesn't. Just that report is left out, and I'm told why. So in the present week only the days through today are filled, and copying again later in the week fills the days that have come since. If a day has room for only one of two reports of a kind, one is copied, and the other then has to be reported by hand.
+- **Will the project's own backup program and Dockerfile do, in place of `stet deploy docker`?** That command needs tools that the copy of Stet used here doesn't have, so README.md no longer uses it. The release builds out/copy_data, which backs up and restores. Nobody has built the Dockerfile yet, since there's no Docker engine here.
 
 ## Rules that always hold
 1. Only I can add, change or delete my hours. A planner or an admin can't.
@@ -22,6 +22,7 @@ Each says what the app does today.
 14. Copying the same week twice, even from two tabs at once, adds no more than copying it once.
 15. Blanks never turn a name that's taken into a free one, or make a name out of nothing.
 16. "Retire" and "Bring back" never drop what I typed without telling me.
+17. The steps in README.md give a server that can be shipped, and a backup that can be restored.
 
 | Who | May |
 |-|-|
@@ -46,7 +47,7 @@ Each says what the app does today.
 - A retired kind leaves the chart and takes no new reports or wishes. It keeps its hours, wishes and trained marks, and can be brought back. It's listed for planners, and for anyone who has it marked or is trained in it, so that they can take that back.
 - "Retire" and "Bring back" also save any edit in their dialog. If the edit is refused, nothing changes, and the dialog stays open with the typing and the reason. Enter only saves.
 - Two kinds of work can't have the same name, and a member can't be given or take another's name. Capitals, extra spaces and invisible characters make no difference. A character that's drawn as a blank counts as a space. If a name has one that some fonts draw as nothing, such as a Hangul filler, it's compared with no spaces at all. An admin who is added at a start is called Admin, or Admin 2 and so on if that's taken.
-- A member's or a kind's name needs something visible, and can't have a control character or one that reverses text. A saved name that breaks either rule on names stays. Such a kind can be retired, but any other edit has to rename it.
+- A member's or a kind's name needs something visible, and can't have a character that reverses text, or a control character other than a tab or a line break. A saved name that breaks either rule on names stays. Such a kind can be retired or brought back, but any other edit has to rename it.
 - Nobody joins without an invitation.
 
 ### Copying the week before
@@ -79,3 +80,10 @@ Each says what the app does today.
 - **Letters of two alphabets that look alike don't count as the same.** So a member can copy the name Ann with a Cyrillic A. A planner can tell the two apart by their addresses under People.
 - **An apprentice drops off the list beside the bar once the work rests on them,** as any such learner does. The apprenticeship goes on, and is still on the kind's screen and on My hours.
 - **A teacher's hours or trained mark only matter at the proposal.** So a teacher who has since lost both can still agree and sign off.
+- **A copy that would break a limit is left out alone,** and I'm told why just that once. So in the present week only the days through today are filled, and copying again later fills the days that have come since. If a day has room for only one of two reports of a kind, the other has to be reported by hand.
+- **Copying again brings back a copy that I moved to another day,** as it does a deleted one.
+- **"Retire" asks no further question,** since its dialog says what will end.
+- **A tab or a line break in a name is allowed,** and counts as a space.
+- **Işık and IŞIK are different names,** since the small form of a capital I depends on the language.
+- **A second invitation to an address replaces the first,** and only the log tells of one that bounced.
+- **An invitation outlasts whoever sent it.** So when an admin leaves, another should look through People for invitations and admins that they don't know.

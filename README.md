@@ -11,6 +11,10 @@ On a kind's screen, a planner can pair a learner with a teacher. The two agree u
 
 Open http://127.0.0.1:8081 and sign in with those. Set the time zone under Settings, list the kinds under Work, and invite everyone under People. Until a mail relay is set, `stet run` prints each invitation's link. Any admin can demote or shut out another.
 
+Take care with invitations:
+- **A second invitation to an address replaces the first,** with no warning, so each person needs an address of their own. Only the server's log tells of one that bounced.
+- **An invitation outlasts whoever sent it.** So when an admin leaves, another should look through People for invitations and admins that they don't know.
+
 `stet test` runs the tests, which need Node 22.15 or later and Chromium. `stet test --scripts` also builds a release and runs the built server, and needs Python 3. slow/put_online.py follows the steps under "Putting it online" in a fresh clone. NOTES.md has the rules and who may do what.
 
 ## What's proved, and what's only tested
