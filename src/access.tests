@@ -8,7 +8,7 @@ import ../share/period { date, days_after }
 import ../share/work { KindDetails, Remark }
 import ./account { joined, signed_in }
 import ./community { Settings, move_to }
-import ./kinds { add_kind }
+import ./kinds { add_kind, retire }
 import ./main { play }
 import ./people { id_of, invited }
 import ./reports { Entry, this_weeks, correct, entry_of, report }
@@ -47,6 +47,7 @@ test "only planners can tell what a member's email address is" with scenarios {
     cooking = add_kind(admin, "Cooking")
     for member in [admin, bo] { keep_hours(member, cooking, "soup") }
     keep_apprenticeships(admin, bo, admin, cooking)
+    retire(admin, add_kind(admin, "Tofu"))
   })
 }
 
@@ -94,6 +95,7 @@ test "an apprenticeship tells no day or note, beyond what its total does" with s
     expect bo.send(Server.apprenticeships.sign_off(id)) fails e and e.kind is :invalid
     admin.send(Server.people.invite("Cy", "cy@example.com", :member))
     admin.send(Server.people.withdraw(id_of(admin, "cy")))
+    retire(admin, add_kind(admin, "Tofu"))
   })
 }
 
