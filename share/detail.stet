@@ -17,8 +17,9 @@ pub type Detail {
   pub readonly earlier: List<Quarter>,
   pub readonly trained: List<Trained>,
 }
-  // This isn't a claim, since a release can't use one to prove an index in the page.
+  // A release needs the `where` to prove an index in the page, and the claim says it never fails.
   where chart.work.size == 1
+  claim @chart.work.size == 1
   // allow(slow-guard): it looks up each worker once, in a reply from our own server.
   claim every quarter in @earlier { are_workers_named(quarter.bar, @chart.members) }
   // allow(slow-guard): it looks up each trained member and their teacher once, in that reply too.
