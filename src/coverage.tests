@@ -341,13 +341,24 @@ test "the search stays when the list gets short, until it's emptied" with test_t
 }
 
 // The planner types a search if there's a box, and then learners bring the list to 14 to 17 people.
-data Turn { search: SearchPick, learners: LearnerCount }
-type SearchPick = Int where 0 <= it <= 4
-type LearnerCount = Int where 0 <= it <= 3
-const searches: [Str] = ["", "m1", "learner", "nobody", " "]
+data Turn { search: Text, learners: Int }
 
-test "whoever comes and goes, only a search that can be seen hides anyone" (turns: [Turn; 5])
-    with test_tabs {
+// Tries each search with each change of the list's length.
+fn all_turns() -> List<Turn> {
+  var turns = List<Turn>()
+  for search in ["m1", "", "learner", "nobody", " "] {
+    for from in 0..=3 {
+      for to in 0..=3 {
+        if to == from { continue }
+        for learners in [from, to] { turns.push(Turn { search, learners }) }
+      }
+    }
+  }
+
+  turns
+}
+
+test "whoever comes and goes, only a search that can be seen hides anyone" with test_tabs {
   set_time_limit(5m)
   play(() => {
     admin = signed_in("admin")
@@ -358,9 +369,9 @@ test "whoever comes and goes, only a search that can be seen hides anyone" (turn
     for learner in learners { wish_for(learner, tofu) }
     tab = admin.open_tab("/")
     var typed = ""
-    for turn in turns {
+    for turn in all_turns() {
       if tab.count(css("input[type=search]")) == 1 {
-        typed = searches[turn.search]
+        typed = turn.search
         tab.type("Find someone", typed)
       }
 
