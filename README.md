@@ -103,7 +103,7 @@ The compiler checks that only src/access.stet and src/state.stet can open a repo
 - src/naming.stet says when two names look the same, and when one can be read.
 - share/bar.stet has the arithmetic of a bar, and share/chart.stet has what a planner reads off it, each with its proofs. Both the server and the page use share/.
 - src/tally.stet says what the saved reports add up to, and src/privacy.stet proves that the chart tells no more. Only proofs use those two.
-- src/copy_data/ is a second program, which takes and restores backups.
+- src/copy_data/ is a second program, which takes and restores backups. It copies only the store's log, so it would miss uploads or a table on disk, if the app ever had any.
 - site/src/ has the screens, starting from app.stet and chart_screen.stet.
 - src/alder_creek.tests builds a sample community, which is handy for screenshots.
 
@@ -118,7 +118,7 @@ Stet's pages are experimental. This proves and tests the app, and then builds th
 
     stet release --verify --target x86_64-linux-gnu
 
-If it ends with "passed, but not verified", the release is built, but your copy of Stet lacks the extra tool that verifies one. Such a copy can't run `stet deploy` either, so these steps don't use that, though the server's log suggests it.
+If its last line says "passed, but not verified", the release is built, but your copy of Stet lacks the extra tool that verifies one. Such a copy can't run `stet deploy` either, so these steps don't use that, though the server's log suggests it.
 
 Ship everything in out/, and run out/main. Or for a hosting service, make an image with `docker build -f Dockerfile -t many-hands out`, and give it a lasting disk at /data. The image sets HOST, PORT and DATA, which is /data/store. No test builds the image, so try it before you rely on it.
 
