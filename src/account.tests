@@ -82,6 +82,19 @@ test "nobody joins without the code that was mailed to their address" with scena
   })
 }
 
+test "a visitor is told to ask for an invitation, and a call to join is refused"
+    with scenarios, test_tabs {
+  play(() => {
+    tab = open_tab("/")
+    expect tab.is_visible("New here? Ask a labor planner to invite you.")
+    expect not tab.is_visible("Create an account")
+
+    joining = Server.account.join("Eve", "eve@example.com", "a-password", none)
+    expect anonymous().post_call(joining).status() == 403
+    expect anonymous().send(joining) fails e and e.message == "You need an invitation to join."
+  })
+}
+
 test "a member changes their name, but not to someone else's" with scenarios, test_tabs {
   play(() => {
     tab = joined("ann").open_tab("/account")

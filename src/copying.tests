@@ -324,6 +324,37 @@ test "case 4: retired work is left out, and each reason is counted apart" with t
   })
 }
 
+test "a report that breaks several limits gets the first reason, by hand or as a copy"
+    with test_tabs {
+  play(() => {
+    kitchen = new_kitchen()
+    Kitchen { admin, ann, cooking, garden } = kitchen
+    for _ in 0..50 { _ = report(ann, garden, 0.48, "2027-02-22") }
+    expect report(ann, cooking, 1, "2027-02-22") fails e
+      and e.message == "You already have 50 reports for that day. Add these hours to one of those."
+    expect copy_in(kitchen.open_sheet())
+      == "Copied 3 reports (7.5 hours). 1 was left out because a day takes only 50 reports."
+
+    tofu = add_kind(admin, "Tofu")
+    retire(admin, tofu)
+    expect report(ann, tofu, 1, "2027-03-02") fails e
+      and e.message == "Tofu has been retired, so it takes no new hours."
+  })
+}
+
+test "copying again brings back a copy that was moved to another day" with test_tabs {
+  play(() => {
+    tab = new_kitchen().open_sheet()
+    _ = copy_in(tab)
+    tab.click("Edit Cooking on Monday")
+    tab.type("Day", "2027-02-23")
+    tab.click("Save")
+    expect copy_in(tab)
+      == "Copied 1 report (3 hours). 3 were left out because their days already had that work."
+    expect tab.texts(css(".week-total")) == ["13.5 hours"]
+  })
+}
+
 test "case 5: two tabs that copy at once gain four reports in all" with test_tabs {
   play(() => {
     (kitchen, bo) = (new_kitchen(), joined("bo"))

@@ -1,10 +1,11 @@
 // A scene starts on March 1, 2027, so its three months begin on December 2.
-import calls { Seen }
+import calls { Edit, Seen }
 import test_tabs { BrowserTab, css, role }
 import server/scenarios { TestClient, anonymous, becomes_true, kill, start, wait }
 import ../share/hours { Hours }
 import ../share/period { date, days_after }
-import ./account { joined, signed_in }
+import ../share/work { KindDetails }
+import ./account { joined, rename_to, signed_in }
 import ./apprenticeships { new_office, Office, terms_of }
 import ./community { move_to }
 import ./kinds { add_kind, retire }
@@ -433,6 +434,57 @@ test "progress takes the place of a learner's hours so far, just while it's runn
     wendell.client.send(Server.apprenticeships.end(id))
     tab.reload()
     expect beside_books(tab) == waiting
+  })
+}
+
+test "an apprentice drops off the chart once the work rests on them, and it still runs"
+    with test_tabs {
+  play(() => {
+    office = new_office()
+    Office { priya, wendell, books, .. } = office
+    id = office.propose(terms_of(priya, wendell))
+    for member in [priya, wendell] { member.agree(id) }
+    for day in ["2027-02-01", "2027-02-02"] { _ = report(priya.client, books, 14, day) }
+    tab = priya.client.open_tab("/")
+    expect tab.texts(within("Bookkeeping", ".verdict")) == ["Shared among 2 people."]
+    expect beside_books(tab)
+      == ["Would like to learn", "Priya", "with Wendell", "0 of 10 hours", "Theo"]
+
+    _ = report(priya.client, books, 1, "2027-02-03")
+    tab.reload()
+    expect tab.texts(within("Bookkeeping", ".verdict")) == ["Rests on Priya, who did 51% of it."]
+    expect beside_books(tab) == ["Would like to learn", "Theo"]
+    for address in ["/work/{books}", "/hours"] {
+      tab.visit(address)
+      expect tab.texts(css(".apprenticeship :is(.pair, .standing)"))
+        == ["Priya learns Bookkeeping from Wendell", "0 of 10 hours, due Mar 29, 2027"]
+    }
+  })
+}
+
+test "a teacher who has lost their hours still signs off, and new names show everywhere"
+    with test_tabs {
+  play(() => {
+    office = new_office()
+    Office { marisol, priya, theo, books, .. } = office
+    id = office.propose(terms_of(theo, priya, goal: 1))
+    hers = priya.client.send(Server.reports.week(date("2027-02-12"))).reports[0]
+    priya.client.send(Server.reports.delete(Seen.of(hers)))
+    for member in [priya, theo] { member.agree(id) }
+    _ = report(theo.client, books, 1)
+    priya.sign_off(id)
+
+    rename_to(priya.client, "Priya N")
+    renaming = Edit.of(KindDetails { name: "Bookkeeping" }, KindDetails { name: "Accounts" })
+    _ = marisol.client.send(Server.kinds.update(books, renaming))
+    tab = office.kenji.client.open_tab("/")
+    expect tab.texts(within("Accounts", ":is(.total, .verdict)"))
+      == ["31 hours", "Rests on Wendell, who did 97% of it."]
+    expect tab.texts(within("Accounts", ".learners :is(h4, .name)"))
+      == ["Can cover", "Theo", "Would like to learn", "Priya N"]
+
+    tab.click("Accounts")
+    expect tab.texts(css(".trained tbody :is(td, th)")) == ["Theo", "Priya N", "Mar 1, 2027", ""]
   })
 }
 

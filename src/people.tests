@@ -93,3 +93,26 @@ test "a planner withdraws an invitation, and a member can't open the list"
     expect ann.open_tab("/people").count(css("tbody tr")) == 0
   })
 }
+
+test "a second invitation to an address replaces the first, and outlasts whoever sent it"
+    with scenarios, test_tabs {
+  play(() => {
+    (admin, (pat, pat_id)) = (signed_in("admin"), invited("Pat", :planner))
+    codes = ["Rosa", "Sam"].map(name => {
+      since = checkpoint()
+      pat.send(Server.people.invite(name, "family@example.com", :member))
+      mailed_code("family", since)
+    })
+
+    tab = pat.open_tab("/people")
+    expect tab.count(css("tbody tr")) == 3 and not tab.has_text(css("tbody"), "Rosa")
+    expect tab.has_text(css("tbody tr:last-child"), "Sam")
+    expect tab.texts(css("tbody td:nth-child(4)")) == ["Lives here", "Lives here", "Invited"]
+
+    admin.send(Server.people.set_disabled(pat_id, true))
+    expect anonymous().send(Server.reset.set_password(codes[0], "a-password")) fails e
+      and e.message == "This link has been used or has expired."
+    anonymous().send(Server.reset.set_password(codes[1], "a-password"))
+    expect signed_in("family").send(Server.account.my_name()) == "Sam"
+  })
+}

@@ -74,6 +74,23 @@ test "hours are for a day in the past year, by the community's calendar" {
   })
 }
 
+test "a report that's now over a year old can be corrected or deleted, but not moved to such a day" {
+  play(() => {
+    (cooking, ann) = (add_kind(signed_in("admin"), "Cooking"), joined("ann"))
+    oldest = report(ann, cooking, 1, "2026-03-02")
+    wait(48h)
+    expect correct(ann, oldest, entry_of(cooking, 1, "2026-03-03")) fails e
+      and e.message == "That's a year or more ago. Check the date."
+
+    longer = OwnReport { ..oldest, entry: entry_of(cooking, 2, "2026-03-02") }
+    correct(ann, oldest, longer.entry)
+    that_week = Server.reports.week(date("2026-03-02"))
+    expect ann.send(that_week).reports == [longer]
+    ann.send(Server.reports.delete(Seen.of(longer)))
+    expect ann.send(that_week).reports.is_empty()
+  })
+}
+
 test "a member's day holds 24 hours, whatever kinds they're for" {
   play(() => {
     (admin, ann) = (signed_in("admin"), joined("ann"))
