@@ -1,5 +1,7 @@
-// Who may see and do what. Only these functions and `State.rules` can look inside a report, as a
-// claim in main.stet says. What only planners may do is marked by `Staff` in each export.
+// Who may see and do what. What only planners may do is marked by `Staff` in each export.
+//
+// As the claims in main.stet say, only `open_own` and `bar` here can look inside a report, along
+// with `State.hours_at`, which gives one total, `State.rules` and the reports' indexes.
 import calls
 import time { Date }
 import server/backend { User }
