@@ -4,6 +4,10 @@ pub type Hours = Decimal(2)
 
 pub const hours_in_a_day: Hours = 24
 
+// Reports are held in memory, and nobody can delete another's. So this keeps one member from
+// filling the server. It's enough for a report every half hour, round the clock.
+pub const max_reports_a_day = 50
+
 pub type ReportedHours = Hours
   where 0 < it <= hours_in_a_day, "Enter more than 0 hours and at most 24, such as 1.5."
 

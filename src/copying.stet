@@ -4,18 +4,19 @@ import calls
 import time { Date }
 import server/backend { Tx, User }
 import server/private_rows { Private }
-import ../share/hours { Hours, hours_in_a_day }
+import ../share/hours { Hours }
 import ../share/period { days_after, Period, week_of }
 import ./access
 import ./copy_rules {
   adds_only_copies, are_the_originals, can_be_copied, frees_no_room, has_nothing_to_copy, has_work,
   is_valid, keeps_every_report, more_reports_allow_no_more, overfills_no_day,
 }
-import ./reports { is_too_old, reports_of_week_before }
-import ./state { inside, max_reports_a_day, Report, State }
+import ./report_limits { Breach, breach_for_day, breach_for_kind }
+import ./reports { reports_of_week_before }
+import ./state { inside, Report, State }
 import ./tally
 
-// Why a report isn't copied. The last four would be refused if they were reported by hand too.
+// Why a report isn't copied. Apart from `already_there`, it would be refused by hand too.
 pub type Reason = retired | already_there | not_yet | too_old | too_many_reports | too_many_hours
 
 // `left_out` has a reason for each report that wasn't copied.
@@ -131,11 +132,15 @@ fn reason_to_leave_out(
       and not taken.has((report.kind_id, report.day)))
 
   Report { kind_id, day, hours, .. } = report
-  if db.kinds.get(kind_id)?.is_retired != false { return :retired }
+  if breach_for_kind(db, kind_id) is some(breach) { return reason_for(breach) }
   if taken.has((kind_id, day)) { return :already_there }
-  if day > today { return :not_yet }
-  if is_too_old(day, today) { return :too_old }
-  if access.own_report_count_on(db, user, day) >= max_reports_a_day { return :too_many_reports }
-  if access.own_hours_on(db, user, day) + hours > hours_in_a_day { return :too_many_hours }
-  none
+  reason_for(try breach_for_day(db, user, day, hours, today))
+}
+
+table reason_for(breach: Breach) -> Reason {
+  :no_such_kind or :retired(_) => :retired
+  :not_yet                     => :not_yet
+  :too_old                     => :too_old
+  :too_many_reports(_)         => :too_many_reports
+  :too_many_hours(_)           => :too_many_hours
 }

@@ -4,12 +4,12 @@ import calls { Edit, Seen }
 import time { Date }
 import server/backend { Now, Tx, User }
 import server/private_rows { Private }
-import ../share/hours { Hours, hours_in_a_day, ReportedHours }
+import ../share/hours { figure, Hours, hours_in_a_day, in_words, ReportedHours }
 import ../share/period { days_after, Period, week_of }
 import ../share/work { Remark }
 import ./access
-import ./kinds
-import ./state { inside, max_reports_a_day, Report, State }
+import ./report_limits { Breach, breach_for_day, breach_for_hours, breach_for_kind }
+import ./state { inside, Report, State }
 import ./tally
 
 // What a member fills in.
@@ -93,10 +93,8 @@ export mutation add(user: User, edit db: State, edit tx: Tx, entry: Entry) -> Te
     is_saved(db, result, tx.user_id, entry) and db.reports.differs_only_at(old db.reports, result)
   }
 
-  check_kind(db, entry.kind_id)
-  check_day(entry.day, db.today(tx.now))
-  check_day_takes_another(db, user, entry.day)
-  check_day_has_room(access.own_hours_on(db, user, entry.day), entry)
+  refuse_any(breach_for_kind(db, entry.kind_id))
+  refuse_any(breach_for_day(db, user, entry.day, entry.hours, db.today(tx.now)))
   id = tx.new_id()
   db.reports.insert(id, entry.to_row(tx.user_id))
   id
@@ -124,14 +122,14 @@ export mutation update(
 
   saved = Entry(access.own_report(db, user, id))
   entry = change.over(saved)
-  if entry.kind_id != saved.kind_id { check_kind(db, entry.kind_id) }
+  if entry.kind_id != saved.kind_id { refuse_any(breach_for_kind(db, entry.kind_id)) }
   if entry.day != saved.day {
-    check_day(entry.day, db.today(tx.now))
-    check_day_takes_another(db, user, entry.day)
+    refuse_any(breach_for_day(db, user, entry.day, entry.hours, db.today(tx.now)))
+  } else {
+    others = access.own_hours_on(db, user, entry.day) - saved.hours
+    refuse_any(breach_for_hours(others, entry.hours))
   }
 
-  replaced: Hours = if entry.day == saved.day { saved.hours } else { 0 }
-  check_day_has_room(access.own_hours_on(db, user, entry.day) - replaced, entry)
   db.reports.put(id, entry.to_row(tx.user_id))
   entry
 }
@@ -147,48 +145,20 @@ export mutation delete(user: User, edit db: State, seen: Seen<OwnReport>) {
   db.reports.remove(id)
 }
 
-fn check_kind(db: State, kind_id: Str) {
-  kind = db.kinds.get(kind_id) else fail calls.invalid("Choose a kind of work.", field: "kind_id")
-  if kind.is_retired {
-    fail calls.invalid(
-      "{kind.details.name} has been retired, so it takes no new hours.",
-      field: "kind_id",
-    )
-  }
-}
-
-fn check_day(day: Date, today: Date) {
-  if day > today {
-    fail calls.invalid(
-      "That day hasn't come yet. Report the hours once you've worked them.",
-      field: "day",
+fn refuse_any(breach: Breach?) {
+  broken = breach else return
+  (field, message): (Str, Text) = match broken {
+    :no_such_kind => ("kind_id", "Choose a kind of work.")
+    :retired(name) => ("kind_id", "{name} has been retired, so it takes no new hours.")
+    :not_yet => ("day", "That day hasn't come yet. Report the hours once you've worked them.")
+    :too_old => ("day", "That's a year or more ago. Check the date.")
+    :too_many_reports(count) =>
+      ("day", "You already have {count} reports for that day. Add these hours to one of those.")
+    :too_many_hours(others) => (
+      "hours",
+      "You've already reported {in_words(others)} for that day, and a day has only {figure(hours_in_a_day)}.",
     )
   }
 
-  if is_too_old(day, today) {
-    fail calls.invalid("That's a year or more ago. Check the date.", field: "day")
-  }
-}
-
-// A mistyped year would otherwise put the hours where nobody would look for them.
-pub fn is_too_old(day: Date, today: Date) -> Bool { day.months_until(today) >= 12 }
-
-fn check_day_takes_another(db: State, user: User, day: Date) {
-  count = access.own_report_count_on(db, user, day)
-  if count >= max_reports_a_day {
-    fail calls.invalid(
-      "You already have {count} reports for that day. Add these hours to one of those.",
-      field: "day",
-    )
-  }
-}
-
-// `others` is the hours in the member's other reports for the entry's day.
-fn check_day_has_room(others: Hours, entry: Entry) {
-  if others + entry.hours > hours_in_a_day {
-    fail calls.invalid(
-      "You've already reported {hours.in_words(others)} for that day, and a day has only 24.",
-      field: "hours",
-    )
-  }
+  fail calls.invalid(message, field: field)
 }

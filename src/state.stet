@@ -8,7 +8,7 @@ import server/private_rows { Private }
 import server/saved_state
 import server/store
 import ../share/apprenticeship { Goal, Terms, Weeks }
-import ../share/hours { Hours, hours_in_a_day, ReportedHours }
+import ../share/hours { Hours, hours_in_a_day, max_reports_a_day, ReportedHours }
 import ../share/period { Period }
 import ../share/work { KindDetails, Remark }
 import ./naming { is_legible, look_of }
@@ -41,10 +41,6 @@ pub KindIndexes is store.Indexes<Text, Kind> {
 
 // Some hours that one member worked. It's saved as a Private row, whose owner is that member.
 pub data Report { kind_id: Text, day: Date, hours: ReportedHours, note: Remark }
-
-// Reports are held in memory, and nobody can delete another's. So this keeps one member from
-// filling the server. It's enough for a report every half hour, round the clock.
-pub const max_reports_a_day = 50
 
 // The fields are private, since a search of one would tell of others' reports.
 pub type ReportIndexes {

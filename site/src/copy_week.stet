@@ -3,7 +3,7 @@ import icons { Icon }
 import locale
 import widgets/dialog
 import widgets/toasts
-import ../../share/hours { in_words }
+import ../../share/hours { hours_in_a_day, in_words, max_reports_a_day }
 import ../../share/period { Period }
 import ../../src/copying { Outcome, Reason }
 import ../../src/reports { Week }
@@ -57,7 +57,7 @@ fn omissions(left_out: [Reason]) -> Text {
   "{total}: {locale.list(parts)}."
 }
 
-table why(reason: Reason, count: Int) -> Str {
+table why(reason: Reason, count: Int) -> Text {
   :retired          | 1 => "its work is retired"
   :retired          | _ => "their work is retired"
   :already_there    | 1 => "its day already had that work"
@@ -66,6 +66,6 @@ table why(reason: Reason, count: Int) -> Str {
   :not_yet          | _ => "their days haven't come yet"
   :too_old          | 1 => "its day is a year or more ago"
   :too_old          | _ => "their days are a year or more ago"
-  :too_many_reports | _ => "a day takes only 50 reports"
-  :too_many_hours   | _ => "a day has only 24 hours"
+  :too_many_reports | _ => "a day takes only {max_reports_a_day} reports"
+  :too_many_hours   | _ => "a day has only {in_words(hours_in_a_day)}"
 }
