@@ -1,5 +1,4 @@
-// A scene starts on March 1, 2027. The numbers of the cases are those of the ticket that asked for
-// apprenticeships.
+// A scene starts on March 1, 2027.
 import calls { Seen }
 import tasks
 import test_tabs { BrowserTab, css }
@@ -115,7 +114,7 @@ test "only a planner or an admin proposes, and everyone then sees the terms" {
   })
 }
 
-test "case 5: a proposal that can't be made is refused, with the reason" {
+test "a proposal that can't be made is refused, with the reason" {
   play(() => {
     office = new_office()
     Office { wendell, priya, theo, kenji, .. } = office
@@ -135,7 +134,7 @@ test "case 5: a proposal that can't be made is refused, with the reason" {
   })
 }
 
-test "case 5: the server refuses a goal or a length that's out of range" {
+test "the server refuses a goal or a length that's out of range" {
   play(() => {
     office = new_office()
     for (goal, weeks, status) in [
@@ -198,8 +197,9 @@ fn Office.standing(self) -> Text {
   "{progress.toward(only.terms.goal)}, due {progress.due}{overdue}"
 }
 
-// Ends on March 2, and returns the apprenticeship's id.
-pub fn Office.case_1(self) -> Text {
+// Priya is to learn from Wendell, for 10 hours in 4 weeks. He agrees a day after she does, so it
+// starts on March 2, which is then today. Returns the apprenticeship's id.
+pub fn Office.start_priya_learning(self) -> Text {
   id = @propose(terms_of(@priya, @wendell))
   @priya.agree(id)
   wait(24h)
@@ -207,7 +207,7 @@ pub fn Office.case_1(self) -> Text {
   id
 }
 
-test "case 1: each agrees for themselves, and it starts with the second" {
+test "each agrees for themselves, and it starts with the second" {
   is_priya_first = each(true, false)
   play(() => {
     office = new_office()
@@ -274,7 +274,7 @@ test "of proposals at the same time one is accepted, and agreements at the same 
 
 // ## Progress
 
-// Goes on from case 1, and ends on March 3. Returns the report that Priya first made for March 1.
+// Follows `start_priya_learning`, and ends on March 3. Returns her report for March 1.
 fn Office.report_three_days(self) -> OwnReport {
   wait(24h)
   first = report(@priya.client, @books, 3, "2027-03-01")
@@ -284,17 +284,18 @@ fn Office.report_three_days(self) -> OwnReport {
   first
 }
 
-// Ends on March 3, and returns the apprenticeship's id.
-pub fn Office.case_2(self) -> Text {
-  id = @case_1()
+// Starts Priya learning, and leaves her at 9.5 of her 10 hours on March 3. She has also done 5
+// hours of Cooking. Returns the apprenticeship's id.
+pub fn Office.bring_priya_near_her_goal(self) -> Text {
+  id = @start_priya_learning()
   correct(@priya.client, @report_three_days(), entry_of(@books, 3, "2027-03-02"))
   id
 }
 
-test "case 2: progress is the learner's hours of this kind, from the starting day on" {
+test "progress is the learner's hours of this kind, from the starting day on" {
   play(() => {
     office = new_office()
-    _ = office.case_1()
+    _ = office.start_priya_learning()
     first = office.report_three_days()
     expect office.standing() == "6.5 of 10 hours, due 2027-03-30"
 
@@ -382,10 +383,10 @@ pub fn Office.train(self, learner: Resident, teacher: Resident) {
   teacher.sign_off(@reach_goal(learner, teacher))
 }
 
-test "cases 2 and 3: the teacher alone signs it off, once the goal is reached" {
+test "the teacher alone signs it off, once the goal is reached" {
   play(() => {
     var office = new_office()
-    id = office.case_2()
+    id = office.bring_priya_near_her_goal()
     expect office.wendell.sign_off(id) fails e
       and e.message == "The goal hasn't been reached. It's at 9.5 of 10 hours."
 
@@ -512,13 +513,13 @@ fn Office.set_upset(self, upset: Upset, is_so: Bool) {
   }
 }
 
-test "case 6: unmarking, leaving or retiring ends it, and undoing that doesn't bring it back" {
+test "unmarking, leaving or retiring ends it, and undoing that doesn't bring it back" {
   upset = each(Upset.unmarked, Upset.learner_left, Upset.teacher_left, Upset.retired)
   is_running = each(true, false)
   play(() => {
     office = new_office()
     terms = terms_of(office.priya, office.wendell)
-    _ = if is_running { office.case_1() } else { office.propose(terms) }
+    _ = if is_running { office.start_priya_learning() } else { office.propose(terms) }
     for is_so in [true, false] {
       office.set_upset(upset, is_so)
       expect office.open_ids().is_empty()
@@ -585,7 +586,7 @@ test "the pair find it on My hours, where the learner is told what will be seen"
   })
 }
 
-test "case 5: one that's declined disappears, and can be proposed again" with test_tabs {
+test "a proposal that's declined disappears, and can be proposed again" with test_tabs {
   play(() => {
     office = new_office()
     _ = office.propose(terms_of(office.priya, office.wendell, goal: 500, weeks: 52))
@@ -656,7 +657,7 @@ test "nobody is asked about an untick that ends nothing" with test_tabs {
     Office { priya, theo, wendell, books, cooking, .. } = office
     wish_for(wendell.client, books)
     wish_for(priya.client, cooking)
-    id = office.case_1()
+    id = office.start_priya_learning()
     for (member, kind_id, name) in [
       (theo, books, "Bookkeeping"),
       (wendell, books, "Bookkeeping"),
@@ -675,7 +676,7 @@ test "a kind's screen lists its apprenticeships for everyone, and a planner can 
     with test_tabs {
   play(() => {
     var office = new_office()
-    _ = office.case_2()
+    _ = office.bring_priya_near_her_goal()
     office.theo.agree(office.propose(terms_of(office.theo, office.priya, goal: 1, weeks: 1)))
     office = office.days_later(28)
     expect listed(office.kenji.client.open_tab("/work/{office.books}")) == [

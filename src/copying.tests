@@ -1,5 +1,4 @@
-// A scene starts on Monday, March 1, 2027. The numbers of the cases are those of the ticket that
-// asked for copying.
+// A scene starts on Monday, March 1, 2027.
 import calls { Seen }
 import tasks
 import test_tabs { BrowserTab, css }
@@ -248,7 +247,7 @@ fn Kitchen.bars(self) -> List<Bar> {
   @admin.send(Server.coverage.chart()).work.map(it => copy it.bar)
 }
 
-test "case 1: it asks first, and then copies each report without its note" with test_tabs {
+test "the button asks first, and then copies each report without its note" with test_tabs {
   play(() => {
     kitchen = new_kitchen()
     (tab, before) = (kitchen.open_sheet(), sheet(kitchen.ann, "2027-02-15"))
@@ -266,7 +265,7 @@ test "case 1: it asks first, and then copies each report without its note" with 
   })
 }
 
-test "case 2: copying again adds only what's missing, and each copy stands alone" with test_tabs {
+test "copying again adds only what's missing, and each copy stands alone" with test_tabs {
   play(() => {
     kitchen = new_kitchen()
     (tab, before) = (kitchen.open_sheet(), sheet(kitchen.ann, "2027-02-15"))
@@ -289,7 +288,7 @@ test "case 2: copying again adds only what's missing, and each copy stands alone
   })
 }
 
-test "case 3: a report is left out just if its day already had that kind" with test_tabs {
+test "a report is left out just if its day already had that kind" with test_tabs {
   play(() => {
     kitchen = new_kitchen()
     Kitchen { ann, cooking, garden, .. } = kitchen
@@ -307,7 +306,7 @@ test "case 3: a report is left out just if its day already had that kind" with t
   })
 }
 
-test "case 4: retired work is left out, and each reason is counted apart" with test_tabs {
+test "retired work is left out, and each reason is counted apart" with test_tabs {
   play(() => {
     kitchen = new_kitchen()
     retire(kitchen.admin, kitchen.garden)
@@ -355,7 +354,7 @@ test "copying again brings back a copy that was moved to another day" with test_
   })
 }
 
-test "case 5: two tabs that copy at once gain four reports in all" with test_tabs {
+test "two tabs that copy at once gain four reports in all" with test_tabs {
   play(() => {
     (kitchen, bo) = (new_kitchen(), joined("bo"))
     bos = report(bo, kitchen.cooking, 10, "2027-02-16")

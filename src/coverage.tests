@@ -400,7 +400,7 @@ test "a learner's teacher and progress are beside the bar, once it's running" wi
   play(() => {
     office = new_office()
     office.theo.agree(office.propose(terms_of(office.theo, office.priya)))
-    _ = office.case_2()
+    _ = office.bring_priya_near_her_goal()
     tab = office.kenji.client.open_tab("/")
     expect beside_books(tab)
       == ["Would like to learn", "Priya", "with Wendell", "9.5 of 10 hours", "Theo"]
@@ -488,10 +488,10 @@ test "a teacher who has lost their hours still signs off, and new names show eve
   })
 }
 
-test "cases 3 and 4: someone who is trained can cover, unless they'd be away" with test_tabs {
+test "someone who is trained can cover, unless they'd be away" with test_tabs {
   play(() => {
     var office = new_office()
-    id = office.case_2()
+    id = office.bring_priya_near_her_goal()
     office = office.days_later(28)
     (priya, books) = (office.priya, office.books)
     last = report(priya.client, books, 0.5, "2027-03-31")
@@ -520,11 +520,11 @@ test "cases 3 and 4: someone who is trained can cover, unless they'd be away" wi
   })
 }
 
-test "case 7: progress outlasts a restart and the bar, and its teacher can be ticked"
+test "progress outlasts a restart and the bar, and its teacher can be ticked"
     with test_tabs {
   play(() => {
     var office = new_office()
-    _ = office.case_2()
+    _ = office.bring_priya_near_her_goal()
     kill()
     start([])
     office = office.days_later(120)

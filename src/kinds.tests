@@ -133,7 +133,7 @@ test "bringing a kind back saves the edit, and so does retiring it" with test_ta
 test "if the edit is refused, the kind isn't retired and its apprenticeship runs" with test_tabs {
   play(() => {
     office = new_office()
-    _ = office.case_1()
+    _ = office.start_priya_learning()
     before = kind_with_id(office.marisol.client, office.books)
     tab = office.marisol.client.open_tab("/work")
     tab.click("Edit Bookkeeping")

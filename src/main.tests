@@ -63,7 +63,7 @@ test "apprenticeships fit a phone" with scenarios, test_tabs {
     var office = new_office()
     wish_for(office.marisol.client, office.books)
     office.train(office.theo, office.wendell)
-    _ = office.case_2()
+    _ = office.bring_priya_near_her_goal()
     _ = office.propose(terms_of(office.marisol, office.priya, goal: 499.99, weeks: 52))
     office = office.days_later(28)
     for (name, member) in [
