@@ -10,7 +10,7 @@ import ./account { joined, signed_in }
 import ./community { Settings, move_to }
 import ./kinds { add_kind, retire }
 import ./main { play }
-import ./people { id_of, invited }
+import ./people { id_of }
 import ./reports { Entry, this_weeks, correct, entry_of, report }
 import ./wishes { wish_for }
 import ./account
@@ -37,7 +37,7 @@ test "each route keeps users apart" with scenarios {
 test "only planners can tell what a member's email address is" with scenarios {
   set_time_limit(5m)
   two_worlds.run(play, worlds => {
-    (admin, (bo, _)) = (signed_in("admin"), invited("bo"))
+    (admin, bo) = (signed_in("admin"), joined("bo"))
     _ = worlds.secretly_either(
       owner: admin,
       outsiders: [bo, anonymous()],
@@ -72,8 +72,8 @@ test "an apprenticeship tells no day or note, beyond what its total does" with s
   set_time_limit(5m)
   is_running = each(true, false)
   two_worlds.run(play, worlds => {
-    (admin, (ann, learner_id), (bo, teacher_id)) =
-      (signed_in("admin"), invited("ann"), invited("bo"))
+    (admin, ann, bo) = (signed_in("admin"), joined("ann"), joined("bo"))
+    (learner_id, teacher_id) = (id_of(admin, "ann"), id_of(admin, "bo"))
     care = add_kind(admin, "Elder care")
     for member in [admin, ann, bo] { keep_hours(member, care, "a walk") }
     keep_apprenticeships(admin, admin, bo, care)
@@ -158,8 +158,7 @@ test "nobody can tell when reports get other notes, and other days in their bars
     with scenarios {
   set_time_limit(2m)
   play(() => {
-    (workers, (pat, _)) =
-      ([signed_in("admin"), joined("ann"), joined("bo")], invited("pat", :planner))
+    (workers, pat) = ([signed_in("admin"), joined("ann"), joined("bo")], joined("pat", :planner))
     care = add_kind(pat, "Elder care")
     saved =
       moves.map(move => report(workers[Int(move.worker)], care, 2, day_in(move.bar, move.from)))
@@ -232,8 +231,8 @@ const only_for_admins = """
 fn set_up_users(name: Str) -> Customer {
   (user, signed_out, admin) = (joined(name), joined("old-{name}"), signed_in("admin"))
   expect signed_out.post("/_calls/sign_out", "").status() == 204
-  ((planner, _), (leaver, leaver_id)) =
-    (invited("planner-{name}", :planner), invited("left-{name}", :planner))
+  (planner, leaver) = (joined("planner-{name}", :planner), joined("left-{name}", :planner))
+  leaver_id = id_of(admin, "left-{name}")
   kind_id = add_kind(admin, "Work {admin.send(Server.kinds.list()).size}")
   keep_hours(user, kind_id, "a note by {name}")
   keep_hours(leaver, kind_id, "a note by left-{name}")

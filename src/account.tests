@@ -1,15 +1,25 @@
-// Scenes get their users from `joined` and `signed_in`, and from people.tests.
+// Scenes get a new member from `joined`, and one who is already there from `signed_in`.
+//
+// `Server.FILE.NAME(…)` makes the call that the page would. A client's `send` sends it and returns
+// the result, or fails as it would on the page. `post_call` returns the whole reply.
 import test_tabs { BrowserTab, css, open_tab }
 import server/scenarios {
   Checkpoint, TestClient, anonymous, as_user, becomes_true, checkpoint, last_as_reply,
 }
 import ./kinds { add_kind }
 import ./main { play }
-import ./people { invited }
+import ./roles { Role }
+import ./people
+import ./reset
 
-// `Server.FILE.NAME(…)` makes the call that the page would. A client's `send` sends it and returns
-// the result, or fails as it would on the page. `post_call` returns the whole reply.
-pub fn joined(name: Str) -> TestClient { invited(name).0 }
+// Has the admin invite them, and returns them signed in. Ruth Anne's address is
+// ruthanne@example.com.
+pub fn joined(name: Str, role: Role = :member) -> TestClient {
+  (admin, since, login) = (signed_in("admin"), checkpoint(), name.lower_ascii().replace(" ", ""))
+  admin.send(Server.people.invite(name, "{login}@example.com", role))
+  anonymous().send(Server.reset.set_password(mailed_code(login, since), "a-password"))
+  signed_in(login)
+}
 
 // Returns the code in the newest mail to them, which starts with a link that ends in it.
 pub fn mailed_code(name: Str, since: Checkpoint) -> Text {

@@ -1,17 +1,14 @@
 // A community of a realistic size, for tests of the layout and for taking screenshots.
 import calls { Edit }
-import server/scenarios { TestClient, anonymous, checkpoint }
+import server/scenarios { TestClient }
 import ../share/hours { Hours }
 import ../share/period { date, days_after }
 import ../share/work { Area, KindDetails }
-import ./account { mailed_code, signed_in }
+import ./account { joined, signed_in }
 import ./community { Settings }
 import ./reports { Entry }
-import ./roles { Role }
 import ./kinds
 import ./wishes
-import ./people
-import ./reset
 
 const residents: [Str] = [
   "Marisol", "Theo", "Juniper", "Oskar", "Priya", "Wendell", "Amara", "Finn", "Ruth Anne", "Kenji",
@@ -97,7 +94,10 @@ pub fn alder_creek() -> Map<Text, TestClient> {
     name: "Alder Creek",
   })))
 
-  people = Map.of(residents, name => (Text(name), move_in(admin, name)))
+  people = Map.of(
+    residents,
+    name => (Text(name), joined(name, if name == "Marisol" { :planner } else { :member })),
+  )
   for index, job in jobs {
     kind_id =
       admin.send(Server.kinds.add(KindDetails { name: job.name, area: job.area, about: job.about }))
@@ -117,14 +117,6 @@ pub fn alder_creek() -> Map<Text, TestClient> {
   }
 
   people
-}
-
-fn move_in(admin: TestClient, name: Str) -> TestClient {
-  (login, since) = (name.lower_ascii().replace(" ", ""), checkpoint())
-  role = if name == "Marisol" { Role.planner } else { Role.member }
-  admin.send(Server.people.invite(name, "{login}@example.com", role))
-  anonymous().send(Server.reset.set_password(mailed_code(login, since), "a-password"))
-  signed_in(login)
 }
 
 // Spreads three months' hours over a dozen days.

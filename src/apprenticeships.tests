@@ -7,20 +7,24 @@ import ../share/apprenticeship { Apprenticeship, Goal, Weeks }
 import ../share/chart { Work }
 import ../share/hours { Hours }
 import ../share/period { date, days_after }
-import ./account { signed_in }
+import ./account { joined, signed_in }
 import ./community { move_to }
 import ./kinds { add_kind, kind_with_id, retire, switch }
 import ./main { play }
-import ./people { invited }
 import ./reports { correct, entry_of, OwnReport, report, this_weeks }
-import ./roles { Role }
 import ./wishes { wish_for }
 import ./community
 import ./coverage
+import ./people
 
 with scenarios
 
+// Keeps a member's id, since they can't be asked for it once they've left.
 pub data Resident { client: TestClient, id: Text }
+
+fn Resident.new(client: TestClient) -> Resident {
+  Resident { client, id: client.send(Server.account.my_id()) }
+}
 
 pub data Office {
   marisol: Resident,
@@ -32,21 +36,16 @@ pub data Office {
   cooking: Text,
 }
 
-fn resident(name: Str, role: Role = :member) -> Resident {
-  (client, id) = invited(name, role)
-  Resident { client, id }
-}
-
 // Marisol is a planner. In February, Wendell did 30 hours of Bookkeeping and Priya did 2. Priya and
 // Theo have it marked, and Kenji hasn't.
 pub fn new_office() -> Office {
-  marisol = resident("Marisol", :planner)
+  marisol = Resident(joined("Marisol", :planner))
   office = Office {
     marisol,
-    wendell: resident("Wendell"),
-    priya: resident("Priya"),
-    theo: resident("Theo"),
-    kenji: resident("Kenji"),
+    wendell: Resident(joined("Wendell")),
+    priya: Resident(joined("Priya")),
+    theo: Resident(joined("Theo")),
+    kenji: Resident(joined("Kenji")),
     books: add_kind(marisol.client, "Bookkeeping"),
     cooking: add_kind(marisol.client, "Cooking"),
   }
@@ -65,11 +64,11 @@ pub fn Office.days_later(self, days: Int) -> Office {
   wait(24h * days)
   Office {
     ..self,
-    marisol: Resident { ..@marisol, client: signed_in("marisol") },
-    wendell: Resident { ..@wendell, client: signed_in("wendell") },
-    priya: Resident { ..@priya, client: signed_in("priya") },
-    theo: Resident { ..@theo, client: signed_in("theo") },
-    kenji: Resident { ..@kenji, client: signed_in("kenji") },
+    marisol: Resident(signed_in("marisol")),
+    wendell: Resident(signed_in("wendell")),
+    priya: Resident(signed_in("priya")),
+    theo: Resident(signed_in("theo")),
+    kenji: Resident(signed_in("kenji")),
   }
 }
 

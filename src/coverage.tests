@@ -10,7 +10,7 @@ import ./apprenticeships { new_office, Office, terms_of }
 import ./community { move_to }
 import ./kinds { add_kind, retire }
 import ./main { play }
-import ./people { id_of, invited }
+import ./people { id_of }
 import ./reports { correct, entry_of, report, this_weeks }
 import ./wishes { wish_for }
 
@@ -20,7 +20,8 @@ fn first_work(member: TestClient) -> Work { copy member.send(Server.coverage.cha
 
 test "hours count for three months, and then the bar changes by itself" {
   play(() => {
-    (admin, (ann, ann_id), (bo, bo_id)) = (signed_in("admin"), invited("ann"), invited("bo"))
+    (admin, ann, bo) = (signed_in("admin"), joined("ann"), joined("bo"))
+    (ann_id, bo_id) = (id_of(admin, "ann"), id_of(admin, "bo"))
     tofu = add_kind(admin, "Tofu")
     _ = report(ann, tofu, 20, "2026-12-01")
     _ = report(ann, tofu, 5, "2026-12-02")
@@ -49,7 +50,8 @@ test "a correction moves its hours from one bar to another, and retired work has
 
 test "someone who has left keeps their hours, and isn't a learner unless they come back" {
   play(() => {
-    (admin, (ann, ann_id)) = (signed_in("admin"), invited("ann"))
+    (admin, ann) = (signed_in("admin"), joined("ann"))
+    ann_id = id_of(admin, "ann")
     tofu = add_kind(admin, "Tofu")
     _ = report(ann, tofu, 4)
     wish_for(ann, tofu)
@@ -70,7 +72,8 @@ data Shift { is_anns: Bool, is_tofu: Bool, days_ago: DaysAgo, hours: Worked }
 test "a bar agrees with a plain count of the reports" (shifts: [Shift; 10]) {
   set_time_limit(2m)
   play(() => {
-    (admin, (ann, ann_id)) = (signed_in("admin"), invited("ann"))
+    (admin, ann) = (signed_in("admin"), joined("ann"))
+    ann_id = id_of(admin, "ann")
     (bread, tofu) = (add_kind(admin, "Bread"), add_kind(admin, "Tofu"))
     for shift in shifts {
       day = "{days_after(date("2027-03-01"), -shift.days_ago)}"
@@ -520,8 +523,7 @@ test "someone who is trained can cover, unless they'd be away" with test_tabs {
   })
 }
 
-test "progress outlasts a restart and the bar, and its teacher can be ticked"
-    with test_tabs {
+test "progress outlasts a restart and the bar, and its teacher can be ticked" with test_tabs {
   play(() => {
     var office = new_office()
     _ = office.bring_priya_near_her_goal()

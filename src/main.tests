@@ -9,7 +9,6 @@ import ./apprenticeships { new_office, terms_of }
 import ./copy_data/main as copy_data
 import ./copying { new_kitchen }
 import ./kinds { add_kind, retire }
-import ./people { invited }
 import ./reports { report, this_weeks }
 import ./wishes { wish_for }
 
@@ -121,7 +120,7 @@ const only_in_a_tip =
 test "the keyboard reaches whatever only a tooltip tells" with scenarios, test_tabs {
   set_time_limit(5m)
   play(() => {
-    (planner, _) = invited("pat", :planner)
+    planner = joined("pat", :planner)
     kind_id = add_kind(planner, "Cooking")
     for day in ["2027-03-01", "2026-12-01", "2026-06-01"] { _ = report(planner, kind_id, 2, day) }
     for address in addresses_of_screens(kind_id) {
@@ -134,7 +133,7 @@ test "the keyboard reaches whatever only a tooltip tells" with scenarios, test_t
 test "no screen panics when a planner clicks and types at random" with scenarios, test_tabs {
   set_time_limit(5m)
   play(() => {
-    (planner, _) = invited("pat", :planner)
+    planner = joined("pat", :planner)
     _ = report(planner, add_kind(planner, "Cooking"), 2)
     planner.open_tab(each("/", "/hours", "/work")).run_random_steps(40)
   })

@@ -1,18 +1,9 @@
 import test_tabs { css }
 import server/scenarios { TestClient, anonymous, checkpoint, kill, start }
-import ./account { mailed_code, signed_in }
+import ./account { joined, mailed_code, signed_in }
 import ./main { play }
 import ./people
 import ./reset
-import ./roles { Role }
-
-// Returns someone whom the admin has invited, and their account's id.
-pub fn invited(name: Str, role: Role = :member) -> (TestClient, Text) {
-  (admin, since, login) = (signed_in("admin"), checkpoint(), name.lower_ascii())
-  admin.send(Server.people.invite(name, "{login}@example.com", role))
-  anonymous().send(Server.reset.set_password(mailed_code(login, since), "a-password"))
-  (signed_in(login), id_of(admin, login))
-}
 
 pub fn id_of(staff: TestClient, name: Str) -> Text {
   everyone = staff.send(Server.people.list())
@@ -45,7 +36,7 @@ test "an admin invites someone as a planner, demotes them, and marks them as hav
 
 test "a planner can't give a role, or change their equals or an admin" with scenarios {
   play(() => {
-    ((ann, _), _) = (invited("ann", :planner), invited("bo", :planner))
+    (ann, _) = (joined("ann", :planner), joined("bo", :planner))
     inviting = Server.people.invite("cy", "cy@example.com", :planner)
     expect ann.send(inviting) fails e and e.kind is :forbidden
     for person in ann.send(Server.people.list()) {
@@ -56,7 +47,8 @@ test "a planner can't give a role, or change their equals or an admin" with scen
 
 test "an admin can disable another, even the first, but not themselves" with scenarios {
   play(() => {
-    ((ann, ann_id), first) = (invited("ann", :admin), signed_in("admin"))
+    (ann, first) = (joined("ann", :admin), signed_in("admin"))
+    ann_id = id_of(ann, "ann")
     ann.send(Server.people.set_disabled(id_of(ann, "admin"), true))
     expect first.send(Server.people.list()) fails e and e.kind is :signed_out
     expect ann.send(Server.people.set_disabled(ann_id, true)) fails e and e.kind is :forbidden
@@ -78,7 +70,7 @@ test "an admin who is added at a later start doesn't get the first one's name" w
 test "a planner withdraws an invitation, and a member can't open the list"
     with scenarios, test_tabs {
   play(() => {
-    ((pat, _), (ann, _)) = (invited("pat", :planner), invited("ann"))
+    (pat, ann) = (joined("pat", :planner), joined("ann"))
     pat.send(Server.people.invite("bo", "bo@example.com", :member))
     tab = pat.open_tab("/people")
     expect tab.texts(css("tbody td:nth-child(4)"))
@@ -97,7 +89,7 @@ test "a planner withdraws an invitation, and a member can't open the list"
 test "a second invitation to an address replaces the first, and outlasts whoever sent it"
     with scenarios, test_tabs {
   play(() => {
-    (admin, (pat, pat_id)) = (signed_in("admin"), invited("Pat", :planner))
+    (admin, pat) = (signed_in("admin"), joined("Pat", :planner))
     codes = ["Rosa", "Sam"].map(name => {
       since = checkpoint()
       pat.send(Server.people.invite(name, "family@example.com", :member))
@@ -109,7 +101,7 @@ test "a second invitation to an address replaces the first, and outlasts whoever
     expect tab.has_text(css("tbody tr:last-child"), "Sam")
     expect tab.texts(css("tbody td:nth-child(4)")) == ["Lives here", "Lives here", "Invited"]
 
-    admin.send(Server.people.set_disabled(pat_id, true))
+    admin.send(Server.people.set_disabled(id_of(admin, "pat"), true))
     expect anonymous().send(Server.reset.set_password(codes[0], "a-password")) fails e
       and e.message == "This link has been used or has expired."
     anonymous().send(Server.reset.set_password(codes[1], "a-password"))

@@ -7,7 +7,6 @@ import ./account { joined, signed_in }
 import ./community { move_to }
 import ./kinds { add_kind, retire }
 import ./main { play }
-import ./people { invited }
 
 with scenarios
 
@@ -41,7 +40,7 @@ test "nobody else can read, change or delete a member's report, whatever their r
     (admin, ann) = (signed_in("admin"), joined("ann"))
     cooking = add_kind(admin, "Cooking")
     anns = report(ann, cooking, 3)
-    for other in [joined("bo"), invited("pat", :planner).0, admin] {
+    for other in [joined("bo"), joined("pat", :planner), admin] {
       expect this_weeks(other).is_empty()
       expect correct(other, anns, entry_of(cooking, 1)) fails e and e.kind is :not_found
       expect other.send(Server.reports.delete(Seen.of(anns))) fails e and e.kind is :not_found
