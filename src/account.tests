@@ -2,11 +2,10 @@
 //
 // `Server.FILE.NAME(…)` makes the call that the page would. A client's `send` sends it and returns
 // the result, or fails as it would on the page. `post_call` returns the whole reply.
-import test_tabs { BrowserTab, css, open_tab }
+import test_tabs { BrowserTab, open_tab }
 import server/scenarios {
   Checkpoint, TestClient, anonymous, as_user, becomes_true, checkpoint, last_as_reply,
 }
-import ./kinds { add_kind }
 import ./main { play }
 import ./roles { Role }
 import ./people
@@ -41,6 +40,10 @@ pub fn sign_in_by_form(tab: BrowserTab, name: Str, password: Str) {
   tab.click("Sign in")
 }
 
+pub fn rename_to(member: TestClient, name: Str) {
+  _ = member.send(Server.account.rename(Edit.of(member.send(Server.account.my_name()), name)))
+}
+
 test "signing in takes the right password, which its owner can change" with scenarios, test_tabs {
   play(() => {
     (_, tab) = (joined("ann"), open_tab("/"))
@@ -71,47 +74,5 @@ test "a visitor is told to ask for an invitation, and a call to join is refused"
     expect anonymous().post_call(joining).status() == 403
     expect anonymous().send(joining) fails e and e.message == "You need an invitation to join."
     expect anonymous().send(Server.account.sign_in("eve@example.com", "a-password")) fails _
-  })
-}
-
-test "a member changes their name, but not to someone else's" with scenarios, test_tabs {
-  play(() => {
-    tab = joined("ann").open_tab("/account")
-    tab.type("Name on the chart", " admin")
-    tab.click("Change name")
-    expect tab.has_text(css("main"), "Someone here already has that name.")
-    tab.type("Name on the chart", "Annie")
-    tab.click("Change name")
-    expect tab.texts(css(".me .wide-only")) == ["Annie"]
-
-    inviting = Server.people.invite("annie", "other@example.com", :member)
-    expect signed_in("admin").send(inviting) fails e and e.message.contains("already has that name")
-  })
-}
-
-pub fn rename_to(member: TestClient, name: Str) {
-  _ = member.send(Server.account.rename(Edit.of(member.send(Server.account.my_name()), name)))
-}
-
-test "a member can't take a name that's drawn just as another's is" with scenarios {
-  play(() => {
-    (ann, bo) = (joined("ann"), joined("bo"))
-    rename_to(ann, "Ann Lee")
-    for name in ["Ann  Lee", "Ann\u{a0}Lee", "Ann Lee\u{200b}"] {
-      expect rename_to(bo, name) fails e and e.message.contains("already has that name")
-    }
-  })
-}
-
-// The last of these would have "did 75%" drawn as "%57 did".
-test "a name can't be invisible, or reverse the words after it" with scenarios {
-  play(() => {
-    (admin, ann) = (signed_in("admin"), joined("ann"))
-    for name in ["\u{200e}", "\u{3164}", "Bo\u{202e}"] {
-      inviting = Server.people.invite(name, "bo@example.com", :member)
-      expect admin.send(inviting) fails e and e.message.contains("can't be seen")
-      expect rename_to(ann, name) fails e and e.message.contains("can't be seen")
-      expect add_kind(admin, name) fails e and e.message.contains("can't be seen")
-    }
   })
 }

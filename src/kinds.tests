@@ -25,24 +25,6 @@ test "a planner adds kinds of work, which members see in the order of their name
   })
 }
 
-test "two kinds can't have the same name, however it's typed" {
-  play(() => {
-    admin = signed_in("admin")
-    _ = add_kind(admin, "Cooking")
-    expect add_kind(admin, " COOKING ") fails e
-      and e.message == "There's already a kind of work called Cooking."
-  })
-}
-
-test "an extra space doesn't make another kind of work" {
-  play(() => {
-    admin = signed_in("admin")
-    _ = add_kind(admin, "Child care")
-    expect add_kind(admin, "Child  care") fails e
-      and e.message == "There's already a kind of work called Child care."
-  })
-}
-
 // Returns the kind as the page would show it.
 pub fn kind_with_id(member: TestClient, id: Str) -> Kind {
   member.send(Server.kinds.list()).first_where(kind => kind.id == id) else panic("not listed")
@@ -93,14 +75,11 @@ test "a member is offered no change to the kinds, and the server refuses each" w
   })
 }
 
-test "a kind can't take another's name, or be changed from a screen that's behind" {
+test "a kind can't be changed from a screen that's behind" {
   play(() => {
     admin = signed_in("admin")
-    (id, _) = (add_kind(admin, "Tofu"), add_kind(admin, "Cooking"))
+    id = add_kind(admin, "Tofu")
     seen = kind_with_id(admin, id)
-    to_cooking = Edit.of(seen.details, KindDetails { name: "cooking" })
-    expect admin.send(Server.kinds.update(id, to_cooking)) fails e and e.message.contains("already")
-
     _ = admin.send(Server.kinds.update(id, Edit.of(seen.details, KindDetails { name: "Tempeh" })))
     to_miso = Edit.of(seen.details, KindDetails { name: "Miso" })
     expect admin.send(Server.kinds.update(id, to_miso)) fails e and e.code == "changed_elsewhere"

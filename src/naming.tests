@@ -1,3 +1,4 @@
+// The names of members and of kinds of work. The rules on what's saved are tested in state.tests.
 import calls { Edit }
 import test_tabs { css }
 import server/scenarios { TestClient, anonymous, checkpoint }
@@ -11,6 +12,73 @@ import ./reports { report }
 import ./reset
 import ./coverage
 import ./state { Kind, State }
+
+// ## Names that are taken, or can't be read
+
+test "a member changes their name, but not to someone else's" with scenarios, test_tabs {
+  play(() => {
+    tab = joined("ann").open_tab("/account")
+    tab.type("Name on the chart", " admin")
+    tab.click("Change name")
+    expect tab.has_text(css("main"), "Someone here already has that name.")
+    tab.type("Name on the chart", "Annie")
+    tab.click("Change name")
+    expect tab.texts(css(".me .wide-only")) == ["Annie"]
+
+    inviting = Server.people.invite("annie", "other@example.com", :member)
+    expect signed_in("admin").send(inviting) fails e and e.message.contains("already has that name")
+  })
+}
+
+test "two kinds can't have the same name, however it's typed" with scenarios {
+  play(() => {
+    admin = signed_in("admin")
+    _ = add_kind(admin, "Cooking")
+    expect add_kind(admin, " COOKING ") fails e
+      and e.message == "There's already a kind of work called Cooking."
+  })
+}
+
+test "an extra space doesn't make another kind of work" with scenarios {
+  play(() => {
+    admin = signed_in("admin")
+    _ = add_kind(admin, "Child care")
+    expect add_kind(admin, "Child  care") fails e
+      and e.message == "There's already a kind of work called Child care."
+  })
+}
+
+test "a kind can't be given another's name" with scenarios {
+  play(() => {
+    admin = signed_in("admin")
+    (id, _) = (add_kind(admin, "Tofu"), add_kind(admin, "Cooking"))
+    to_cooking = Edit.of(KindDetails { name: "Tofu" }, KindDetails { name: "cooking" })
+    expect admin.send(Server.kinds.update(id, to_cooking)) fails e and e.message.contains("already")
+  })
+}
+
+test "a member can't take a name that's drawn just as another's is" with scenarios {
+  play(() => {
+    (ann, bo) = (joined("ann"), joined("bo"))
+    rename_to(ann, "Ann Lee")
+    for name in ["Ann  Lee", "Ann\u{a0}Lee", "Ann Lee\u{200b}"] {
+      expect rename_to(bo, name) fails e and e.message.contains("already has that name")
+    }
+  })
+}
+
+// The last of these would have "did 75%" drawn as "%57 did".
+test "a name can't be invisible, or reverse the words after it" with scenarios {
+  play(() => {
+    (admin, ann) = (signed_in("admin"), joined("ann"))
+    for name in ["\u{200e}", "\u{3164}", "Bo\u{202e}"] {
+      inviting = Server.people.invite(name, "bo@example.com", :member)
+      expect admin.send(inviting) fails e and e.message.contains("can't be seen")
+      expect rename_to(ann, name) fails e and e.message.contains("can't be seen")
+      expect add_kind(admin, name) fails e and e.message.contains("can't be seen")
+    }
+  })
+}
 
 test "real names are legible, and keep their differences" {
   real: List<Text> = [
@@ -68,6 +136,8 @@ test "no route gives out a name that reads as another does" (ways: [Retyping; 7]
     expect admin.send(renaming) fails e and e.message.contains("called Egg run")
   })
 }
+
+// ## Blanks
 
 // Writes each _ as U+2800, the blank braille pattern.
 fn blanked(name: Str) -> Text { name.replace("_", "\u{2800}") }
