@@ -1,6 +1,6 @@
-// A scene starts on March 1, 2027, so its three months begin on December 2.
+// The chart. A scene starts on March 1, 2027, so its three months begin on December 2.
 import calls { Edit, Seen }
-import test_tabs { BrowserTab, css, role }
+import test_tabs { BrowserTab, css }
 import server/scenarios { TestClient, anonymous, becomes_true, kill, start, wait }
 import ../share/hours { Hours }
 import ../share/period { date, days_after }
@@ -12,6 +12,7 @@ import ./kinds { add_kind, retire }
 import ./main { play }
 import ./people { id_of }
 import ./reports { correct, entry_of, report, this_weeks }
+import ./small_commune { small_commune }
 import ./wishes { wish_for }
 
 with scenarios
@@ -97,44 +98,10 @@ test "a bar agrees with a plain count of the reports" (shifts: [Shift; 10]) {
 
 // ## Through the page
 
-data Commune {
-  admin: TestClient,
-  ann: TestClient,
-  bo: TestClient,
-  cy: TestClient,
-  cooking: Text,
-  tofu: Text,
-}
-
-//              ann  bo  cy   Who would like to learn it
-//  Books         .   6   .
-//  Child care    2   2   6   ann
-//  Cooking      10   6   4   cy
-//  Roofs         .   .   .
-//  Tofu         15   5   .   ann, cy and bo
-fn small_commune() -> Commune {
-  (admin, ann, bo, cy) = (signed_in("admin"), joined("ann"), joined("bo"), joined("cy"))
-  [books, care, cooking, _, tofu] = ["Books", "Child care", "Cooking", "Roofs", "Tofu"].map(
-    name => add_kind(admin, name)
-  ) else panic("there are five")
-  for (member, kind_id, hours) in [
-    (ann, care, 2), (ann, cooking, 10), (bo, books, 6), (bo, care, 2), (bo, cooking, 6),
-    (bo, tofu, 5), (cy, care, 6), (cy, cooking, 4),
-  ] {
-    _ = report(member, kind_id, Hours.units(hours * 100), "2027-02-10")
-  }
-
-  for day in ["2026-12-01", "2027-01-05", "2027-02-11"] { _ = report(ann, tofu, 7.5, day) }
-  for member in [ann, cy, bo] { wish_for(member, tofu) }
-  wish_for(ann, care)
-  wish_for(cy, cooking)
-  Commune { admin, ann, bo, cy, cooking, tofu }
-}
-
-fn within(work: Str, selector: Str) -> Text { css("[data-work='{work}'] {selector}") }
+pub fn within(work: Str, selector: Str) -> Text { css("[data-work='{work}'] {selector}") }
 
 // Returns each piece of a bar as a screen reader hears it, with where it's drawn.
-fn pieces(tab: BrowserTab, work: Str) -> List<Text> {
+pub fn pieces(tab: BrowserTab, work: Str) -> List<Text> {
   List.filled_by(tab.count(within(work, ".piece")), i => {
     piece = within(work, ".piece:nth-child({i + 1})")
     style = (tab.attribute(piece, "style") else "").replace("inset-inline-start", "from")
@@ -144,6 +111,8 @@ fn pieces(tab: BrowserTab, work: Str) -> List<Text> {
     "{tab.name_of(piece)} | {place.join("; ")};"
   })
 }
+
+pub fn figure_with_no_learner(tab: BrowserTab) -> Text { copy tab.texts(css(".stats dd"))[2] }
 
 test "the chart divides each bar, marks what's fragile and lists its learners" with test_tabs {
   play(() => {
@@ -198,106 +167,6 @@ test "open screens follow a member who comes onto the chart and goes off it" wit
   })
 }
 
-test "a new community's chart says how to begin" with test_tabs {
-  play(() => {
-    tab = signed_in("admin").open_tab("/")
-    tab.click("Go to the kinds of work")
-    expect tab.is_visible("Add a kind of work")
-  })
-}
-
-// ## Absences
-
-test "ticked absences empty their part of each bar, and the worst hit comes first" with test_tabs {
-  play(() => {
-    tab = small_commune().admin.open_tab("/")
-    expect tab.texts(css(".person > :not(input)"))
-      == ["ann", "carries 1", "bo", "carries 1", "cy", "carries 1"]
-
-    tab.click("ann is away")
-    expect tab.texts(css(".work h3")) == ["Tofu", "Cooking", "Child care", "Books", "Roofs"]
-    expect tab.texts(css(".uncovered")) == ["75% uncovered", "50% uncovered", "20% uncovered"]
-    expect tab.texts(css(".all-uncovered dd")) == ["27", "48%, with 1 away"]
-    expect pieces(tab, "Cooking") == [
-      "bo: 6 hours, 30% | from: 0%; width: 30%;",
-      "cy: 4 hours, 20% | from: 30%; width: 20%;",
-      "ann (away): 10 hours, 50% | from: 50%; width: 50%;",
-    ]
-    expect tab.texts(css(".outlook")) == [
-      "There would be 15 hours to cover, and the rest would lean on bo.",
-      "There would be 10 hours to cover, and the rest would lean on bo.",
-      "There would be 2 hours to cover.",
-    ]
-    expect tab.texts(within("Child care", ".learner > *")) == ["ann", "away"]
-    expect tab.texts(css(".work:has(.wanted) h3")) == ["Child care", "Books"]
-
-    tab.click("bo is away")
-    expect tab.texts(within("Tofu", ".uncovered")) == ["100% uncovered"]
-    expect tab.texts(within("Tofu", ".piece.away .who")) == ["ann", "bo"]
-    expect tab.has_text(within("Tofu", ".outlook"), "and nobody who has done it lately.")
-    expect tab.texts(css(".work:has(.fragile) h3")) == ["Books", "Tofu", "Child care"]
-
-    tab.click("ann is away")
-    expect tab.texts(css(".all-uncovered dd")) == ["19", "34%, with 1 away"]
-    tab.click("Clear")
-    expect tab.count(css(".uncovered")) == 0 and not tab.is_checked("bo is away")
-  })
-}
-
-test "trying out absences needs no server, and changes nothing that anyone else sees"
-    with test_tabs {
-  play(() => {
-    commune = small_commune()
-    before = commune.bo.send(Server.coverage.chart())
-    (planners, anns) = (commune.admin.open_tab("/"), commune.ann.open_tab("/"))
-    planners.set_network(each(:ok, :offline))
-    for name in ["ann", "bo", "cy"] { planners.click("{name} is away") }
-    expect planners.texts(css(".all-uncovered dd")) == ["56", "100%, with 3 away"]
-
-    planners.set_network(:ok)
-    wait(1m)
-    expect commune.bo.send(Server.coverage.chart()) == before
-    expect anns.texts(css(".all-uncovered dd")) == ["0", "with nobody away"]
-  })
-}
-
-test "a plan's address shows the same absences to someone else" with test_tabs {
-  play(() => {
-    commune = small_commune()
-    planners = commune.admin.open_tab("/?away=nobody..")
-    expect planners.texts(css(".all-uncovered dd")) == ["0", "with nobody away"]
-    planners.click("cy is away")
-    wait(1s)
-    anns = commune.ann.open_tab(planners.address())
-    expect anns.is_checked("cy is away")
-    expect anns.texts(css(".all-uncovered dd")) == ["10", "18%, with 1 away"]
-  })
-}
-
-test "someone who has left is always away" with test_tabs {
-  play(() => {
-    admin = copy small_commune().admin
-    admin.send(Server.people.set_disabled(id_of(admin, "cy"), true))
-    tab = admin.open_tab("/")
-    expect tab.is_checked("cy is away") and tab.is_disabled("cy is away")
-    expect tab.texts(css(".uncovered")) == ["60% uncovered", "20% uncovered"]
-    expect tab.texts(within("Tofu", ".learner .name")) == ["bo"]
-    expect tab.texts(css(".work h3")) == ["Books", "Tofu", "Child care", "Cooking", "Roofs"]
-  })
-}
-
-test "shared work needs a learner once it would lose over half, and its learner too"
-    with test_tabs {
-  play(() => {
-    tab = small_commune().admin.open_tab("/")
-    for name in ["bo", "cy"] { tab.click("{name} is away") }
-    expect not tab.is_visible(within("Cooking", ".wanted"))
-    for name in ["bo", "ann"] { tab.click("{name} is away") }
-    expect tab.texts(within("Cooking", ".uncovered")) == ["70% uncovered"]
-    expect tab.is_visible(within("Cooking", ".wanted"))
-  })
-}
-
 test "a learner isn't counted as a worker, or as cover for their own work" with test_tabs {
   play(() => {
     (admin, ann) = (signed_in("admin"), joined("ann"))
@@ -310,84 +179,25 @@ test "a learner isn't counted as a worker, or as cover for their own work" with 
   })
 }
 
-test "a long list of people can be searched, and keeps the ticks that it hides" with test_tabs {
+test "a member sees what rests on them, and which work most needs learners" with test_tabs {
   play(() => {
-    admin = signed_in("admin")
-    tofu = add_kind(admin, "Tofu")
-    for number in 10..26 { _ = report(joined("m{number}"), tofu, 1) }
-    tab = admin.open_tab("/")
-    tab.click("m10 is away")
-    tab.type("Find someone", "25")
-    expect tab.texts(css(".person .name")) == ["m25"]
-    tab.click("m25 is away")
-    expect tab.texts(css(".all-uncovered dd")) == ["2", "13%, with 2 away"]
+    tab = small_commune().ann.open_tab("/hours")
+    expect tab.texts(css(".my-part a")) == ["Tofu", "Cooking", "Child care"]
+    expect tab.texts(css(".my-part strong")) == ["15 h", "10 h", "2 h"]
+    expect tab.texts(css(".my-part small"))
+      == ["75% of everyone's hours", "50% of everyone's hours", "20% of everyone's hours"]
+    expect tab.texts(css(".my-part li:has(.fragile) a")) == ["Tofu"]
+
+    tab.click("Work")
+    expect tab.texts(css(".card:has(.fragile) h3")) == ["Books", "Child care", "Tofu"]
   })
 }
 
-test "the search stays when the list gets short, until it's emptied" with test_tabs {
+test "a new community's chart says how to begin" with test_tabs {
   play(() => {
-    admin = signed_in("admin")
-    (tofu, learner) = (add_kind(admin, "Tofu"), joined("m15"))
-    for number in 0..15 { _ = report(joined("m{number}"), tofu, 1) }
-    wish_for(learner, tofu)
-    tab = admin.open_tab("/")
-    tab.click("m1 is away")
-    tab.type("Find someone", "m3")
-    learner.send(Server.wishes.set(tofu, false))
-    expect becomes_true(15s, () => tab.count(css(".learner")) == 0)
-    expect tab.count(css("input[type=search]")) == 1 and tab.value("Find someone") == "m3"
-    expect tab.texts(css(".person .name")) == ["m3"]
-
-    tab.type("Find someone", "")
-    expect Set.of(tab.texts(css(".person .name"))) == Set.of(List.filled_by(15, n => "m{n}"))
-    expect tab.is_checked("m1 is away") and tab.count(css("input[type=search]")) == 0
-  })
-}
-
-// The planner types a search if there's a box, and then learners bring the list to 14 to 17 people.
-data Turn { search: Text, learners: Int }
-
-// Tries each search with each change of the list's length.
-fn all_turns() -> List<Turn> {
-  var turns = List<Turn>()
-  for search in ["m1", "", "learner", "nobody", " "] {
-    for from in 0..=3 {
-      for to in 0..=3 {
-        if to == from { continue }
-        for learners in [from, to] { turns.push(Turn { search, learners }) }
-      }
-    }
-  }
-
-  turns
-}
-
-test "whoever comes and goes, only a search that can be seen hides anyone" with test_tabs {
-  set_time_limit(5m)
-  play(() => {
-    admin = signed_in("admin")
-    tofu = add_kind(admin, "Tofu")
-    workers = List.filled_by(14, n => "m{n}")
-    for name in workers { _ = report(joined(name), tofu, 1) }
-    learners = List.filled_by(3, n => joined("learner{n}"))
-    for learner in learners { wish_for(learner, tofu) }
-    tab = admin.open_tab("/")
-    var typed = ""
-    for turn in all_turns() {
-      if tab.count(css("input[type=search]")) == 1 {
-        typed = turn.search
-        tab.type("Find someone", typed)
-      }
-
-      for n, learner in learners { learner.send(Server.wishes.set(tofu, n < turn.learners)) }
-      expect becomes_true(15s, () => tab.count(css(".learner")) == turn.learners)
-      everyone = workers + List.filled_by(turn.learners, n => "learner{n}")
-      has_box = tab.count(css("input[type=search]")) == 1
-      expect has_box == (everyone.size > 15 or not typed.is_empty())
-      expect not has_box or tab.value("Find someone") == typed
-      expect Set.of(tab.texts(css(".person .name")))
-        == Set.of(everyone.filter(name => name.contains(typed)))
-    }
+    tab = signed_in("admin").open_tab("/")
+    tab.click("Go to the kinds of work")
+    expect tab.is_visible("Add a kind of work")
   })
 }
 
@@ -396,8 +206,6 @@ test "whoever comes and goes, only a search that can be seen hides anyone" with 
 fn beside_books(tab: BrowserTab) -> List<Text> {
   tab.texts(within("Bookkeeping", ".learners :is(h4, .name, small, .wanted)"))
 }
-
-fn figure_with_no_learner(tab: BrowserTab) -> Text { copy tab.texts(css(".stats dd"))[2] }
 
 test "a learner's teacher and progress are beside the bar, once it's running" with test_tabs {
   play(() => {
@@ -562,97 +370,5 @@ test "those who can cover are in the order of their names, without a leaver or t
     expect becomes_true(15s, () => beside_books(tab) == ["Can cover", "Kenji"])
     tab.click("Kenji is away")
     expect beside_books(tab) == ["Can cover", "Kenji", "away", "Needs a learner"]
-  })
-}
-
-test "the figure for no learner counts just the fragile rows that say they need one"
-    with test_tabs {
-  play(() => {
-    tab = small_commune().admin.open_tab("/")
-    for (name, fragile, all) in [("ann", 2, 2), ("cy", 2, 3), ("bo", 3, 4)] {
-      tab.click("{name} is away")
-      expect figure_with_no_learner(tab) == "{fragile}"
-      expect tab.count(css(".work:has(.fragile):has(.wanted)")) == fragile
-      expect tab.count(css(".wanted")) == all
-    }
-  })
-}
-
-// ## One kind of work
-
-test "a kind's own screen has its figures, its learners and its earlier bars" with test_tabs {
-  play(() => {
-    commune = small_commune()
-    _ = report(commune.admin, commune.tofu, 3, "2026-09-01")
-    tab = commune.cy.open_tab("/")
-    tab.click("Tofu")
-    expect tab.texts(css("tbody td, tbody th")) == [
-      "ann", "15", "75%", "Mar 1, 2027",
-      "bo", "5", "25%", "Mar 1, 2027",
-      "cy", "0", "0%", "Mar 1, 2027",
-    ]
-    expect tab.texts(css(".handover p")) == [
-      "This rests on ann. If others had done 5 hours of that work instead, ann would be down to half.",
-    ]
-    expect tab.texts(css(".quarter p span")) == [
-      "Sep 2 – Dec 1, 2026",
-      "7.5 hours",
-      "Jun 2 – Sep 1, 2026",
-      "3 hours",
-      "Mar 2 – Jun 1, 2026",
-      "0 hours",
-    ]
-    expect tab.texts(css(".quarter .who")) == ["ann", "Admin"]
-
-    tab.click("I'd like to learn Tofu")
-    expect tab.count(css("tbody tr")) == 2
-    tab.click("Try it with ann away")
-    expect tab.is_checked("ann is away")
-
-    tab.click("Cooking")
-    expect tab.texts(css(".total")) == ["20 hours"] and tab.count(css(".handover, .fragile")) == 0
-    tab.visit("/work/no-such-kind")
-    expect tab.is_visible("There's no such kind of work.")
-  })
-}
-
-// Presses Tab this many times, and returns the tooltips that appear.
-fn tips_by_keyboard(tab: BrowserTab, presses: Int) -> List<Text> {
-  var tips = List<Text>()
-  for _ in 0..presses {
-    tab.press("tab")
-    wait(1s)
-    tips.append(tab.texts(role(:tooltip)))
-  }
-
-  tips
-}
-
-test "the keyboard can find out who did a narrow piece of an earlier bar" with test_tabs {
-  play(() => {
-    (admin, ann) = (signed_in("admin"), joined("ann"))
-    tofu = add_kind(admin, "Tofu")
-    (_, _) = (report(admin, tofu, 24, "2026-10-01"), report(ann, tofu, 0.25, "2026-10-01"))
-    tab = admin.open_tab("/work/{tofu}")
-    tab.hover(css(".quarter .piece:last-child"))
-    wait(1s)
-    expect tab.texts(role(:tooltip)) == ["ann: 0.25 hours, 1%"]
-
-    tab.hover(css("h1"))
-    expect tips_by_keyboard(tab, 15).has("ann: 0.25 hours, 1%")
-  })
-}
-
-test "a member sees what rests on them, and which work most needs learners" with test_tabs {
-  play(() => {
-    tab = small_commune().ann.open_tab("/hours")
-    expect tab.texts(css(".my-part a")) == ["Tofu", "Cooking", "Child care"]
-    expect tab.texts(css(".my-part strong")) == ["15 h", "10 h", "2 h"]
-    expect tab.texts(css(".my-part small"))
-      == ["75% of everyone's hours", "50% of everyone's hours", "20% of everyone's hours"]
-    expect tab.texts(css(".my-part li:has(.fragile) a")) == ["Tofu"]
-
-    tab.click("Work")
-    expect tab.texts(css(".card:has(.fragile) h3")) == ["Books", "Child care", "Tofu"]
   })
 }
