@@ -1,19 +1,18 @@
 #!/usr/bin/env python3
 """Follows "Putting it online" in a fresh clone, through to a restored backup. It takes its commands
 from README.md, and the server's settings from the Dockerfile, but doesn't run Docker."""
-import http.client
-import json
 import os
 import pathlib
 import re
 import shutil
 import socket
 import subprocess
+import sys
 import tempfile
-import time
 
 PROJECT = pathlib.Path(__file__).resolve().parent.parent
-PASSWORD = "a-password-for-a-test"
+sys.path.insert(0, str(PROJECT / "test"))
+from client import PASSWORD, signed_in, wait_for
 
 
 def free_port():
@@ -25,7 +24,7 @@ class Server:
     """Runs out/main, and calls it as Ann."""
 
     def __init__(self, **settings):
-        self.port, self.cookie = free_port(), ""
+        self.port = free_port()
         image = re.search(r"^ENV (.*)", (PROJECT / "Dockerfile").read_text(), re.M)[1]
         self.settings = dict(pair.split("=") for pair in image.split()) | settings
         self.settings |= {"HOST": "127.0.0.1", "PORT": str(self.port), "STET_BEHIND_PROXY": "none"}
@@ -38,30 +37,15 @@ class Server:
         self.process.terminate()
         self.process.wait()
 
-    def call(self, export, **arguments):
-        connection = http.client.HTTPConnection("127.0.0.1", self.port, timeout=60)
-        headers = {"content-type": "application/json", "cookie": self.cookie}
-        connection.request("POST", f"/_calls/{export}", json.dumps(arguments), headers)
-        reply = connection.getresponse()
-        body = reply.read()
-        assert reply.status == 200, (export, reply.status, body)
-        self.cookie = reply.getheader("set-cookie", self.cookie).split(";")[0]
-        return json.loads(body)
-
     def sign_in(self):
-        for _ in range(100):
-            try:
-                return self.call("account/sign_in", email="ann@example.com", password=PASSWORD)
-            except ConnectionError:
-                time.sleep(0.1)
-        raise TimeoutError("the server didn't start")
+        self.ann = wait_for(lambda: signed_in(self.port, "ann"))
 
     def report(self, kind_id, hours):
-        day = self.call("community/today")
-        self.call("reports/add", entry={"kind_id": kind_id, "day": day, "hours": hours})
+        day = self.ann.call("community/today")
+        self.ann.call("reports/add", entry={"kind_id": kind_id, "day": day, "hours": hours})
 
     def bars(self):
-        chart = self.call("coverage/chart")
+        chart = self.ann.call("coverage/chart")
         return {it["details"]["name"]: sum(it["bar"]["hours"].values()) for it in chart["work"]}
 
 
@@ -76,7 +60,7 @@ def main():
 
     with Server(DATA="FOLDER", ADMIN_EMAIL="ann@example.com", ADMIN_PASSWORD=PASSWORD) as server:
         server.sign_in()
-        cooking = server.call("kinds/add", details={"name": "Cooking"})
+        cooking = server.ann.call("kinds/add", details={"name": "Cooking"})
         server.report(cooking, 3)
         subprocess.run(back_up.split(), check=True)
         server.report(cooking, 2)

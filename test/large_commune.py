@@ -5,41 +5,16 @@ of its own, before and after the server is killed, and in a backup that's taken 
 import collections
 import concurrent.futures
 import datetime
-import http.client
-import json
 import os
 import random
 import re
 import subprocess
 import time
 
+from client import PASSWORD, Client, signed_in, wait_for
+
 MEMBERS, KINDS, DAYS, REPORTS_A_DAY = 100, 40, 80, 2
 PORT = int(os.environ["PORT"])
-PASSWORD = "a-password-for-a-test"
-
-
-class Client:
-    cookie = ""
-
-    def call(self, export, **arguments):
-        connection = http.client.HTTPConnection("127.0.0.1", PORT, timeout=60)
-        headers = {"content-type": "application/json", "cookie": self.cookie}
-        connection.request("POST", f"/_calls/{export}", json.dumps(arguments), headers)
-        reply = connection.getresponse()
-        body = reply.read()
-        connection.close()
-        assert reply.status == 200, (export, reply.status, body)
-        self.cookie = reply.getheader("set-cookie", self.cookie).split(";")[0]
-        return json.loads(body)
-
-
-def wait_for(attempt):
-    for _ in range(600):
-        try:
-            return attempt()
-        except (ConnectionError, IndexError):
-            time.sleep(0.1)
-    raise TimeoutError("the server didn't get there in a minute")
 
 
 def start_server(data="data"):
@@ -47,12 +22,6 @@ def start_server(data="data"):
     settings["DATA"] = data
     with open("server.log", "a") as log:
         return subprocess.Popen([os.environ["PROGRAM"]], env=os.environ | settings, stdout=log, stderr=log)
-
-
-def signed_in(name):
-    client = Client()
-    client.call("account/sign_in", email=f"{name}@example.com", password=PASSWORD)
-    return client
 
 
 def mailed_codes():
@@ -65,12 +34,12 @@ def invite_everyone(admin):
         admin.call("people/invite", name=f"m{number}", email=f"m{number}@example.com", role="member")
     wait_for(lambda: mailed_codes()[MEMBERS - 1])
     for code in mailed_codes():
-        Client().call("reset/set_password", code=code, password=PASSWORD)
+        Client(PORT).call("reset/set_password", code=code, password=PASSWORD)
 
 
 def report_hours(number, kind_ids, today):
     """Returns the hours that this member reported, by kind and member, and those for today."""
-    member, dice = signed_in(f"m{number}"), random.Random(number)
+    member, dice = signed_in(PORT, f"m{number}"), random.Random(number)
     reported, todays = collections.Counter(), collections.Counter()
     member_id = member.call("account/my_id")
     for days_ago in list(range(DAYS)) * REPORTS_A_DAY:
@@ -85,7 +54,7 @@ def report_hours(number, kind_ids, today):
 
 def learn_everything(number, kind_ids, admin):
     """Has the admin teach this member every kind, for as long as the limits allow."""
-    member = signed_in(f"m{number}")
+    member = signed_in(PORT, f"m{number}")
     pair = {"learner_id": member.call("account/my_id"), "teacher_id": admin.call("account/my_id")}
     for kind_id in kind_ids:
         member.call("wishes/set", kind_id=kind_id, is_wished=True)
@@ -158,7 +127,7 @@ def check_chart(admin, expected, todays, today):
 def main():
     server = start_server()
     try:
-        admin = wait_for(lambda: signed_in("admin"))
+        admin = wait_for(lambda: signed_in(PORT, "admin"))
         kind_ids = [admin.call("kinds/add", details={"name": f"Work {n}"}) for n in range(KINDS)]
         today = datetime.date.fromisoformat(admin.call("community/today"))
         invite_everyone(admin)
@@ -180,7 +149,7 @@ def main():
             server.kill()
             server.wait()
             server = start_server(data)
-            check_chart(wait_for(lambda: signed_in("admin")), expected, todays, today)
+            check_chart(wait_for(lambda: signed_in(PORT, "admin")), expected, todays, today)
     finally:
         server.kill()
         server.wait()
