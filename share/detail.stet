@@ -3,7 +3,7 @@ import json { Json }
 import time { Date }
 import ./apprenticeship { Trained }
 import ./bar { Bar }
-import ./chart { are_workers_named, Chart, Member }
+import ./chart { are_workers_named, Chart, Member, NamedWork, Work }
 import ./period { Period }
 
 pub data Quarter { period: Period, bar: Bar }
@@ -44,3 +44,8 @@ pub fn Detail.new(
 
   Detail { chart, is_retired, wished_since, earlier, trained }
 }
+
+// The one kind of work that this is about.
+pub fn Detail.work(self) -> read Work { @chart.work[0] }
+
+pub fn Detail.named(self) -> NamedWork { NamedWork(@work(), @chart) }

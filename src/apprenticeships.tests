@@ -83,7 +83,7 @@ pub fn Office.propose(self, terms: Terms) -> Text {
 
 // Bookkeeping, as Kenji sees it.
 pub fn Office.work(self) -> Work {
-  copy @kenji.client.send(Server.coverage.detail(@books)).chart.work[0]
+  copy @kenji.client.send(Server.coverage.detail(@books)).work()
 }
 
 pub fn Office.set_left(self, member: Resident, has_left: Bool) {

@@ -11,7 +11,7 @@ pub view KindApprenticeships(detail: Detail, my_id: Text, is_planner: Bool) {
 
   if detail.is_retired { return }
 
-  (chart, work) = (detail.chart, detail.chart.work[0])
+  (chart, work) = (detail.chart, detail.work())
 
   <div class="card stack">
     <div class="row">

@@ -11,7 +11,7 @@ import ./words { by_name }
 fn could_learn(member: Member, work: Work) -> Bool {
   work.learner_ids.has(member.id)
     and not work.trained_ids.has(member.id)
-    and not work.apprenticeships.any(it => it.terms.learner_id == member.id)
+    and not work.has_apprentice(member.id)
 }
 
 fn could_teach(member: Member, work: Work) -> Bool {

@@ -22,7 +22,7 @@ view WorkScreen(id: Text) at "/work/{id}" in Shell {
   live wished = await Server.wishes.mine()
   live my_id = await Server.account.my_id()
   live is_planner = await Server.account.is_planner()
-  live about = @detail.chart.work[0].details
+  live about = @detail.work().details
 
   <title>{@about.name}</title>
   <header>
@@ -38,7 +38,7 @@ view WorkScreen(id: Text) at "/work/{id}" in Shell {
           kind_id={id}
           name={@about.name}
           is_wished={@wished.has(id)}
-          is_apprentice={@detail.chart.work[0].has_apprentice(@my_id)}
+          is_apprentice={@detail.work().has_apprentice(@my_id)}
         />
       </div>
     }
@@ -50,7 +50,7 @@ view WorkScreen(id: Text) at "/work/{id}" in Shell {
 }
 
 view Latest(detail: Detail) {
-  (chart, work) = (detail.chart, detail.chart.work[0])
+  (chart, work) = (detail.chart, detail.work())
 
   <div class="card stack">
     <div class="row">
@@ -59,7 +59,7 @@ view Latest(detail: Detail) {
       <span class="total end muted">{in_words(work.bar.total())}</span>
     </div>
     <BarDrawing pieces={pieces_of(work.bar, chart, chart.absent(Set()))} label="Who did it"/>
-    <Handover named={NamedWork(work, chart)}/>
+    <Handover named={detail.named()}/>
     <WorkerTable work={work} chart={chart} wished_since={detail.wished_since}/>
   </div>
 }
