@@ -126,10 +126,12 @@ pub fn are_all_named(work: Work, members: Map<Text, Member>) -> Bool {
     and work.apprenticeships.all(it => is_pair_named(it, members))
 }
 
-pub fn Chart.name_of(self, member_id: Str) -> Text {
+// This is how the page gets anyone's name from their id. The view that draws the name calls it, and
+// proves that it's there by the claims on the Chart, NamedWork or Detail that it was given.
+pub fn Chart.member(self, member_id: Str) -> read Member {
   proved require @members.has(member_id)
 
-  @members[member_id].name
+  @members[member_id]
 }
 
 pub fn Chart.total(self) -> Hours { @work.sum(work => work.bar.total()) }

@@ -372,3 +372,18 @@ test "those who can cover are in the order of their names, without a leaver or t
     expect beside_books(tab) == ["Can cover", "Kenji", "away", "Needs a learner"]
   })
 }
+
+test "those who can cover are in the picker's order, even if their names sort alike"
+    with test_tabs {
+  play(() => {
+    office = new_office()
+    Office { priya, theo, wendell, .. } = office
+    for learner in [priya, theo] { office.train(learner, wendell) }
+    _ = report(theo.client, add_kind(office.marisol.client, "Apples"), 1)
+    rename_to(priya.client, "Ann 1")
+    rename_to(theo.client, "Ann 01")
+    tab = office.kenji.client.open_tab("/")
+    expect tab.texts(css(".person .name")) == ["Ann 01", "Ann 1", "Wendell"]
+    expect beside_books(tab) == ["Can cover", "Ann 01", "Ann 1"]
+  })
+}

@@ -28,7 +28,7 @@ pub fn pieces_of(bar: Bar, chart: Chart, absent: Set<Text>) -> List<Piece> {
   var pieces = bar.hours.map((member_id, hours) => {
     Piece {
       member_id,
-      name: chart.name_of(member_id),
+      name: chart.member(member_id).name,
       hours,
       is_away: absent.has(member_id),
       is_mainstay: mainstay == member_id,

@@ -3,7 +3,7 @@ must only panic explicitly
 
 import icons { Icon }
 import ../../share/detail { Detail }
-import ./apprenticeship_row { ApprenticeshipRow }
+import ./apprenticeship_rows { ApprenticeshipRows }
 import ./propose_dialog { ProposeDialog }
 
 pub view KindApprenticeships(detail: Detail, my_id: Text, is_planner: Bool) {
@@ -27,16 +27,7 @@ pub view KindApprenticeships(detail: Detail, my_id: Text, is_planner: Bool) {
       <p class="muted">"Nobody is being taught this."</p>
     } else {
       <ul class="list">
-        for each_one in work.apprenticeships {
-          <ApprenticeshipRow
-            apprenticeship={each_one}
-            work={work}
-            learner={chart.name_of(each_one.terms.learner_id)}
-            teacher={chart.name_of(each_one.terms.teacher_id)}
-            my_id={my_id}
-            is_planner={is_planner}
-          />
-        }
+        <ApprenticeshipRows named={detail.named()} my_id={my_id} is_planner={is_planner}/>
       </ul>
     }
   </div>

@@ -95,7 +95,9 @@ view KindCard(kind: Kind, chart: Chart, my_id: Text, is_wished: Bool, may_edit: 
       <h3><a href="/work/{kind.id}">{@name}</a></h3>
       if chart.work.first_where(it => it.id == kind.id) is some(work)
           and work.bar.rests_on() is some(member_id) {
-        <span class="badge fragile" data-tip="Rests on {chart.name_of(member_id)}">"Fragile"</span>
+        <span class="badge fragile" data-tip="Rests on {chart.member(member_id).name}">
+          "Fragile"
+        </span>
       }
       if may_edit {
         <button class="ghost icon small" aria-label="Edit {@name}" on.click={on.edit()}>

@@ -13,13 +13,16 @@ import ./words
 pub data Line { mark: Trained, name: Text, teacher: Text }
 pub Line is fields.Fields
 
-pub view TrainedTable(kind_id: Text, detail: Detail, my_id: Text, is_planner: Bool) {
-  live lines = detail.trained.map(mark => Line {
+fn lines_of(detail: Detail) -> List<Line> {
+  detail.trained.map(mark => Line {
     mark,
-    name: words.with_standing(detail.chart.members[mark.member_id]),
-    teacher: detail.chart.members[mark.teacher_id].name,
+    name: words.with_standing(detail.chart.member(mark.member_id)),
+    teacher: detail.chart.member(mark.teacher_id).name,
   })
+}
 
+pub view TrainedTable(kind_id: Text, detail: Detail, my_id: Text, is_planner: Bool) {
+  live lines = lines_of(detail)
   live columns = [
     data_table.column("name", "Name", cell_class: "wrap"),
     data_table.column("teacher", "Trained by", cell_class: "wrap"),

@@ -4,7 +4,7 @@ must only panic explicitly
 
 import icons { Icon }
 import ../../share/apprenticeship { Apprenticeship }
-import ../../share/chart { Chart, NamedWork, Work }
+import ../../share/chart { NamedWork }
 import ../../share/hours { figure, in_words }
 import ../../share/percent { percent }
 import ./area_icon { AreaIcon }
@@ -45,7 +45,7 @@ view Verdict(named: NamedWork) {
 
   <span class="verdict">
     if work.bar.rests_on() is some(member_id) {
-      "Rests on {chart.name_of(member_id)}, who did {percent(work.bar.hours_of(member_id), work.bar.total())} of it."
+      "Rests on {chart.member(member_id).name}, who did {percent(work.bar.hours_of(member_id), work.bar.total())} of it."
     } else if not work.bar.hours.is_empty() {
       "Shared among {work.bar.hours.size} people."
     }
@@ -63,7 +63,7 @@ view Outlook(named: NamedWork, absent: Set<Text>) {
     if left.hours.is_empty() {
       ", and nobody who has done it lately."
     } else if left.rests_on() is some(member_id) and bar.rests_on() != member_id {
-      ", and the rest would lean on {chart.name_of(member_id)}."
+      ", and the rest would lean on {chart.member(member_id).name}."
     } else {
       "."
     }
@@ -75,7 +75,7 @@ view Learners(named: NamedWork, absent: Set<Text>) {
   learner_ids = work.learners()
 
   <div class="learners">
-    <CanCover work={work} chart={chart} absent={absent}/>
+    <CanCover named={named} absent={absent}/>
     if not learner_ids.is_empty() {
       <h4>"Would like to learn"</h4>
       <ul>
@@ -84,18 +84,20 @@ view Learners(named: NamedWork, absent: Set<Text>) {
           apprenticeship: read Apprenticeship? =
             work.apprenticeships.first_where(it => it.terms.learner_id == id)
           <li class="learner" class.away={absent.has(id)}>
-            <span class="name">{chart.name_of(id)}</span>
+            <span class="name">{chart.member(id).name}</span>
             if absent.has(id) {
               <small>"away"</small>
             } else if so_far > 0 and apprenticeship?.progress is none {
               <small>"{figure(so_far)} h so far"</small>
             }
-            if apprenticeship is some(theirs) {
-              <Teaching
-                apprenticeship={theirs}
-                teacher={chart.name_of(theirs.terms.teacher_id)}
-                absent={absent}
-              />
+            if apprenticeship is some(theirs) and theirs.progress is some(progress) {
+              terms = theirs.terms
+              <div class="teaching">
+                <small>"with {chart.member(terms.teacher_id).name}"</small>
+                if absent.has(terms.teacher_id) { <small class="setback">"teacher away"</small> }
+                <small>{progress.toward(terms.goal)}</small>
+                if progress.is_overdue { <small class="setback">"Overdue"</small> }
+              </div>
             }
           </li>
         }
@@ -109,30 +111,21 @@ view Learners(named: NamedWork, absent: Set<Text>) {
   </div>
 }
 
-view CanCover(work: Work, chart: Chart, absent: Set<Text>) {
-  member_ids = work.can_cover()
+view CanCover(named: NamedWork, absent: Set<Text>) {
+  (work, chart) = (named.work, named.chart)
+
+  // Names that sort alike, such as Ann 1 and Ann 01, keep the order that the picker has them in.
+  member_ids =
+    work.can_cover().sorted_by(id => chart.members.position(id) else panic("the chart names them"))
 
   if member_ids.is_empty() { return }
   <h4>"Can cover"</h4>
   <ul>
-    for member in by_name(chart.members.values().filter(it => member_ids.has(it.id))) {
+    for member in by_name(member_ids.map(id => copy chart.member(id))) {
       <li class="cover" class.away={absent.has(member.id)}>
         <span class="name">{member.name}</span>
         if absent.has(member.id) { <small>"away"</small> }
       </li>
     }
   </ul>
-}
-
-// Draws nothing until the apprenticeship is running.
-view Teaching(apprenticeship: Apprenticeship, teacher: Str, absent: Set<Text>) {
-  terms = apprenticeship.terms
-  progress = apprenticeship.progress else return
-
-  <div class="teaching">
-    <small>"with {teacher}"</small>
-    if absent.has(terms.teacher_id) { <small class="setback">"teacher away"</small> }
-    <small>{progress.toward(terms.goal)}</small>
-    if progress.is_overdue { <small class="setback">"Overdue"</small> }
-  </div>
 }

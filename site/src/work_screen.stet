@@ -60,7 +60,7 @@ view Latest(detail: Detail) {
     </div>
     <BarDrawing pieces={pieces_of(work.bar, chart, chart.absent(Set()))} label="Who did it"/>
     <Handover named={detail.named()}/>
-    <WorkerTable work={work} chart={chart} wished_since={detail.wished_since}/>
+    <WorkerTable named={detail.named()} wished_since={detail.wished_since}/>
   </div>
 }
 
@@ -68,7 +68,7 @@ view Latest(detail: Detail) {
 view Handover(named: NamedWork) {
   (work, chart) = (named.work, named.chart)
   member_id = work.bar.rests_on() else return
-  name = chart.name_of(member_id)
+  name = chart.member(member_id).name
 
   <div class="handover">
     <Icon name={icons.handshake}/>

@@ -4,7 +4,7 @@ import fields
 import locale
 import time { Date }
 import extra/data_table
-import ../../share/chart { Chart, Work }
+import ../../share/chart { NamedWork }
 import ../../share/hours { figure, Hours }
 import ../../share/percent { percent }
 import ./words
@@ -12,16 +12,19 @@ import ./words
 pub data Worker { id: Text, name: Text, hours: Hours, wished_since: Date? }
 pub Worker is fields.Fields
 
-pub view WorkerTable(work: Work, chart: Chart, wished_since: Map<Text, Date>) {
-  live involved = chart.members.values()
-    .filter(member => work.bar.hours.has(member.id) or wished_since.has(member.id))
-  live workers = @involved.map(member => Worker {
-    id: member.id,
-    name: words.with_standing(member),
-    hours: work.bar.hours_of(member.id),
-    wished_since: wished_since.get(member.id),
+fn workers_of(named: NamedWork, wished_since: Map<Text, Date>) -> List<Worker> {
+  (work, chart) = (named.work, named.chart)
+  member_ids = work.bar.hours.keys() + work.learner_ids.filter(id => not work.bar.hours.has(id))
+  member_ids.map(id => Worker {
+    id,
+    name: words.with_standing(chart.member(id)),
+    hours: work.bar.hours_of(id),
+    wished_since: wished_since.get(id),
   })
+}
 
+pub view WorkerTable(named: NamedWork, wished_since: Map<Text, Date>) {
+  live workers = workers_of(named, wished_since)
   live columns = [
     data_table.column("name", "Name", cell_class: "wrap"),
     data_table.column("hours", "Hours"),
@@ -37,7 +40,7 @@ pub view WorkerTable(work: Work, chart: Chart, wished_since: Map<Text, Date>) {
     view cell(worker, field) {
       match field {
         "hours" => "{figure(worker.hours)}"
-        "share" => "{percent(worker.hours, work.bar.total())}"
+        "share" => "{percent(worker.hours, named.work.bar.total())}"
         "wished_since" => if worker.wished_since is some(day) { {locale.date(day)} } else { "–" }
         else => "{worker.name}"
       }
