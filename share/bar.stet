@@ -123,7 +123,8 @@ pub fn Bar.without(self, away: Set<Text>) -> Bar {
   Bar { hours }
 }
 
-// This is the brief's rule, in terms of the reports themselves.
+// The arithmetic is right for any stints at all, with no help from the store. Whether they're the
+// saved reports is left to `fragile_exactly_when_one_saved_over_half`, in src/tally.stet.
 pub proof fn fragile_exactly_when_one_did_over_half(stints: [Stint]) {
   claim Bar.of(stints).is_fragile()
     == (any member_id: Text { 2 * hours_by(stints, member_id) > hours_in(stints) })

@@ -10,6 +10,7 @@ import ../share/apprenticeship { Progress }
 import ../share/bar { Bar, hours_by, hours_in, Stint }
 import ../share/hours { Hours }
 import ../share/period { Period, three_months_to }
+import ./chart_specs
 import ./roles { Role }
 import ./state { inside, Pairing, PairingKey, Report, State, week_number }
 import ./tally
@@ -142,7 +143,7 @@ pub fn check_may_end(user: User, key: PairingKey, pairing: Pairing) {
 // Any member may see this one total of a learner's, once they and their teacher have agreed. It's
 // none until then.
 pub fn progress(db: State, key: PairingKey, pairing: Pairing, today: Date) -> Progress? {
-  claim tally.is_true_progress(db, key, pairing, today, result)
+  claim chart_specs.is_true_progress(db, key, pairing, today, result)
 
   :running(started) = pairing.stage else return none
   hours = db.hours_at(key.0, key.1, Period { first: started, last: today })

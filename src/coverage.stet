@@ -3,75 +3,17 @@
 import time { Date }
 import server/backend { Now, User }
 import ../share/apprenticeship { Apprenticeship, Trained }
-import ../share/bar { Bar }
 import ../share/chart { are_all_named, are_workers_named, Chart, Member, Work }
 import ../share/detail { Detail, Quarter }
-import ../share/period { days_after, is_in_three_months_to, Period, three_months_to }
+import ../share/period { days_after, Period, three_months_to }
 import ./access
 import ./account
+import ./chart_specs {
+  are_true_apprenticeships, are_true_marks, are_true_members, are_true_quarters, is_learner,
+  is_true_chart, is_true_work,
+}
 import ./kinds
-import ./state { Kind, Pairing, PairingKey, State, Training }
-import ./tally
-
-spec fn is_true_chart(db: State, now: Moment, chart: Chart) -> Bool {
-  is_three_months_to(db.today(now), chart.period)
-    and every work in chart.work { is_true_work(db, chart.period, work) }
-    and are_true_members(db, chart.members)
-}
-
-spec fn is_three_months_to(last: Date, period: Period) -> Bool {
-  period.last == last and every day: Date { period.has(day) == is_in_three_months_to(last, day) }
-}
-
-spec fn is_true_work(db: State, period: Period, work: Work) -> Bool {
-  db.kinds.row(work.id)?.details == work.details
-    and tally.is_true_bar(db, work.id, period, work.bar)
-    and every member_id: Text {
-      work.learner_ids.has(member_id) == is_learner(db, work.id, member_id)
-    }
-    and work.learner_ids.all_distinct(id => id)
-    and are_true_trained_ids(db, work.id, work.trained_ids)
-    and tally.are_true_apprenticeships(db, work.id, period.last, work.apprenticeships)
-}
-
-spec fn are_true_trained_ids(db: State, kind_id: Text, ids: [Text]) -> Bool {
-  every id: Text {
-    ids.has(id) == (db.trainings.row((kind_id, id)) is not none and db.departures.row(id) is none)
-  }
-}
-
-spec fn are_true_marks(db: State, kind_id: Text, marks: [Trained]) -> Bool {
-  every it in marks {
-    db.trainings.row((kind_id, it.member_id)) == Training { teacher_id: it.teacher_id, day: it.day }
-  }
-    and every id: Text {
-      if db.trainings.row((kind_id, id)) is not none {
-        any it in marks { it.member_id == id }
-      }
-    }
-}
-
-// No day is in two bars, or between them.
-spec fn are_true_quarters(db: State, kind_id: Str, latest: Period, earlier: [Quarter]) -> Bool {
-  earlier.size == 3 and every i, quarter in earlier {
-    next = if i == 0 { latest } else { earlier[i - 1].period }
-    quarter.period.last.day_number() + 1 == next.first.day_number()
-      and is_three_months_to(quarter.period.last, quarter.period)
-      and tally.is_true_bar(db, kind_id, quarter.period, quarter.bar)
-  }
-}
-
-spec fn is_learner(db: State, kind_id: Text, member_id: Text) -> Bool {
-  db.wishes.row((kind_id, member_id)) is not none and db.departures.row(member_id) is none
-}
-
-spec fn are_true_members(db: State, members: Map<Text, Member>) -> Bool {
-  every id, member in members {
-    member.id == id
-      and member.name == (db.names.row(id) else "")
-      and member.has_left == (db.departures.row(id) is not none)
-  }
-}
+import ./state { Kind, Pairing, PairingKey, State }
 
 // Has each kind of work that isn't retired, in the order of their names.
 export query chart(_: User, db: State, now: Now) -> Chart {
@@ -159,7 +101,7 @@ fn work_for(db: State, id: Str, kind: Kind, period: Period) -> Work {
 }
 
 fn apprenticeships_for(db: State, kind_id: Str, today: Date) -> List<Apprenticeship> {
-  claim tally.are_true_apprenticeships(db, kind_id, today, result)
+  claim are_true_apprenticeships(db, kind_id, today, result)
 
   db.pairings.all().under(kind_id).to_list().map(((key, pairing)) => shown(db, key, pairing, today))
 }

@@ -7,9 +7,10 @@ import server/private_rows { Private }
 import ../share/apprenticeship { Apprenticeship }
 import ../share/bar { Bar }
 import ../share/period { Period }
+import ./chart_specs { are_true_apprenticeships }
 import ./coverage
 import ./state { inside, PairingKey, Report, State }
-import ./tally { are_true_apprenticeships, is_true_bar, learned, member_total }
+import ./tally { is_true_bar, learned, member_total }
 
 spec fn differ_only_in_reports(db: State, other: State) -> Bool {
   identical(other, State { ..db, reports: other.reports })

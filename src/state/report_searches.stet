@@ -35,7 +35,7 @@ pub fn State.report_count_on(self, member_id: Str, day: Date) -> Int {
 // up exact keys so that a proof can follow it.
 pub fn State.reports_during(self, member_id: Str, period: Period) -> List<ReportRow> {
   require period.first <= period.last
-  claim tally.are_just_theirs(
+  claim are_members_reports_on_days(
     self,
     result,
     member_id,
@@ -52,7 +52,7 @@ pub fn State.reports_during(self, member_id: Str, period: Period) -> List<Report
 }
 
 fn State.reports_of_day(self, member_id: Str, day: Date) -> List<ReportRow> {
-  claim tally.are_just_theirs(self, result, member_id, day.day_number(), day.day_number() + 1)
+  claim are_members_reports_on_days(self, result, member_id, day.day_number(), day.day_number() + 1)
 
   found = @reports.all_with_key(it => it.member_and_day, (member_id, day)).to_list()
   prove every id: Text {
@@ -68,7 +68,7 @@ fn State.reports_of_day(self, member_id: Str, day: Date) -> List<ReportRow> {
 // proof follows an exact index key far more easily than a range of them.
 pub fn State.reports_in_weeks(self, kind_id: Str, first: Int, last: Int) -> List<ReportRow> {
   require first <= last
-  claim tally.are_just_those(self, result, kind_id, first, last + 1)
+  claim are_kinds_reports_in_weeks(self, result, kind_id, first, last + 1)
 
   var found = List<ReportRow>()
   for week in first..=last { found.append(@reports_in_week(kind_id, week)) }
@@ -77,7 +77,7 @@ pub fn State.reports_in_weeks(self, kind_id: Str, first: Int, last: Int) -> List
 }
 
 fn State.reports_in_week(self, kind_id: Str, week: Int) -> List<ReportRow> {
-  claim tally.are_just_those(self, result, kind_id, week, week + 1)
+  claim are_kinds_reports_in_weeks(self, result, kind_id, week, week + 1)
 
   found = @reports.all_with_key(it => it.kind_and_week, (kind_id, week)).to_list()
   prove every id: Text {
@@ -132,4 +132,51 @@ fn opened(stored: Private<Report>) -> read Report {
   from stored
 
   stored.read(private_rows.read_as(stored.owner)) else panic("its owner can read it")
+}
+
+// ## What the searches have to find
+
+// Whether these are just a kind's reports from one week until before another, with none twice.
+spec fn are_kinds_reports_in_weeks(
+  db: State,
+  found: [ReportRow],
+  kind_id: Str,
+  from: Int,
+  until: Int,
+) -> Bool {
+  found.all_distinct(it => it.0)
+    and every (id, row) in found {
+      identical(db.reports.row(id), some(row)) and is_of_kind_in_weeks(row, kind_id, from, until)
+    }
+    and every id: Text {
+      if db.reports.row(id) is some(row) and is_of_kind_in_weeks(row, kind_id, from, until) {
+        any it in found { it.0 == id }
+      }
+    }
+}
+
+spec fn is_of_kind_in_weeks(row: Private<Report>, kind_id: Str, from: Int, until: Int) -> Bool {
+  inside(row).kind_id == kind_id and from <= week_number(inside(row).day) < until
+}
+
+// Whether these are just a member's reports from one day until before another, by day number.
+spec fn are_members_reports_on_days(
+  db: State,
+  found: [ReportRow],
+  member_id: Str,
+  from: Int,
+  until: Int,
+) -> Bool {
+  every (id, row) in found {
+    identical(db.reports.row(id), some(row)) and is_by_member_on_days(row, member_id, from, until)
+  }
+    and every id: Text {
+      if db.reports.row(id) is some(row) and is_by_member_on_days(row, member_id, from, until) {
+        any it in found { it.0 == id }
+      }
+    }
+}
+
+spec fn is_by_member_on_days(row: Private<Report>, member_id: Str, from: Int, until: Int) -> Bool {
+  row.owner == member_id and from <= inside(row).day.day_number() < until
 }
