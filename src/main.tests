@@ -2,6 +2,10 @@
 import server/scenarios
 import ./copy_data/main as copy_data
 
+// These are for trying things out with `stet eval src/main.stet`.
+import ./account { joined, signed_in }
+import ./alder_creek { alder_creek }
+
 // Starts the server and runs a scene. Put any settings that the server needs here, as in "LIMIT=5".
 pub fn play(scene: fn()) { play_from([], scene) }
 
