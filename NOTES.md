@@ -61,7 +61,7 @@ A † follows each thing that the owner was asked about, and decided.
 
 ### Copying the week before
 - "Copy the week before" asks me to confirm, and copies onto the week that's shown. It's disabled if I have no reports in the week before that.
-- A report is left out if its work is retired, its new day had one of that kind before this copying began, that day hasn't come or is a year or more ago, or the day would break rule 6 or else go over 24 hours. The first of those that applies is the reason given. The other reports are still copied.†
+- A report is left out if its work is retired, its new day had one of that kind before this copying began, that day hasn't come or is a year or more ago, or the day would have too many reports or too many hours. The first of those that applies is the reason given. The other reports are still copied.†
 - Reports are tried in the sheet's order, so a short one can still be copied after a longer one didn't fit. If a day has room for only one of two reports of a kind, the other has to be reported by hand.†
 - I'm told just once† how many reports and hours were copied, and how many were left out for each reason. The notice stays for 20 seconds if any were.
 - A copy is an ordinary report, and nothing records that a week was copied. So copying again fills the days that have come since, and brings back a copy that I deleted or moved to another day,† unless its day still has that kind.
